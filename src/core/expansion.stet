@@ -1,0 +1,55 @@
+// A Font keeps each character's design beside its shape. The only way to get one is to work out
+// all of the shapes, so none can be out of date.
+import graph
+import ./designs { Design, Name }
+import ./geometry
+import ./shapes { Shape, Shapes }
+
+pub const max_characters = 10_000
+
+pub type Designs = Map<Name, Design>
+
+// Why some designs don't make a font.
+pub type Flaw =
+  | cycle(List<Name>)  // Each is built from the next, and the last from the first.
+  | unknown_source(character: Name, source: Name)
+  | out_of_range(Name)
+  | too_many_outlines(Name)
+  | too_many_anchors(Name)
+  | too_many_characters
+
+pub type Font { pub readonly designs: Designs, pub readonly shapes: Shapes }
+
+pub fn expand(take all: Designs) -> Font {
+  if all.size > max_characters { fail Flaw.too_many_characters }
+
+  var known = Shapes()
+  for name in sources_first(all) { known[name] = build_shape(name, all[name], known) }
+  Font { designs: all, shapes: known }
+}
+
+fn build_shape(name: Name, design: Design, known: Shapes) -> Shape {
+  shapes.build(name, design, known) catch e {
+    fail match e {
+      geometry.OutOfRange(_) => Flaw.out_of_range(name)
+      shapes.TooComplex(:outlines) => Flaw.too_many_outlines(name)
+      shapes.TooComplex(:anchors) => Flaw.too_many_anchors(name)
+    }
+  }
+}
+
+// Orders the characters so that each comes after all that it's built from.
+fn sources_first(all: Designs) -> List<Name> {
+  var edges = List<(Name, Name)>()
+  for name, design in all {
+    for source in design.sources() {
+      if not all.has(source) { fail Flaw.unknown_source(name, source) }
+      edges.push((name, source))
+    }
+  }
+
+  match graph.dependency_order(all.keys(), edges) {
+    :sorted(names) => names
+    :cycle(names) => fail Flaw.cycle(names)
+  }
+}
