@@ -1,0 +1,69 @@
+// Edits to a font. They're judged together, by the font that they leave, so one may refer to a
+// character that a later one adds.
+import json { Json }
+import ./designs { Design, Name, Parts, WidthSource }
+import ./expansion { Designs, Flaw, Font }
+import ./geometry { Bounds, Point, Width }
+
+pub type Change =
+  | add(Design)
+  | remove
+  | set_width(WidthSource)
+  | set_outline(Bounds?)
+  | set_anchors(Map<Name, Point>)  // Anchors that aren't named stay as they are.
+  | remove_anchor(Name)
+  | set_parts(Parts)
+
+pub data Edit is Json { character: Name, change: Change }
+
+pub type Refusal =
+  | already_exists(Name)
+  | unknown_character(Name)
+  | unknown_anchor(character: Name, anchor: Name)
+  | flawed(Flaw)
+  | frozen_width(character: Name, was: Width, now: Width)
+  | frozen_removed(Name)
+  | frozen_retyped(Name)
+
+// Returns the font as the edits would leave it. `frozen` names characters of `font`.
+pub fn apply(font: Font, frozen: [Name], edits: [Edit]) -> Font {
+  var all = copy font.designs
+  for next in edits { change_design(edit all, next.character, next.change) }
+
+  edited = expansion.expand(all) catch flaw { fail Refusal.flawed(flaw) }
+  for name in frozen { check_frozen(name, font, edited) }
+  edited
+}
+
+// This compares the widths as they're worked out, so it doesn't matter where they come from.
+fn check_frozen(name: Name, before: Font, after: Font) {
+  was = before.shapes[name].width
+  now = after.shapes.get(name)?.width else fail Refusal.frozen_removed(name)
+  if now != was { fail Refusal.frozen_width(name, was, now) }
+
+  // Otherwise old documents could be handed another character, with another width.
+  typed_as = before.designs[name].typed_as
+  if typed_as is not none and after.designs[name].typed_as != typed_as {
+    fail Refusal.frozen_retyped(name)
+  }
+}
+
+fn change_design(edit all: Designs, name: Name, change: Change) {
+  if not all.has(name) {
+    :add(design) = change else fail Refusal.unknown_character(name)
+    all[name] = design
+    return
+  }
+
+  match change {
+    :add(_) => fail Refusal.already_exists(name)
+    :remove => all.swap_remove(name)
+    :set_width(width) => all[name].width = width
+    :set_outline(outline) => all[name].outline = outline
+    :set_anchors(anchors) => for anchor, point in anchors { all[name].anchors[anchor] = point }
+    :remove_anchor(anchor) => if all[name].anchors.swap_remove(anchor) is none {
+      fail Refusal.unknown_anchor(name, anchor)
+    }
+    :set_parts(parts) => all[name].parts = parts
+  }
+}
