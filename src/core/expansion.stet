@@ -2,7 +2,7 @@
 // all of the shapes, so none can be out of date.
 import graph
 import ./designs { Design, Name }
-import ./geometry
+import ./geometry { Width }
 import ./shapes { Shape, Shapes }
 
 pub const max_characters = 10_000
@@ -13,19 +13,42 @@ pub type Designs = Map<Name, Design>
 pub type Flaw =
   | cycle(List<Name>)  // Each is built from the next, and the last from the first.
   | unknown_source(character: Name, source: Name)
+  | typed_alike(Name, Name)
   | out_of_range(Name)
   | too_many_outlines(Name)
   | too_many_anchors(Name)
   | too_many_characters
 
-pub type Font { pub readonly designs: Designs, pub readonly shapes: Shapes }
+pub type Font { pub readonly designs: Designs, pub readonly shapes: Shapes, typed: Map<Char, Name> }
 
 pub fn expand(take all: Designs) -> Font {
   if all.size > max_characters { fail Flaw.too_many_characters }
 
   var known = Shapes()
   for name in sources_first(all) { known[name] = build_shape(name, all[name], known) }
-  Font { designs: all, shapes: known }
+  typed = index_by_typing(all)
+  Font { designs: all, shapes: known, typed }
+}
+
+// Returns the width of the character that's typed this way, if there is one.
+pub fn Font.width_of(self, letter: Char) -> Width? { @shapes[try @typed.get(letter)].width }
+
+// Returns a line's length in font units, or none if the font lacks one of its characters.
+pub fn Font.length_of(self, line: [Char]) -> Int? {
+  var length = 0
+  for letter in line { length += try @width_of(letter) }
+  length
+}
+
+fn index_by_typing(all: Designs) -> Map<Char, Name> {
+  var typed = Map<Char, Name>()
+  for name, design in all {
+    letter = design.typed_as else continue
+    if typed.get(letter) is some(other) { fail Flaw.typed_alike(other, name) }
+    typed[letter] = name
+  }
+
+  typed
 }
 
 fn build_shape(name: Name, design: Design, known: Shapes) -> Shape {

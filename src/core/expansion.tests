@@ -56,3 +56,16 @@ test "inherited anchors count toward the limit of 32" {
   all["both"] = made_of(["space", "A"])
   expect expand(all) fails :too_many_anchors("both")
 }
+
+test "a line's length is the sum of its characters' widths" {
+  font = expand(latin.all())
+  expect font.length_of("A ÂẤ".char_list()) == 2050
+  expect font.length_of([]) == 0
+  expect font.length_of("AB".char_list()) is none
+}
+
+test "two characters can't be typed the same way" {
+  var all = latin.all()
+  all["acute"].typed_as = 'A'
+  expect expand(all) fails :typed_alike("A", "acute")
+}
