@@ -46,3 +46,10 @@ pub fn Bounds.union(self, other: Bounds) -> Bounds {
     top: max(@top, other.top),
   }
 }
+
+// Returns the area that two boxes share. Boxes that only touch share none.
+pub fn Bounds.overlap(self, other: Bounds) -> Bounds? {
+  (left, right) = (max(@left, other.left), min(@right, other.right))
+  (bottom, top) = (max(@bottom, other.bottom), min(@top, other.top))
+  if left < right and bottom < top { Bounds { left, bottom, right, top } } else { none }
+}

@@ -1,0 +1,52 @@
+// What a maintainer should know about a character: its collisions and its missing anchors.
+import json { Json }
+import ./designs { Name }
+import ./expansion { Font }
+import ./geometry { Bounds }
+import ./shapes { Outline }
+
+pub data Collision is Json { first: Name, second: Name, overlap: Bounds }
+
+// This compares single outlines, and not whole parts, since an accent can fit in an empty corner
+// of a part's box.
+pub fn collisions(outlines: [Outline]) -> List<Collision> {
+  var found = List<Collision>()
+  for index, second in outlines {
+    for first in outlines[..index] {
+      overlap = first.box.overlap(second.box) else continue
+      found.push(Collision { first: first.character, second: second.character, overlap })
+    }
+  }
+
+  found
+}
+
+// To be attached, this part needs an anchor that `character` doesn't have.
+pub data MissingAnchor is Json { part: Size, character: Name, anchor: Name }
+
+pub fn missing_anchors(font: Font, name: Name) -> List<MissingAnchor> {
+  design = font.designs[name]
+  var found = List<MissingAnchor>()
+  for index, part in design.parts {
+    :attach(attachment) = part.place else continue
+    if not font.shapes[part.character].anchors.has(attachment.anchor) {
+      found.push(MissingAnchor {
+        part: index,
+        character: part.character,
+        anchor: attachment.anchor,
+      })
+    }
+
+    anchor = attachment.to_anchor
+    if attachment.to_part is some(base) {
+      character = design.parts[base].character
+      if not font.shapes[character].anchors.has(anchor) {
+        found.push(MissingAnchor { part: index, character, anchor })
+      }
+    } else if not design.anchors.has(anchor) {
+      found.push(MissingAnchor { part: index, character: name, anchor })
+    }
+  }
+
+  found
+}
