@@ -1,0 +1,92 @@
+// What differs between a font and the font that some edits would leave.
+import json { Json }
+import ./designs { Name }
+import ./expansion { Font }
+import ./findings { Collision, MissingAnchor }
+import ./geometry { Point }
+import ./shapes { Outline, Shape }
+
+// Returns the characters that are added, removed or given another shape, in order of name.
+pub fn changed_characters(before: Font, after: Font) -> List<Name> {
+  removed = before.shapes.keys().filter(name => not after.shapes.has(name))
+  reshaped = after.shapes.keys().filter(name => before.shapes.get(name) != after.shapes.get(name))
+  (removed + reshaped).sorted()
+}
+
+// Where one character's outline is drawn inside another. It may be drawn several times, or never.
+pub data Move is Json { character: Name, before: List<Point>, after: List<Point> }
+
+pub data CharacterChange {
+  name: Name,
+  moves: List<Move>,
+  new_collisions: List<Collision>,
+  missing_anchors: List<MissingAnchor>,
+  before: Shape?,
+  after: Shape?,
+}
+
+pub CharacterChange is Json { writes_null = true }
+
+pub fn change_to(name: Name, before: Font, after: Font) -> CharacterChange {
+  CharacterChange {
+    name,
+    moves: moves(outlines_of(before, name), outlines_of(after, name)),
+    new_collisions: new_collisions(name, before, after),
+    missing_anchors: if after.designs.has(name) {
+      findings.missing_anchors(after, name)
+    } else {
+      []
+    },
+    before: before.shapes.get(name),
+    after: after.shapes.get(name),
+  }
+}
+
+// A collision is new unless the same outlines already overlapped in just the same area.
+pub fn new_collisions(name: Name, before: Font, after: Font) -> List<Collision> {
+  known = Set.of(findings.collisions(outlines_of(before, name)))
+  findings.collisions(outlines_of(after, name)).filter(collision => not known.has(collision))
+}
+
+fn outlines_of(font: Font, name: Name) -> [Outline] {
+  shape = font.shapes.get(name) else return []
+  shape.outlines
+}
+
+fn moves(before: [Outline], after: [Outline]) -> List<Move> {
+  var drawn = Set<Name>()
+  for outline in before { drawn.add(outline.character) }
+  for outline in after { drawn.add(outline.character) }
+
+  drawn
+    .map(character => Move {
+      character,
+      before: offsets_of(character, before),
+      after: offsets_of(character, after),
+    })
+    .filter(move => move.before != move.after)
+}
+
+fn offsets_of(character: Name, outlines: [Outline]) -> List<Point> {
+  outlines.filter(outline => outline.character == character).map(outline => outline.offset)
+}
+
+pub data Line { id: Int, text: Text }
+
+// A length is none if that font lacks one of the line's characters.
+pub data LineChange { id: Int, text: Text, before: Int?, after: Int? }
+pub LineChange is Json { writes_null = true }
+
+pub fn changed_lines(lines: [Line], before: Font, after: Font) -> List<LineChange> {
+  lines.map(line => measure(line, before, after)).filter(line => line.before != line.after)
+}
+
+fn measure(line: Line, before: Font, after: Font) -> LineChange {
+  letters = line.text.char_list()
+  LineChange {
+    id: line.id,
+    text: line.text,
+    before: before.length_of(letters),
+    after: after.length_of(letters),
+  }
+}

@@ -1,0 +1,64 @@
+import ./designs { Design }
+import ./expansion { Designs }
+import ./latin
+
+fn before_and_after(change: fn(edit Designs)) -> (Font, Font) {
+  var all = latin.all()
+  change(edit all)
+  (expansion.expand(latin.all()), expansion.expand(all))
+}
+
+fn with_top_at(y: geometry.Units) -> Font {
+  before_and_after(all => all["A"].anchors["top"] = Point { x: 300, y }).1
+}
+
+test "moving an anchor moves the accents at every level above it" {
+  (before, after) = (with_top_at(700), with_top_at(705))
+  expect changed_characters(before, before).is_empty()
+  expect changed_characters(before, after) == ["A", "Acircumflex", "Acircumflexacute"]
+  expect change_to("A", before, after).moves.is_empty()
+  expect change_to("Acircumflexacute", before, after).moves == [
+    Move {
+      character: "circumflex",
+      before: [Point { x: 200, y: 200 }],
+      after: [Point { x: 200, y: 205 }],
+    },
+    Move {
+      character: "acute",
+      before: [Point { x: 245, y: 350 }],
+      after: [Point { x: 245, y: 355 }],
+    },
+  ]
+}
+
+test "a collision is new when it appears or its area changes" {
+  (clear, low, lower) = (with_top_at(700), with_top_at(660), with_top_at(650))
+  expect new_collisions("Acircumflex", clear, low).size == 1
+  expect new_collisions("Acircumflex", low, lower).size == 1
+  expect new_collisions("Acircumflex", low, low).is_empty()
+  expect new_collisions("Acircumflex", low, clear).is_empty()
+}
+
+test "added and removed characters are changes" {
+  (before, after) = before_and_after(all => {
+    all.swap_remove("space")
+    all["thin"] = Design { width: :units(100) }
+  })
+
+  expect changed_characters(before, after) == ["space", "thin"]
+  expect change_to("space", before, after) is CharacterChange { before: some(_), after: none, .. }
+  expect change_to("thin", before, after) is CharacterChange { before: none, after: some(_), .. }
+  expect changed_lines([Line { id: 1, text: "A A" }], before, after)
+    == [LineChange { id: 1, text: "A A", before: 1450, after: none }]
+}
+
+test "a line is listed only if its whole length changes" {
+  (before, after) = before_and_after(all => {
+    all["A"].width = :units(610)
+    all["space"].width = :units(240)
+  })
+
+  lines = [Line { id: 1, text: "Ấ " }, Line { id: 2, text: "ẤÂ" }]
+  expect changed_lines(lines, before, after)
+    == [LineChange { id: 2, text: "ẤÂ", before: 1200, after: 1220 }]
+}
