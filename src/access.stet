@@ -8,6 +8,7 @@ import server/auth
 import server/http { MaybeStaff, SignedIn, Staff }
 import server/row_ids { Id }
 import server/tables
+import ./core/designs { Design, Name }
 
 // ## Callers
 // A handler that takes a Staff is for maintainers alone.
@@ -66,6 +67,37 @@ pub Fonts is row_ids.Table {
   fn column() -> row_ids.Column { Fonts.whole().ids_in("id") }
 }
 
+pub fn fonts() -> sql.Rows<FontRow> { Fonts.readable() }
+
 pub fn fonts_to_change(maintainer: Staff<Text>) -> sql.Writable<Fonts, sql.Everyone> {
   Fonts.whole().for_staff(maintainer)
+}
+
+pub type Characters {}
+pub data CharacterRow is Row { font_id: Int, name: Name, design: json.AsText<Design> }
+
+Characters is tables.Unowned {
+  name = "font_character"
+  Public = CharacterRow
+}
+
+pub fn characters(font_id: Int) -> sql.Rows<CharacterRow> {
+  Characters.readable().where("font_id = {font_id}")
+}
+
+pub type Proposals {}
+
+Proposals is tables.OfMember {
+  name = "proposal"
+  member_column = "author_id"
+}
+
+pub fn own_proposals(author: SignedIn<Text>) -> sql.Writable<Proposals> {
+  Proposals.writable(author.owner())
+}
+
+// Maintainers see everyone's proposals, and a contributor only their own.
+pub fn visible_proposals(user: MaybeStaff<Text>) -> sql.Rows<Proposals> {
+  if user.staff is some(maintainer) { return Proposals.whole().for_staff(maintainer).read_only() }
+  Proposals.readable(user.caller.owner())
 }

@@ -32,5 +32,30 @@ pub Migrations is db.Schema {
           revision bigint not null default 0)
         """,
     ),
+    db.step(
+      "create_font_character",
+      """
+        create table font_character (
+          font_id bigint not null references font,
+          name text collate "C" not null,
+          design jsonb not null,
+          primary key (font_id, name))
+        """,
+    ),
+    db.step(
+      "create_proposal",
+      """
+        create table proposal (
+          id bigserial primary key,
+          font_id bigint not null references font,
+          author_id bigint not null references account,
+          title text not null,
+          edits jsonb not null,
+          status text not null default 'open' check (status in ('open', 'accepted', 'rejected')),
+          created_at timestamptz not null default now());
+        create index proposal_by_font on proposal (font_id, id);
+        create index proposal_by_author on proposal (author_id, status)
+        """,
+    ),
   ]
 }

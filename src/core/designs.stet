@@ -38,13 +38,15 @@ fn attach_to_earlier(parts: [Part]) -> Bool {
   }
 }
 
-pub data Design is Json {
+pub data Design {
   typed_as: Char? = none,  // What stands for this character in a document.
   width: WidthSource,
   outline: Bounds? = none,  // The box around its own ink, apart from its parts'.
   anchors: Map<Name, Point> = Map(),
   parts: Parts = [],
 }
+
+pub Design is Json { is_saved = true }
 
 // Returns the characters that this one is directly built from.
 pub fn Design.sources(self) -> List<Name> {

@@ -14,7 +14,8 @@ pub type Change =
   | remove_anchor(Name)
   | set_parts(Parts)
 
-pub data Edit is Json { character: Name, change: Change }
+pub data Edit { character: Name, change: Change }
+pub Edit is Json { is_saved = true }
 
 pub type Refusal =
   | already_exists(Name)

@@ -1,0 +1,101 @@
+// Anyone who is signed in can propose edits to a font. They change nothing until they're accepted.
+import error
+import format
+import json { Json }
+import sql { Row }
+import server/db { Page, Tx }
+import server/http { Created, MaybeStaff, SignedIn }
+import server/owned
+import server/row
+import server/verbs { Verbs }
+import ./access
+import ./core/editing { Edit }
+import ./refusals
+import ./stored
+
+const max_open_per_author = 100
+
+pub fn add_routes(edit router: http.Router<Text>) {
+  router.with(http.Options { ..stored.route_options, max_body: 2 << 20 }, group => {
+    group.change("POST /fonts/:font_id/proposals", propose)
+  })
+
+  router.query("GET /fonts/:font_id/proposals", list_proposals)
+  router.query("GET /proposals/:id", show_proposal)
+  router.change("DELETE /proposals/:id", withdraw)
+}
+
+pub type Status = open | accepted | rejected
+pub Status is Json
+pub Status is Row
+
+pub data Summary is Json, Row {
+  id: Int,
+  font_id: Int,
+  author_id: Int,
+  title: Text,
+  status: Status,
+  created_at: Moment,
+}
+
+pub data Proposal is Row { summary: Summary, edits: json.AsText<List<Edit>> }
+
+pub fn find_open(edit tx: Tx, among: sql.Rows<access.Proposals>, id: Int) -> Proposal {
+  proposal = error.found(tx.find<Proposal>(among, id))
+  status = proposal.summary.status
+  if status != :open {
+    fail error.conflict("It has already been {status}.", code: "not_open")
+  }
+
+  proposal
+}
+
+type Title = Text where 1 <= it.char_count() <= 200
+type Edits = List<Edit> where not it.is_empty(), "can't be empty"
+data NewProposal is Json { title: Title, edits: Edits }
+data Added is Json, Row { id: Int }
+
+fn propose(author: SignedIn<Text>, edit tx: Tx, font_id: Int, new: NewProposal) -> Created<Added> {
+  own = access.own_proposals(author)
+  open = row.required(tx.one<Int>("select count(*) from {own} where status = 'open'"))
+  if open >= max_open_per_author {
+    fail error.conflict("You already have {open} open proposals.", code: "too_many_proposals")
+  }
+
+  current = stored.load(edit tx, font_id)
+  _ = editing.apply(current.font, [], new.edits) catch refusal { fail refusals.to_error(refusal) }
+
+  edits = json.AsText<List<Edit>>(new.edits)
+  Created(row.required(tx.execute_one<Added>("""
+    insert into {own} (font_id, title, edits) values ({font_id}, {new.title}, {edits}) returning id
+    """)))
+}
+
+data Filter is http.Query { status: Status? = none }
+
+fn list_proposals(
+  user: MaybeStaff<Text>,
+  edit tx: Tx,
+  font_id: Int,
+  filter: Filter,
+  paging: owned.Wanted<100>,
+) -> Page<Summary> {
+  font = stored.find(edit tx, font_id)
+  var rows = access.visible_proposals(user).where("font_id = {font.id}")
+  if filter.status is some(status) { rows = rows.where("status = {status}") }
+  tx.page<Summary>(rows, "id", paging.page())
+}
+
+data ProposalView is Json { summary: format.Flat<Summary>, edits: List<Edit> }
+
+fn show_proposal(user: MaybeStaff<Text>, edit tx: Tx, id: Int) -> ProposalView {
+  proposal = error.found(tx.find<Proposal>(access.visible_proposals(user), id))
+  ProposalView { summary: format.Flat(proposal.summary), edits: proposal.edits.value }
+}
+
+// A proposal that has been decided stays, as a record of the decision.
+fn withdraw(author: SignedIn<Text>, edit tx: Tx, id: Int) {
+  own = access.own_proposals(author)
+  _ = find_open(edit tx, own.read_only(), id)
+  tx.must_change("delete from {own} where id = {id}")
+}
