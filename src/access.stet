@@ -85,6 +85,10 @@ pub fn characters(font_id: Int) -> sql.Rows<CharacterRow> {
   Characters.readable().where("font_id = {font_id}")
 }
 
+pub fn characters_to_change(maintainer: Staff<Text>) -> sql.Writable<Characters, sql.Everyone> {
+  Characters.whole().for_staff(maintainer)
+}
+
 pub type Proposals {}
 
 Proposals is tables.OfMember {
@@ -96,8 +100,12 @@ pub fn own_proposals(author: SignedIn<Text>) -> sql.Writable<Proposals> {
   Proposals.writable(author.owner())
 }
 
+pub fn all_proposals(maintainer: Staff<Text>) -> sql.Writable<Proposals, sql.Everyone> {
+  Proposals.whole().for_staff(maintainer)
+}
+
 // Maintainers see everyone's proposals, and a contributor only their own.
 pub fn visible_proposals(user: MaybeStaff<Text>) -> sql.Rows<Proposals> {
-  if user.staff is some(maintainer) { return Proposals.whole().for_staff(maintainer).read_only() }
+  if user.staff is some(maintainer) { return all_proposals(maintainer).read_only() }
   Proposals.readable(user.caller.owner())
 }

@@ -50,6 +50,29 @@ fn set_width(character: Name, width: WidthSource) -> Edit {
   Edit { character, change: :set_width(width) }
 }
 
+fn revision(font_id: Int = 1) -> Int { admin().get("/fonts/{font_id}").int_at("revision") }
+
+fn accept_at(id: Int, reviewed: Int, client: TestClient) -> Reply {
+  client.post("/proposals/{id}/accept", json.object().int("revision", reviewed).finish())
+}
+
+fn accept(id: Int) -> Reply { accept_at(id, revision(), admin()) }
+
+fn proposed(edits: [Edit]) -> Int { propose(admin(), edits).int_at("id") }
+
+// Runs a scene in which font 1 is the shared Latin one, at revision 1.
+fn with_latin(scene: fn()) {
+  with_server(() => {
+    expect add_font("Roman") == 1
+    expect accept(proposed(latin_edits())).int_at("revision") == 1
+    scene()
+  })
+}
+
+fn character(name: Str) -> Reply { admin().get("/fonts/1/characters/{name}") }
+
+fn width_of(name: Str) -> Int { character(name).int_at("shape.width") }
+
 test "only maintainers hand out tokens, and a new token ends the last one" {
   with_server(() => {
     ann = add_contributor("ann")
@@ -96,5 +119,88 @@ test "a proposal with a cycle is refused, and the reply names the characters" {
     expect reply.status() == 409 and reply.text_at("code") == "cycle"
     expect reply.json_at("characters") == `["A","Acircumflex"]`
     expect admin().get("/fonts/1/proposals").int_at("items.size") == 0
+  })
+}
+
+test "a change takes effect once a maintainer accepts it, and outlasts a restart" {
+  with_latin(() => {
+    ann = add_contributor("ann")
+    edits = [set_width("A", :units(610)), Edit { character: "space", change: :remove }]
+    id = propose(ann, edits).int_at("id")
+    expect accept_at(id, 1, ann).status() == 403
+    expect width_of("Acircumflexacute") == 600
+
+    expect accept(id).status() == 200
+    kill()
+    start([])
+    expect width_of("Acircumflexacute") == 610 and character("space").status() == 404
+    expect accept(id).text_at("code") == "not_open"
+    expect ann.delete("/proposals/{id}").text_at("code") == "not_open"
+  })
+}
+
+test "a rejected proposal can't be accepted" {
+  with_latin(() => {
+    id = proposed([set_width("A", :units(610))])
+    expect add_contributor("ann").post("/proposals/{id}/reject", "").status() == 403
+    expect admin().post("/proposals/{id}/reject", "").status() == 204
+    expect admin().get("/fonts/1/proposals?status=rejected").int_at("items.0.id") == id
+    expect accept(id).text_at("code") == "not_open" and width_of("A") == 600
+  })
+}
+
+test "a missing anchor can be proposed, but not accepted" {
+  with_latin(() => {
+    reply = accept(proposed([Edit { character: "acute", change: :remove_anchor("_top") }]))
+    expect reply.text_at("code") == "missing_anchor" and reply.text_at("anchor") == "_top"
+    expect reply.json_at("characters") == `["Acircumflexacute","acute"]`
+    expect revision() == 1
+  })
+}
+
+test "of two proposals that make a cycle together, only one gets in, even in a race" {
+  with_latin(() => {
+    ids = [proposed([set_width("A", :from("space"))]), proposed([set_width("space", :from("A"))])]
+    replies = tasks.map_index(2, i => accept_at(ids[i], 1, admin()))
+    expect replies.map(reply => reply.status()).sorted() == [200, 409]
+
+    loser = if replies[0].status() == 200 { 1 } else { 0 }
+    expect replies[loser].text_at("code") == "stale_review"
+    expect accept(ids[loser]).text_at("code") == "cycle"
+  })
+}
+
+test "a retry doesn't accept twice, whatever fails" {
+  set_time_limit(5m)
+  with_latin(() => {
+    id = proposed([set_width("A", :units(610))])
+    maintainer = admin().with_header("idempotency-key", "k")
+    _ = simulate(() => accept_at(id, 1, maintainer))
+    expect accept_at(id, 1, maintainer).int_at("revision") == 2
+    expect revision() == 2 and width_of("Acircumflex") == 610
+  })
+}
+
+test "a change to one font leaves another alone" {
+  with_latin(() => {
+    other = add_font("Italic")
+    expect accept_at(propose(admin(), latin_edits(), other).int_at("id"), 0, admin()).status()
+      == 200
+    was = admin().get("/fonts/{other}/characters").body
+
+    edits = [set_width("A", :units(610)), Edit { character: "space", change: :remove }]
+    expect accept(proposed(edits)).status() == 200
+    expect admin().get("/fonts/{other}/characters").body == was and revision(other) == 1
+  })
+}
+
+test "characters are listed in pages, with their designs and shapes" {
+  with_latin(() => {
+    first = admin().get("/fonts/1/characters?limit=2")
+    second = admin().get("/fonts/1/characters?after={first.text_at("next")}")
+    expect first.int_at("items.size") == 2 and second.int_at("items.size") == 4
+    expect second.json_at("items.0") == character("Acircumflexacute").body
+    expect second.text_at("items.0.design.width.from") == "Acircumflex"
+    expect second.json_at("items.0.shape.part_offsets.1") == `{"x":245,"y":350}`
   })
 }

@@ -21,6 +21,12 @@ pub fn to_error(refusal: Refusal) -> Error {
     :frozen_removed(name) => conflict("frozen_removed", "A frozen character has to stay.", [name])
     :frozen_retyped(name) =>
       conflict("frozen_retyped", "A frozen character has to be typed as before.", [name])
+    :missing_anchor(name, missing) => conflict(
+      "missing_anchor",
+      "The first needs an anchor that the second lacks.",
+      [name, missing.character],
+      missing.anchor,
+    )
   }
 }
 

@@ -1,14 +1,17 @@
-// Reads a font from the database. Only designs are stored, and shapes are worked out on each load.
+// Loads and saves fonts. Only designs are stored, and shapes are worked out on each load.
 import error
+import json
 import server/db { Tx }
-import server/http
+import server/http { Staff }
 import ./access { CharacterRow, FontRow }
+import ./core/editing { Edit }
 import ./core/expansion { Font }
+import ./refusals
 
 // For the routes that load a font, which may be as large as the limits allow.
 pub const route_options = http.Options { cpu: 20s, memory: 1 << 30 }
 
-pub data StoredFont { revision: Int, font: Font }
+pub data StoredFont { id: Int, revision: Int, font: Font }
 
 pub fn find(edit tx: Tx, font_id: Int) -> FontRow {
   error.found(tx.find<FontRow>(access.fonts(), font_id))
@@ -21,5 +24,31 @@ pub fn load(edit tx: Tx, font_id: Int) -> StoredFont {
     fail error.other("the stored designs of font {font_id} don't make a font")
   }
 
-  StoredFont { revision, font }
+  StoredFont { id: font_id, revision, font }
+}
+
+// This is the only way that designs change. It returns the font's new revision.
+pub fn change(edit tx: Tx, maintainer: Staff<Text>, current: StoredFont, edits: [Edit]) -> Int {
+  edited = editing.accept(current.font, [], edits) catch refusal { fail refusals.to_error(refusal) }
+  save_designs(edit tx, maintainer, current, edited)
+  next_revision(edit tx, maintainer, current.id)
+}
+
+fn save_designs(edit tx: Tx, maintainer: Staff<Text>, current: StoredFont, edited: Font) {
+  characters = access.characters_to_change(maintainer)
+  removed = current.font.designs.keys().filter(name => not edited.designs.has(name))
+  tx.execute("delete from {characters} where font_id = {current.id} and name = any({removed})")
+
+  rows = edited.designs
+    .filter((name, design) => current.font.designs.get(name) != design)
+    .map((name, design) => CharacterRow { font_id: current.id, name, design: json.AsText(design) })
+  _ = tx.insert_all(characters, rows, "(font_id, name) do update set design = excluded.design")
+}
+
+// Call this in each transaction that changes what a review of the font would show.
+pub fn next_revision(edit tx: Tx, maintainer: Staff<Text>, font_id: Int) -> Int {
+  error.found(tx.execute_one<Int>("""
+    update {access.fonts_to_change(maintainer)} set revision = revision + 1 where id = {font_id}
+    returning revision
+    """))
 }

@@ -3,6 +3,7 @@
 import json { Json }
 import ./designs { Design, Name, Parts, WidthSource }
 import ./expansion { Designs, Flaw, Font }
+import ./findings { MissingAnchor }
 import ./geometry { Bounds, Point, Width }
 
 pub type Change =
@@ -25,6 +26,7 @@ pub type Refusal =
   | frozen_width(character: Name, was: Width, now: Width)
   | frozen_removed(Name)
   | frozen_retyped(Name)
+  | missing_anchor(character: Name, missing: MissingAnchor)
 
 // Returns the font as the edits would leave it. `frozen` names characters of `font`.
 pub fn apply(font: Font, frozen: [Name], edits: [Edit]) -> Font {
@@ -33,6 +35,18 @@ pub fn apply(font: Font, frozen: [Name], edits: [Edit]) -> Font {
 
   edited = expansion.expand(all) catch flaw { fail Refusal.flawed(flaw) }
   for name in frozen { check_frozen(name, font, edited) }
+  edited
+}
+
+// Like `apply`, for edits that are to be kept. A missing anchor can be reviewed, but not kept.
+pub fn accept(font: Font, frozen: [Name], edits: [Edit]) -> Font {
+  edited = apply(font, frozen, edits)
+  for name, _ in edited.designs {
+    if findings.missing_anchors(edited, name).first() is some(missing) {
+      fail Refusal.missing_anchor(name, missing)
+    }
+  }
+
   edited
 }
 
