@@ -74,7 +74,13 @@ pub fn fonts_to_change(maintainer: Staff<Text>) -> sql.Writable<Fonts, sql.Every
 }
 
 pub type Characters {}
-pub data CharacterRow is Row { font_id: Int, name: Name, design: json.AsText<Design> }
+
+pub data CharacterRow is Row {
+  font_id: Int,
+  name: Name,
+  design: json.AsText<Design>,
+  is_frozen: Bool = false,
+}
 
 Characters is tables.Unowned {
   name = "font_character"

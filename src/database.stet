@@ -1,5 +1,6 @@
 // The tables.
 import server/db
+import server/db_rules
 import server/idempotency_sql
 
 pub type Migrations {}
@@ -57,5 +58,15 @@ pub Migrations is db.Schema {
         create index proposal_by_author on proposal (author_id, status)
         """,
     ),
+    db.step(
+      "add_is_frozen",
+      "alter table font_character add column is_frozen boolean not null default false",
+    ),
+    db_rules.on_update(
+      "frozen_stays_frozen",
+      "font_character",
+      "new.is_frozen or not old.is_frozen",
+    ),
+    db_rules.on_delete("frozen_is_kept", "font_character", "not old.is_frozen"),
   ]
 }

@@ -1,32 +1,20 @@
 // Maintainers accept or reject proposals.
-import error
-import json { Json }
 import server/db { Tx }
 import server/http { Staff }
 import server/verbs { Verbs }
 import ./access
 import ./proposals { Proposal, Status }
-import ./stored
+import ./stored { Revision }
 
 pub fn add_routes(edit router: http.Router<Text>) {
   router.with(stored.route_options, group => group.change("POST /proposals/:id/accept", accept))
   router.change("POST /proposals/:id/reject", reject)
 }
 
-data Revision is Json { revision: Int }
-
-// The maintainer names the revision that they reviewed, since the same edits could do something
-// else to a later one.
 fn accept(maintainer: Staff<Text>, edit tx: Tx, id: Int, reviewed: Revision) -> Revision {
   proposal = close(edit tx, maintainer, id, :accepted)
   current = stored.load(edit tx, proposal.summary.font_id)
-  if current.revision != reviewed.revision {
-    fail error.conflict(
-      "The font is at revision {current.revision}, so review this again.",
-      code: "stale_review",
-    )
-  }
-
+  stored.check_revision(current.revision, reviewed.revision)
   Revision { revision: stored.change(edit tx, maintainer, current, proposal.edits.value) }
 }
 

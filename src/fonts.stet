@@ -1,4 +1,4 @@
-// The routes for fonts, and for reading their characters.
+// The routes for fonts, and for reading and freezing their characters.
 import error
 import json { Json }
 import sql { Row }
@@ -10,12 +10,14 @@ import ./access { FontRow }
 import ./core/designs { Design, Name }
 import ./core/findings { Collision }
 import ./core/shapes { Shape }
-import ./stored
+import ./refusals
+import ./stored { Revision }
 
 pub fn add_routes(edit router: http.Router<Text>) {
   router.change("POST /fonts", add_font)
   router.read("GET /fonts", list_fonts)
   router.query("GET /fonts/:font_id", show_font)
+  router.change("POST /fonts/:font_id/freeze", freeze)
   router.with(stored.route_options, group => {
     group.query("GET /fonts/:font_id/characters", list_characters)
     group.query("GET /fonts/:font_id/characters/:name", show_character)
@@ -43,12 +45,24 @@ fn show_font(_: SignedIn<Text>, edit tx: Tx, font_id: Int) -> FontRow {
   stored.find(edit tx, font_id)
 }
 
-data CharacterView is Json { name: Name, design: Design, shape: Shape, collisions: List<Collision> }
+data CharacterView is Json {
+  name: Name,
+  is_frozen: Bool,
+  design: Design,
+  shape: Shape,
+  collisions: List<Collision>,
+}
 
 fn view(current: stored.StoredFont, name: Name) -> CharacterView {
   design = error.found(current.font.designs.get(name))
   shape = current.font.shapes[name]
-  CharacterView { name, design, shape, collisions: findings.collisions(shape.outlines) }
+  CharacterView {
+    name,
+    is_frozen: current.frozen.has(name),
+    design,
+    shape,
+    collisions: findings.collisions(shape.outlines),
+  }
 }
 
 data Listed is Row { name: Name }
@@ -66,4 +80,20 @@ fn list_characters(
 
 fn show_character(_: SignedIn<Text>, edit tx: Tx, font_id: Int, name: Name) -> CharacterView {
   view(stored.load(edit tx, font_id), name)
+}
+
+data Freeze is Json { revision: Int, characters: List<Name> }
+
+// This can't be undone, so it's refused if the widths may have changed since they were looked at.
+fn freeze(maintainer: Staff<Text>, edit tx: Tx, font_id: Int, wanted: Freeze) -> Revision {
+  stored.check_revision(stored.find(edit tx, font_id).revision, wanted.revision)
+  found = Set.of(tx.execute_all<Name>("""
+    update {access.characters_to_change(maintainer)} set is_frozen = true
+    where font_id = {font_id} and name = any({wanted.characters}) returning name
+    """))
+  for name in wanted.characters {
+    if not found.has(name) { fail refusals.to_error(:unknown_character(name)) }
+  }
+
+  Revision { revision: stored.next_revision(edit tx, maintainer, font_id) }
 }

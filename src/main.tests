@@ -1,4 +1,5 @@
 // These tests run the real server beside an empty database, on a simulated network and clock.
+import error
 import json
 import keys { FakeKeys }
 import tasks
@@ -72,6 +73,13 @@ fn with_latin(scene: fn()) {
 fn character(name: Str) -> Reply { admin().get("/fonts/1/characters/{name}") }
 
 fn width_of(name: Str) -> Int { character(name).int_at("shape.width") }
+
+fn freeze_at(names: [Str], seen: Int, client: TestClient) -> Reply {
+  client.post(
+    "/fonts/1/freeze",
+    json.object().put("revision", seen).put("characters", names).finish(),
+  )
+}
 
 test "only maintainers hand out tokens, and a new token ends the last one" {
   with_server(() => {
@@ -165,7 +173,7 @@ test "of two proposals that make a cycle together, only one gets in, even in a r
     expect replies.map(reply => reply.status()).sorted() == [200, 409]
 
     loser = if replies[0].status() == 200 { 1 } else { 0 }
-    expect replies[loser].text_at("code") == "stale_review"
+    expect replies[loser].text_at("code") == "stale_revision"
     expect accept(ids[loser]).text_at("code") == "cycle"
   })
 }
@@ -202,5 +210,85 @@ test "characters are listed in pages, with their designs and shapes" {
     expect second.json_at("items.0") == character("Acircumflexacute").body
     expect second.text_at("items.0.design.width.from") == "Acircumflex"
     expect second.json_at("items.0.shape.part_offsets.1") == `{"x":245,"y":350}`
+  })
+}
+
+test "only a maintainer freezes, and it's all of the characters or none" {
+  with_latin(() => {
+    expect freeze_at(["A"], 1, add_contributor("ann")).status() == 403
+    expect freeze_at(["A", "B"], 1, admin()).json_at("characters") == `["B"]`
+    expect freeze_at(["A"], 0, admin()).text_at("code") == "stale_revision"
+    expect character("A").json_at("is_frozen") == "false"
+
+    expect freeze_at(["A"], 1, admin()).int_at("revision") == 2
+    expect character("A").json_at("is_frozen") == "true"
+    expect character("space").json_at("is_frozen") == "false"
+  })
+}
+
+test "a borrowed frozen width stops new proposals, and those made before the freeze" {
+  with_latin(() => {
+    wider = [set_width("A", :units(601))]
+    earlier = proposed(wider)
+    expect freeze_at(["Acircumflexacute"], 1, admin()).status() == 200
+    for reply in [propose(admin(), wider), accept(earlier)] {
+      expect reply.status() == 409 and reply.text_at("code") == "frozen_width"
+      expect reply.text_at("error") == "A frozen width would change from 600 to 601."
+      expect reply.json_at("characters") == `["Acircumflexacute"]`
+    }
+
+    expect width_of("Acircumflexacute") == 600
+  })
+}
+
+test "a frozen character is still frozen after it has been replaced" {
+  with_latin(() => {
+    expect freeze_at(["A"], 1, admin()).status() == 200
+    var design = latin.all()["A"]
+    design.outline = none
+    edits = [
+      Edit { character: "A", change: :remove },
+      Edit { character: "A", change: :add(design) },
+    ]
+    expect accept(proposed(edits)).status() == 200
+    expect propose(admin(), [set_width("A", :units(601))]).text_at("code") == "frozen_width"
+  })
+}
+
+test "when a freeze races a change of width, only one gets in" {
+  set_time_limit(5m)
+  with_latin(() => {
+    id = proposed([set_width("A", :units(601))])
+    freezer = each(0, 1)
+    statuses = tasks.map_index(2, i => {
+      reply = if i == freezer {
+        freeze_at(["Acircumflex"], 1, admin())
+      } else {
+        accept_at(id, 1, admin())
+      }
+
+      reply.status()
+    })
+
+    expect statuses.sorted() == [200, 409]
+
+    is_frozen = statuses[freezer] == 200
+    expect character("Acircumflex").json_at("is_frozen") == "{is_frozen}"
+    expect width_of("Acircumflex") == if is_frozen { 600 } else { 601 }
+  })
+}
+
+test "the database refuses to thaw or delete a frozen character" {
+  with_latin(() => {
+    expect freeze_at(["space"], 1, admin()).status() == 200
+    with db.Pool = db.new_pool(), db.Db = test_db.of_scene() {
+      expect db.transaction(
+        tx => tx.execute("update font_character set is_frozen = false")
+      ) fails error.Error { reason: "it broke the rule frozen_stays_frozen", .. }
+      expect db.transaction(tx => tx.execute("delete from font_character")) fails error.Error {
+        reason: "it broke the rule frozen_is_kept",
+        ..,
+      }
+    }
   })
 }

@@ -63,7 +63,9 @@ fn propose(author: SignedIn<Text>, edit tx: Tx, font_id: Int, new: NewProposal) 
   }
 
   current = stored.load(edit tx, font_id)
-  _ = editing.apply(current.font, [], new.edits) catch refusal { fail refusals.to_error(refusal) }
+  _ = editing.apply(current.font, current.frozen, new.edits) catch refusal {
+    fail refusals.to_error(refusal)
+  }
 
   edits = json.AsText<List<Edit>>(new.edits)
   Created(row.required(tx.execute_one<Added>("""

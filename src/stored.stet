@@ -1,9 +1,10 @@
 // Loads and saves fonts. Only designs are stored, and shapes are worked out on each load.
 import error
-import json
+import json { Json }
 import server/db { Tx }
 import server/http { Staff }
 import ./access { CharacterRow, FontRow }
+import ./core/designs { Name }
 import ./core/editing { Edit }
 import ./core/expansion { Font }
 import ./refusals
@@ -11,7 +12,7 @@ import ./refusals
 // For the routes that load a font, which may be as large as the limits allow.
 pub const route_options = http.Options { cpu: 20s, memory: 1 << 30 }
 
-pub data StoredFont { id: Int, revision: Int, font: Font }
+pub data StoredFont { id: Int, revision: Int, font: Font, frozen: List<Name> }
 
 pub fn find(edit tx: Tx, font_id: Int) -> FontRow {
   error.found(tx.find<FontRow>(access.fonts(), font_id))
@@ -24,12 +25,26 @@ pub fn load(edit tx: Tx, font_id: Int) -> StoredFont {
     fail error.other("the stored designs of font {font_id} don't make a font")
   }
 
-  StoredFont { id: font_id, revision, font }
+  frozen = rows.filter_map(row => if row.is_frozen { some(copy row.name) } else { none })
+  StoredFont { id: font_id, revision, font, frozen }
+}
+
+pub data Revision is Json { revision: Int }
+
+// A maintainer names the revision that they looked at, since the same request could do something
+// else to a later one.
+pub fn check_revision(current: Int, seen: Int) {
+  if current != seen {
+    fail error.conflict("The font is at revision {current}, so look again.", code: "stale_revision")
+  }
 }
 
 // This is the only way that designs change. It returns the font's new revision.
 pub fn change(edit tx: Tx, maintainer: Staff<Text>, current: StoredFont, edits: [Edit]) -> Int {
-  edited = editing.accept(current.font, [], edits) catch refusal { fail refusals.to_error(refusal) }
+  edited = editing.accept(current.font, current.frozen, edits) catch refusal {
+    fail refusals.to_error(refusal)
+  }
+
   save_designs(edit tx, maintainer, current, edited)
   next_revision(edit tx, maintainer, current.id)
 }
