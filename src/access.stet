@@ -95,6 +95,22 @@ pub fn characters_to_change(maintainer: Staff<Text>) -> sql.Writable<Characters,
   Characters.whole().for_staff(maintainer)
 }
 
+pub type Samples {}
+pub data SampleRow is Row { id: Int, font_id: Int, text: Text }
+
+Samples is tables.Unowned {
+  name = "sample"
+  Public = SampleRow
+}
+
+pub fn samples(font_id: Int) -> sql.Rows<SampleRow> {
+  Samples.readable().where("font_id = {font_id}")
+}
+
+pub fn samples_to_change(maintainer: Staff<Text>) -> sql.Writable<Samples, sql.Everyone> {
+  Samples.whole().for_staff(maintainer)
+}
+
 pub type Proposals {}
 
 Proposals is tables.OfMember {

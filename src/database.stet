@@ -68,5 +68,15 @@ pub Migrations is db.Schema {
       "new.is_frozen or not old.is_frozen",
     ),
     db_rules.on_delete("frozen_is_kept", "font_character", "not old.is_frozen"),
+    db.step(
+      "create_sample",
+      """
+        create table sample (
+          id bigserial primary key,
+          font_id bigint not null references font,
+          text text not null);
+        create index sample_by_font on sample (font_id, id)
+        """,
+    ),
   ]
 }

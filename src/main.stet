@@ -15,10 +15,12 @@ import ./decisions
 import ./fonts
 import ./proposals
 import ./refusals
+import ./samples
 
 fn add_routes(edit router: http.Router<Text>) {
   accounts.add_routes(edit router)
   fonts.add_routes(edit router)
+  samples.add_routes(edit router)
   proposals.add_routes(edit router)
   decisions.add_routes(edit router)
   router.health("/healthz", () => true)

@@ -1,0 +1,78 @@
+// Sample lines stand for the old documents. A review lists those whose lengths would change.
+import error
+import json { Json }
+import server/db { Page, Tx }
+import server/http { Created, SignedIn, Staff }
+import server/owned
+import server/row
+import server/verbs { Verbs }
+import ./access { SampleRow }
+import ./stored
+
+const max_per_font = 2_000
+
+pub fn add_routes(edit router: http.Router<Text>) {
+  router.with(stored.route_options, group => {
+    group.change("POST /fonts/:font_id/samples", add_sample)
+    group.query("GET /fonts/:font_id/samples", list_samples)
+  })
+
+  router.change("DELETE /fonts/:font_id/samples/:id", remove_sample)
+}
+
+type LineText = Text where 1 <= it.char_count() <= 500
+data NewSample is Json { text: LineText }
+data Added is Json { id: Int, length: Int }
+
+fn add_sample(
+  maintainer: Staff<Text>,
+  edit tx: Tx,
+  font_id: Int,
+  new: NewSample,
+) -> Created<Added> {
+  font = stored.load(edit tx, font_id).font
+  letters = new.text.char_list()
+  if letters.find_where(letter => font.width_of(letter) is none) is some(index) {
+    fail error.conflict("The font lacks character {index + 1} of the line.", code: "not_in_font")
+  }
+
+  count = row.required(tx.one<Int>("select count(*) from {access.samples(font_id)}"))
+  if count >= max_per_font {
+    fail error.conflict("The font already has {count} samples.", code: "too_many_samples")
+  }
+
+  id = row.required(tx.execute_one<Int>("""
+    insert into {access.samples_to_change(maintainer)} (font_id, text)
+    values ({font_id}, {new.text}) returning id
+    """))
+  _ = stored.next_revision(edit tx, maintainer, font_id)
+  Created(Added { id, length: font.length_of(letters) else panic("the font has every letter") })
+}
+
+// The length is none once a character of the line has been removed from the font.
+data Sample { id: Int, text: Text, length: Int? }
+Sample is Json { writes_null = true }
+
+fn list_samples(
+  _: SignedIn<Text>,
+  edit tx: Tx,
+  font_id: Int,
+  paging: owned.Wanted<100>,
+) -> Page<Sample> {
+  font = stored.load(edit tx, font_id).font
+  page = tx.page<SampleRow>(access.samples(font_id), "id", paging.page())
+  items = page.items.map(line => Sample {
+    id: line.id,
+    text: line.text,
+    length: font.length_of(line.text.char_list()),
+  })
+
+  Page { items, next: page.next }
+}
+
+fn remove_sample(maintainer: Staff<Text>, edit tx: Tx, font_id: Int, id: Int) {
+  tx.must_change(
+    "delete from {access.samples_to_change(maintainer)} where font_id = {font_id} and id = {id}"
+  )
+  _ = stored.next_revision(edit tx, maintainer, font_id)
+}
