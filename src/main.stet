@@ -15,6 +15,7 @@ import ./decisions
 import ./fonts
 import ./proposals
 import ./refusals
+import ./reviews
 import ./samples
 
 fn add_routes(edit router: http.Router<Text>) {
@@ -22,6 +23,7 @@ fn add_routes(edit router: http.Router<Text>) {
   fonts.add_routes(edit router)
   samples.add_routes(edit router)
   proposals.add_routes(edit router)
+  reviews.add_routes(edit router)
   decisions.add_routes(edit router)
   router.health("/healthz", () => true)
 }

@@ -10,6 +10,7 @@ import server/scenarios {
 import server/test_db
 import ./core/designs { Name, WidthSource }
 import ./core/editing { Edit }
+import ./core/geometry { Point, Units }
 import ./core/latin
 
 with scenarios
@@ -84,6 +85,12 @@ fn freeze_at(names: [Str], seen: Int, client: TestClient) -> Reply {
 fn add_sample(text: Str, client: TestClient) -> Reply {
   client.post("/fonts/1/samples", json.object().text("text", text).finish())
 }
+
+fn move_top(character: Name, x: Units, y: Units) -> Edit {
+  Edit { character, change: :set_anchors(Map.of_pairs([("top", Point { x, y })])) }
+}
+
+fn review(id: Int, query: Str = "") -> Reply { admin().get("/proposals/{id}/review{query}") }
 
 test "only maintainers hand out tokens, and a new token ends the last one" {
   with_server(() => {
@@ -235,7 +242,7 @@ test "a borrowed frozen width stops new proposals, and those made before the fre
     wider = [set_width("A", :units(601))]
     earlier = proposed(wider)
     expect freeze_at(["Acircumflexacute"], 1, admin()).status() == 200
-    for reply in [propose(admin(), wider), accept(earlier)] {
+    for reply in [propose(admin(), wider), review(earlier), accept(earlier)] {
       expect reply.status() == 409 and reply.text_at("code") == "frozen_width"
       expect reply.text_at("error") == "A frozen width would change from 600 to 601."
       expect reply.json_at("characters") == `["Acircumflexacute"]`
@@ -311,5 +318,53 @@ test "maintainers keep sample lines, whose lengths follow the font" {
     expect admin().delete("/fonts/{add_font("Italic")}/samples/1").status() == 404
     expect admin().delete("/fonts/1/samples/1").status() == 204 and revision() == 4
     expect ann.get("/fonts/1/samples").int_at("items.size") == 0
+  })
+}
+
+test "a review shows moved accents, collisions and longer lines, and accepting does just that" {
+  with_latin(() => {
+    for text in ["  ", "Ấ Â"] { expect add_sample(text, admin()).status() == 201 }
+    id = proposed([set_width("A", :units(610)), move_top("A", 305, 660)])
+    shown = review(id)
+    expect shown.json_at("changed") == `["A","Acircumflex","Acircumflexacute"]`
+    expect shown.json_at("with_moves") == `["Acircumflex","Acircumflexacute"]`
+    expect shown.json_at("with_new_collisions") == `["Acircumflex","Acircumflexacute"]`
+    expect shown.json_at("with_missing_anchors") == "[]"
+    expect shown.json_at("samples") == `[{"id":2,"text":"Ấ Â","before":1450,"after":1470}]`
+    expect shown.json_at("details.2.moves.1")
+      == `{"character":"acute","before":[{"x":245,"y":350}],"after":[{"x":250,"y":310}]}`
+    expect shown.json_at("details.2.new_collisions.0.overlap")
+      == `{"left":205,"bottom":690,"right":405,"top":700}`
+
+    expect character("Acircumflexacute").json_at("shape") == shown.json_at("details.2.before")
+    expect accept_at(id, shown.int_at("revision"), admin()).status() == 200
+    saved = character("Acircumflexacute")
+    expect saved.json_at("shape") == shown.json_at("details.2.after")
+    expect saved.json_at("collisions") == shown.json_at("details.2.new_collisions")
+  })
+}
+
+test "each page of a review names every character with a missing anchor" {
+  with_latin(() => {
+    id = proposed([Edit { character: "A", change: :remove_anchor("top") }])
+    first = review(id, "?limit=1")
+    second = review(id, "?limit=2&after={first.text_at("next")}")
+    for page in [first, second] {
+      expect page.json_at("with_missing_anchors") == `["Acircumflex","Acircumflexacute"]`
+    }
+
+    expect first.int_at("details.size") == 1 and second.int_at("details.size") == 2
+    expect second.json_at("details.0.missing_anchors")
+      == `[{"part":1,"character":"A","anchor":"top"}]`
+    expect second.json_at("next") == "null"
+  })
+}
+
+test "a review is out of date once a sample has been added" {
+  with_latin(() => {
+    id = proposed([set_width("A", :units(610))])
+    seen = review(id).int_at("revision")
+    expect add_sample("A", admin()).status() == 201
+    expect accept_at(id, seen, admin()).text_at("code") == "stale_revision"
   })
 }

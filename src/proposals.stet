@@ -10,7 +10,6 @@ import server/row
 import server/verbs { Verbs }
 import ./access
 import ./core/editing { Edit }
-import ./refusals
 import ./stored
 
 const max_open_per_author = 100
@@ -62,10 +61,7 @@ fn propose(author: SignedIn<Text>, edit tx: Tx, font_id: Int, new: NewProposal) 
     fail error.conflict("You already have {open} open proposals.", code: "too_many_proposals")
   }
 
-  current = stored.load(edit tx, font_id)
-  _ = editing.apply(current.font, current.frozen, new.edits) catch refusal {
-    fail refusals.to_error(refusal)
-  }
+  _ = stored.load(edit tx, font_id).preview(new.edits)
 
   edits = json.AsText<List<Edit>>(new.edits)
   Created(row.required(tx.execute_one<Added>("""

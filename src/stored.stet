@@ -29,6 +29,11 @@ pub fn load(edit tx: Tx, font_id: Int) -> StoredFont {
   StoredFont { id: font_id, revision, font, frozen }
 }
 
+// Returns the font as the edits would leave it, or fails with 409 if they're refused.
+pub fn StoredFont.preview(self, edits: [Edit]) -> Font {
+  editing.apply(@font, @frozen, edits) catch refusal { fail refusals.to_error(refusal) }
+}
+
 pub data Revision is Json { revision: Int }
 
 // A maintainer names the revision that they looked at, since the same request could do something

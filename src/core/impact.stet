@@ -30,16 +30,16 @@ pub CharacterChange is Json { writes_null = true }
 pub fn change_to(name: Name, before: Font, after: Font) -> CharacterChange {
   CharacterChange {
     name,
-    moves: moves(outlines_of(before, name), outlines_of(after, name)),
+    moves: moves(name, before, after),
     new_collisions: new_collisions(name, before, after),
-    missing_anchors: if after.designs.has(name) {
-      findings.missing_anchors(after, name)
-    } else {
-      []
-    },
+    missing_anchors: missing_anchors(name, after),
     before: before.shapes.get(name),
     after: after.shapes.get(name),
   }
+}
+
+pub fn missing_anchors(name: Name, after: Font) -> List<MissingAnchor> {
+  if after.designs.has(name) { findings.missing_anchors(after, name) } else { [] }
 }
 
 // A collision is new unless the same outlines already overlapped in just the same area.
@@ -53,16 +53,17 @@ fn outlines_of(font: Font, name: Name) -> [Outline] {
   shape.outlines
 }
 
-fn moves(before: [Outline], after: [Outline]) -> List<Move> {
+pub fn moves(name: Name, before: Font, after: Font) -> List<Move> {
+  (was, now) = (outlines_of(before, name), outlines_of(after, name))
   var drawn = Set<Name>()
-  for outline in before { drawn.add(outline.character) }
-  for outline in after { drawn.add(outline.character) }
+  for outline in was { drawn.add(outline.character) }
+  for outline in now { drawn.add(outline.character) }
 
   drawn
     .map(character => Move {
       character,
-      before: offsets_of(character, before),
-      after: offsets_of(character, after),
+      before: offsets_of(character, was),
+      after: offsets_of(character, now),
     })
     .filter(move => move.before != move.after)
 }
