@@ -17,10 +17,14 @@ pub fn add_routes(edit router: http.Router<Text>) {
   router.change("POST /fonts", add_font)
   router.read("GET /fonts", list_fonts)
   router.query("GET /fonts/:font_id", show_font)
-  router.change("POST /fonts/:font_id/freeze", freeze)
   router.with(stored.route_options, group => {
     group.query("GET /fonts/:font_id/characters", list_characters)
     group.query("GET /fonts/:font_id/characters/:name", show_character)
+  })
+
+  // This is enough to name every character of the largest font.
+  router.with(http.Options { max_body: 1 << 20 }, group => {
+    group.change("POST /fonts/:font_id/freeze", freeze)
   })
 }
 

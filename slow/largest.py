@@ -1,0 +1,125 @@
+#!/usr/bin/env python3
+"""Fills a font to every limit at once, and runs each of its routes in the built program.
+
+It takes over a minute. Set PROGRAM, PORT and URL, and DATABASE_URL to an empty database.
+"""
+import json
+import os
+import subprocess
+import time
+import urllib.error
+import urllib.request
+
+TOKEN = "a-token-for-the-largest-font"
+CHARACTERS, SAMPLES, LINE, BATCH = 10_000, 2_000, 500, 280
+WIDEST = 1_000_000_000
+slowest = {}
+
+
+def call(method, path, body=None, status=200):
+    data = json.dumps(body, separators=(",", ":")).encode() if body is not None else None
+    headers = {"authorization": f"Bearer {TOKEN}", "content-type": "application/json"}
+    request = urllib.request.Request(os.environ["URL"] + path, data, headers, method=method)
+    started = time.monotonic()
+    try:
+        reply = urllib.request.urlopen(request, timeout=120)
+    except urllib.error.HTTPError as refusal:
+        reply = refusal
+    text = reply.read()
+    route = " ".join([method] + [word for word in path.split("/") if word.isalpha()])
+    slowest[route] = max(slowest.get(route, 0), time.monotonic() - started)
+    assert reply.status == status, (method, path, reply.status, text[:300])
+    return json.loads(text) if text else None
+
+
+def wait_until_ready():
+    for _ in range(600):
+        try:
+            return call("GET", "/fonts")
+        except urllib.error.URLError:
+            time.sleep(0.1)
+    raise TimeoutError("the server didn't start")
+
+
+def name(number):
+    return f"{number:063}"
+
+
+def propose(edits, status=201):
+    edits = [{"character": name(number), "change": change} for number, change in edits]
+    return call("POST", "/fonts/1/proposals", {"title": "t" * 200, "edits": edits}, status)
+
+
+def accept(proposal):
+    revision = call("GET", "/fonts/1")["revision"]
+    return call("POST", f"/proposals/{proposal['id']}/accept", {"revision": revision})
+
+
+def design(number):
+    """0 to 15 have one outline, 16 to 31 have two, and the rest have 32, which all collide."""
+    made = {
+        "typed_as": chr(0x20000 + number),
+        "width": {"from": name(number - 1)} if number else {"units": WIDEST},
+        "anchors": {name(anchor): {"x": anchor, "y": anchor} for anchor in range(32)},
+    }
+    if number < 32:
+        made["outline"] = {"left": 0, "bottom": 0, "right": 900, "top": 900}
+        made["parts"] = [{"character": name(number - 16)}] if number >= 16 else []
+    else:
+        place = {"attach": {"anchor": name(0), "to_anchor": name(1)}}
+        made["parts"] = [{"character": name(part), "place": place} for part in range(16, 32)]
+    return made
+
+
+def add(numbers):
+    accept(propose([(number, {"add": design(number)}) for number in numbers]))
+
+
+def run():
+    call("POST", "/fonts", {"name": "Largest"}, 201)
+    add([0])
+    line = {"text": chr(0x20000) * LINE}
+    for _ in range(SAMPLES):
+        assert call("POST", "/fonts/1/samples", line, 201)["length"] == LINE * WIDEST
+
+    spare = [propose([(0, "remove")]) for _ in range(100)]
+    assert propose([(0, "remove")], 409)["code"] == "too_many_proposals"
+    for proposal in spare:
+        call("DELETE", f"/proposals/{proposal['id']}", status=204)
+
+    for first in range(1, CHARACTERS, BATCH):
+        add(range(first, min(first + BATCH, CHARACTERS)))
+
+    last = CHARACTERS - 1
+    assert call("POST", "/fonts/1/samples", line, 409)["code"] == "too_many_samples"
+    assert len(call("GET", "/fonts/1/samples")["items"]) == 100
+    assert len(call("GET", "/fonts/1/characters")["items"][-1]["collisions"]) == 32 * 31 // 2
+    cycle = propose([(0, {"set_width": {"from": name(last)}})], 409)["characters"]
+    assert name(0) in cycle and name(last) in cycle
+
+    proposal = propose([
+        (0, {"set_width": {"units": 1}}),
+        (31, {"set_anchors": {name(0): {"x": 5, "y": 5}}}),
+    ])
+    review = call("GET", f"/proposals/{proposal['id']}/review")
+    assert len(review["changed"]) == CHARACTERS
+    assert len(review["with_moves"]) == len(review["with_new_collisions"]) == CHARACTERS - 32
+    assert [sample["after"] for sample in review["samples"]] == [LINE] * SAMPLES
+
+    everything = [name(number) for number in range(CHARACTERS)]
+    call("POST", "/fonts/1/freeze", {**accept(proposal), "characters": everything})
+    assert propose([(0, {"set_width": {"units": 2}})], 409)["code"] == "frozen_width"
+    assert call("GET", f"/fonts/1/characters/{name(last)}")["shape"]["width"] == 1
+
+
+with open("server.log", "w") as log:
+    settings = {**os.environ, "ADMIN_TOKEN": TOKEN}
+    server = subprocess.Popen([os.environ["PROGRAM"]], env=settings, stderr=log)
+try:
+    wait_until_ready()
+    run()
+finally:
+    server.terminate()
+    server.wait()
+    for route, seconds in slowest.items():
+        print(f"{seconds:6.2f} s  {route}")
