@@ -3,6 +3,7 @@
 import graph
 import ./designs { Design, Name }
 import ./geometry { Width }
+import ./rules
 import ./shapes { Shape, Shapes }
 
 pub const max_characters = 10_000
@@ -20,12 +21,23 @@ pub type Flaw =
   | too_many_characters
 
 pub type Font { pub readonly designs: Designs, pub readonly shapes: Shapes, typed: Map<Char, Name> }
+  claim every name, _ in @designs { @shapes.has(name) }
+  claim rules.all_follow(@shapes, @designs)
 
 pub fn expand(take all: Designs) -> Font {
+  claim if succeeds { identical(result.designs, old all) }
+
   if all.size > max_characters { fail Flaw.too_many_characters }
 
   var known = Shapes()
-  for name in sources_first(all) { known[name] = build_shape(name, all[name], known) }
+  for name in sources_first(all) {
+    invariant rules.all_follow(known, all)
+
+    if known.has(name) { panic("the order has each character once") }
+    known[name] = build_shape(name, all[name], known)
+  }
+
+  if not all.all((name, _) => known.has(name)) { panic("the order has every character") }
   typed = index_by_typing(all)
   Font { designs: all, shapes: known, typed }
 }

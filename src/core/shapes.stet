@@ -2,6 +2,7 @@
 import json { Json }
 import ./designs { Attachment, Design, Name, Part }
 import ./geometry { Bounds, Point, Width }
+import ./rules
 
 // Without a limit, a few characters that each use the last one twice would fill any memory.
 pub const max_outlines = 32
@@ -33,6 +34,8 @@ pub type Shapes = Map<Name, Shape>
 
 // Works out a character's shape. `known` has to have the shapes of all its sources.
 pub fn build(name: Name, design: Design, known: Shapes) -> Shape {
+  claim if succeeds { rules.follows(result, design, known) }
+
   part_offsets = place_parts(design, known)
   outlines = gather_outlines(name, design, part_offsets, known)
   anchors = gather_anchors(design, part_offsets, known)
@@ -55,14 +58,24 @@ pub fn build(name: Name, design: Design, known: Shapes) -> Shape {
 }
 
 fn depth_of(design: Design, known: Shapes) -> Size {
+  claim rules.is_above_sources(result, design, known)
+
   var depth: Size = 0
   for source in design.sources() { depth = max(depth, known[source].depth + 1) }
   depth
 }
 
 fn place_parts(design: Design, known: Shapes) -> List<Point?> {
+  claim if succeeds { rules.are_in_place(result, design, known) }
+
   var offsets = List<Point?>()
-  for part in design.parts { offsets.push(place_part(design, part, offsets, known)) }
+  for index, part in design.parts {
+    invariant offsets.size == index
+    invariant every done in 0..index { rules.is_in_place(done, offsets, design, known) }
+
+    offsets.push(place_part(design, part, offsets, known))
+  }
+
   offsets
 }
 

@@ -1,0 +1,99 @@
+// What it means for a shape to be right. Only proofs use these, and they call none of the code
+// that they judge.
+import ./designs { Attachment, Design, Name }
+import ./expansion { Font }
+import ./geometry { Point }
+import ./shapes { Shape, Shapes }
+
+pub spec fn all_follow(known: Shapes, all: Map<Name, Design>) -> Bool {
+  every name, shape in known {
+    all.get(name) is some(design) and follows(shape, design, known)
+  }
+}
+
+pub spec fn follows(shape: Shape, design: Design, known: Shapes) -> Bool {
+  is_above_sources(shape.depth, design, known)
+    and is_its_width(shape.width, design, known)
+    and are_in_place(shape.part_offsets, design, known)
+}
+
+// Depth falls at each step from a character to a source, so no steps lead back to where they began.
+pub spec fn is_above_sources(depth: Int, design: Design, known: Shapes) -> Bool {
+  (every part in design.parts { is_below(part.character, depth, known) })
+    and not (design.width is :from(lender) and not is_below(lender, depth, known))
+}
+
+spec fn is_below(name: Name, depth: Int, known: Shapes) -> Bool {
+  known.get(name) is some(shape) and shape.depth < depth
+}
+
+spec fn is_its_width(width: Int, design: Design, known: Shapes) -> Bool {
+  match design.width {
+    :units(units) => width == units
+    :from(lender) => known.get(lender) is some(shape) and width == shape.width
+  }
+}
+
+pub spec fn are_in_place(offsets: [Point?], design: Design, known: Shapes) -> Bool {
+  offsets.size == design.parts.size
+    and every index in 0..offsets.size { is_in_place(index, offsets, design, known) }
+}
+
+// An attached part has a position exactly when both anchors are there, and they then coincide.
+pub spec fn is_in_place(index: Int, offsets: [Point?], design: Design, known: Shapes) -> Bool {
+  part = design.parts.get(index) else return false
+  offset = offsets.get(index) else return false
+  match part.place {
+    :at(point) => offset == point
+    :attach(attachment) => {
+      anchor = anchor_of(part.character, attachment.anchor, known) else return offset is none
+      (x, y) = target_of(attachment, offsets, design, known) else return offset is none
+      offset is some(by) and anchor.x + by.x == x and anchor.y + by.y == y
+    }
+  }
+}
+
+spec fn target_of(
+  attachment: Attachment,
+  offsets: [Point?],
+  design: Design,
+  known: Shapes,
+) -> (Int, Int)? {
+  if attachment.to_part is some(base) {
+    anchor = try anchor_of((try design.parts.get(base)).character, attachment.to_anchor, known)
+    offset = try (try offsets.get(base))
+    return (anchor.x + offset.x, anchor.y + offset.y)
+  }
+
+  own = try design.anchors.get(attachment.to_anchor)
+  (own.x, own.y)
+}
+
+spec fn anchor_of(character: Name, anchor: Name, known: Shapes) -> Point? {
+  (try known.get(character)).anchors.get(anchor)
+}
+
+pub spec fn is_built_from(font: Font, name: Name, source: Name) -> Bool {
+  design = font.designs.get(name) else return false
+  design.width == :from(source) or design.parts.any(part => part.character == source)
+}
+
+// A chain of characters, each built from the next, never comes back to its first.
+pub proof fn none_is_built_from_itself(font: Font, chain: [Name]) {
+  require chain.size >= 2
+  require every step in 1..chain.size { is_built_from(font, chain[step - 1], chain[step]) }
+
+  claim chain[chain.size - 1] != chain[0]
+
+  depth_falls(font, chain, chain.size - 1)
+}
+
+proof fn depth_falls(font: Font, chain: [Name], end: Int) {
+  require 1 <= end < chain.size
+  require every step in 1..chain.size { is_built_from(font, chain[step - 1], chain[step]) }
+
+  claim font.shapes.get(chain[0]) is some(first) and is_below(chain[end], first.depth, font.shapes)
+
+  if end > 1 { depth_falls(font, chain, end - 1) }
+  prove is_built_from(font, chain[end - 1], chain[end])
+}
