@@ -7,6 +7,7 @@ import ./access { CharacterRow, FontRow }
 import ./core/designs { Name }
 import ./core/editing { Edit }
 import ./core/expansion { Font }
+import ./core/rules
 import ./refusals
 
 // For the routes that load a font, which may be as large as the limits allow.
@@ -55,6 +56,9 @@ pub fn change(edit tx: Tx, maintainer: Staff<Text>, current: StoredFont, edits: 
 }
 
 fn save_designs(edit tx: Tx, maintainer: Staff<Text>, current: StoredFont, edited: Font) {
+  proved require rules.keeps_frozen(current.frozen, current.font, edited)
+  proved require rules.are_all_whole(edited)
+
   characters = access.characters_to_change(maintainer)
   removed = current.font.designs.keys().filter(name => not edited.designs.has(name))
   tx.execute("delete from {characters} where font_id = {current.id} and name = any({removed})")

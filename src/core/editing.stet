@@ -5,6 +5,7 @@ import ./designs { Design, Name, Parts, WidthSource }
 import ./expansion { Designs, Flaw, Font }
 import ./findings { MissingAnchor }
 import ./geometry { Bounds, Point, Width }
+import ./rules
 
 pub type Change =
   | add(Design)
@@ -30,6 +31,8 @@ pub type Refusal =
 
 // Returns the font as the edits would leave it. `frozen` names characters of `font`.
 pub fn apply(font: Font, frozen: [Name], edits: [Edit]) -> Font {
+  claim if succeeds { rules.keeps_frozen(frozen, font, result) }
+
   var all = copy font.designs
   for next in edits { change_design(edit all, next.character, next.change) }
 
@@ -40,6 +43,10 @@ pub fn apply(font: Font, frozen: [Name], edits: [Edit]) -> Font {
 
 // Like `apply`, for edits that are to be kept. A missing anchor can be reviewed, but not kept.
 pub fn accept(font: Font, frozen: [Name], edits: [Edit]) -> Font {
+  claim if succeeds {
+    rules.keeps_frozen(frozen, font, result) and rules.are_all_whole(result)
+  }
+
   edited = apply(font, frozen, edits)
   for name, _ in edited.designs {
     if findings.missing_anchors(edited, name).first() is some(missing) {
@@ -52,6 +59,9 @@ pub fn accept(font: Font, frozen: [Name], edits: [Edit]) -> Font {
 
 // This compares the widths as they're worked out, so it doesn't matter where they come from.
 fn check_frozen(name: Name, before: Font, after: Font) {
+  claim succeeds
+    == (rules.keeps_width(name, before, after) and rules.keeps_typing(name, before, after))
+
   was = before.shapes[name].width
   now = after.shapes.get(name)?.width else fail Refusal.frozen_removed(name)
   if now != was { fail Refusal.frozen_width(name, was, now) }

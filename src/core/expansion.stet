@@ -23,6 +23,14 @@ pub type Flaw =
 pub type Font { pub readonly designs: Designs, pub readonly shapes: Shapes, typed: Map<Char, Name> }
   claim every name, _ in @designs { @shapes.has(name) }
   claim rules.all_follow(@shapes, @designs)
+  claim is_index_of(@typed, @designs)
+
+spec fn is_index_of(typed: Map<Char, Name>, all: Designs) -> Bool {
+  (every letter, name in typed { all.get(name)?.typed_as == letter })
+    and every name, design in all {
+      if design.typed_as is some(letter) { typed.get(letter) == name }
+    }
+}
 
 pub fn expand(take all: Designs) -> Font {
   claim if succeeds { identical(result.designs, old all) }
@@ -43,16 +51,31 @@ pub fn expand(take all: Designs) -> Font {
 }
 
 // Returns the width of the character that's typed this way, if there is one.
-pub fn Font.width_of(self, letter: Char) -> Width? { @shapes[try @typed.get(letter)].width }
+pub fn Font.width_of(self, letter: Char) -> Width? {
+  claim every name, design in @designs {
+    if design.typed_as == letter { result == @shapes[name].width }
+  }
+
+  claim if result is not none {
+    any _, design in @designs { design.typed_as == letter }
+  }
+
+  @shapes[try @typed.get(letter)].width
+}
 
 // Returns a line's length in font units, or none if the font lacks one of its characters.
 pub fn Font.length_of(self, line: [Char]) -> Int? {
+  claim (result is none) == line.any(letter => @width_of(letter) is none)
+  claim if result is some(total) { total == line.sum(letter => @width_of(letter) else 0) }
+
   var length = 0
   for letter in line { length += try @width_of(letter) }
   length
 }
 
 fn index_by_typing(all: Designs) -> Map<Char, Name> {
+  claim if succeeds { is_index_of(result, all) }
+
   var typed = Map<Char, Name>()
   for name, design in all {
     letter = design.typed_as else continue

@@ -3,6 +3,7 @@ import json { Json }
 import ./designs { Name }
 import ./expansion { Font }
 import ./geometry { Bounds }
+import ./rules
 import ./shapes { Outline }
 
 pub data Collision is Json { first: Name, second: Name, overlap: Bounds }
@@ -25,9 +26,16 @@ pub fn collisions(outlines: [Outline]) -> List<Collision> {
 pub data MissingAnchor is Json { part: Size, character: Name, anchor: Name }
 
 pub fn missing_anchors(font: Font, name: Name) -> List<MissingAnchor> {
+  claim result.is_empty() == rules.is_whole(name, font)
+
   design = font.designs[name]
+  spec offsets = font.shapes[name].part_offsets
   var found = List<MissingAnchor>()
   for index, part in design.parts {
+    invariant found.is_empty() == every done in 0..index { offsets[done] is not none }
+
+    prove rules.is_in_place(index, offsets, design, font.shapes)
+
     :attach(attachment) = part.place else continue
     if not font.shapes[part.character].anchors.has(attachment.anchor) {
       found.push(MissingAnchor {

@@ -97,3 +97,47 @@ proof fn depth_falls(font: Font, chain: [Name], end: Int) {
   if end > 1 { depth_falls(font, chain, end - 1) }
   prove is_built_from(font, chain[end - 1], chain[end])
 }
+
+pub spec fn keeps_width(name: Name, before: Font, after: Font) -> Bool {
+  before.shapes.get(name) is some(was)
+    and after.shapes.get(name) is some(now)
+    and now.width == was.width
+}
+
+pub spec fn keeps_typing(name: Name, before: Font, after: Font) -> Bool {
+  letter = before.designs.get(name)?.typed_as else return true
+  after.designs.get(name)?.typed_as == letter
+}
+
+pub spec fn keeps_frozen(frozen: [Name], before: Font, after: Font) -> Bool {
+  every name in frozen {
+    keeps_width(name, before, after) and keeps_typing(name, before, after)
+  }
+}
+
+pub spec fn is_whole(name: Name, font: Font) -> Bool {
+  font.shapes.get(name) is some(shape) and every offset in shape.part_offsets { offset is not none }
+}
+
+pub spec fn are_all_whole(font: Font) -> Bool {
+  every name, _ in font.designs { is_whole(name, font) }
+}
+
+pub spec fn is_typed_as(font: Font, name: Name, letter: Char) -> Bool {
+  font.designs.get(name)?.typed_as == letter
+}
+
+// This is the promise to old documents: a line of frozen characters keeps its length.
+pub proof fn frozen_lines_keep_their_length(
+  frozen: [Name],
+  before: Font,
+  after: Font,
+  line: [Char],
+) {
+  require keeps_frozen(frozen, before, after)
+  require every letter in line {
+    any name in frozen { is_typed_as(before, name, letter) }
+  }
+
+  claim before.length_of(line) is some(length) and after.length_of(line) == length
+}
