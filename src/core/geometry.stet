@@ -47,8 +47,21 @@ pub fn Bounds.union(self, other: Bounds) -> Bounds {
   }
 }
 
+// Whether the box has the unit square whose lower left corner is (x, y).
+spec fn covers(box: Bounds, x: Int, y: Int) -> Bool {
+  box.left <= x < box.right and box.bottom <= y < box.top
+}
+
 // Returns the area that two boxes share. Boxes that only touch share none.
 pub fn Bounds.overlap(self, other: Bounds) -> Bounds? {
+  claim every x: Int {
+    every y: Int {
+      (result is some(both) and covers(both, x, y)) == (covers(self, x, y) and covers(other, x, y))
+    }
+  }
+
+  claim if result is some(both) { covers(both, both.left, both.bottom) }
+
   (left, right) = (max(@left, other.left), min(@right, other.right))
   (bottom, top) = (max(@bottom, other.bottom), min(@top, other.top))
   if left < right and bottom < top { Bounds { left, bottom, right, top } } else { none }

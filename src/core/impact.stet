@@ -8,6 +8,10 @@ import ./shapes { Outline, Shape }
 
 // Returns the characters that are added, removed or given another shape, in order of name.
 pub fn changed_characters(before: Font, after: Font) -> List<Name> {
+  claim every name: Name {
+    result.has(name) == (before.shapes.get(name) != after.shapes.get(name))
+  }
+
   removed = before.shapes.keys().filter(name => not after.shapes.has(name))
   reshaped = after.shapes.keys().filter(name => before.shapes.get(name) != after.shapes.get(name))
   (removed + reshaped).sorted()
@@ -79,15 +83,22 @@ pub data LineChange { id: Int, text: Text, before: Int?, after: Int? }
 pub LineChange is Json { writes_null = true }
 
 pub fn changed_lines(lines: [Line], before: Font, after: Font) -> List<LineChange> {
+  claim every line in lines {
+    if length(line, before) != length(line, after) { result.any(listed => listed.id == line.id) }
+  }
+
+  claim every listed in result { listed.before != listed.after }
+
   lines.map(line => measure(line, before, after)).filter(line => line.before != line.after)
 }
 
 fn measure(line: Line, before: Font, after: Font) -> LineChange {
-  letters = line.text.char_list()
   LineChange {
     id: line.id,
     text: line.text,
-    before: before.length_of(letters),
-    after: after.length_of(letters),
+    before: length(line, before),
+    after: length(line, after),
   }
 }
+
+fn length(line: Line, font: Font) -> Int? { font.length_of(line.text.char_list()) }

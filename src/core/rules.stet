@@ -2,8 +2,8 @@
 // that they judge.
 import ./designs { Attachment, Design, Name }
 import ./expansion { Font }
-import ./geometry { Point }
-import ./shapes { Shape, Shapes }
+import ./geometry { Bounds, Point }
+import ./shapes { Outline, Shape, Shapes }
 
 pub spec fn all_follow(known: Shapes, all: Map<Name, Design>) -> Bool {
   every name, shape in known {
@@ -15,6 +15,17 @@ pub spec fn follows(shape: Shape, design: Design, known: Shapes) -> Bool {
   is_above_sources(shape.depth, design, known)
     and is_its_width(shape.width, design, known)
     and are_in_place(shape.part_offsets, design, known)
+    and is_tight_around(shape.box, shape.outlines)
+}
+
+pub spec fn is_tight_around(box: Bounds?, outlines: [Outline]) -> Bool {
+  Bounds { left, bottom, right, top } = box else return outlines.is_empty()
+  outlines.all(ink => left <= ink.box.left and ink.box.right <= right)
+    and outlines.all(ink => bottom <= ink.box.bottom and ink.box.top <= top)
+    and outlines.any(ink => ink.box.left == left)
+    and outlines.any(ink => ink.box.bottom == bottom)
+    and outlines.any(ink => ink.box.right == right)
+    and outlines.any(ink => ink.box.top == top)
 }
 
 // Depth falls at each step from a character to a source, so no steps lead back to where they began.

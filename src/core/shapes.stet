@@ -132,6 +132,8 @@ fn gather_anchors(design: Design, offsets: [Point?], known: Shapes) -> Map<Name,
 }
 
 fn box_around(outlines: [Outline]) -> Bounds? {
+  claim rules.is_tight_around(result, outlines)
+
   var box = (try outlines.first()).box
   for outline in outlines { box = box.union(outline.box) }
   box
