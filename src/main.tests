@@ -3,12 +3,13 @@ import error
 import json
 import keys { FakeKeys }
 import tasks
+import server/access_test { Customer }
 import server/db { Schema }
 import server/scenarios {
   Reply, TestClient, anonymous, as_user, becomes_true, day, kill, start, wait,
 }
 import server/test_db
-import ./core/designs { Name, WidthSource }
+import ./core/designs { Design, Name, WidthSource }
 import ./core/editing { Edit }
 import ./core/geometry { Point, Units }
 import ./core/latin
@@ -123,6 +124,7 @@ test "a proposal is seen by its author and by maintainers, and only its author w
 
     expect bo.get("/fonts/1/proposals").int_at("items.size") == 0
     expect bo.get("/proposals/{id}").status() == 404
+    expect bo.get("/proposals/{id}/review").status() == 404
     expect bo.delete("/proposals/{id}").status() == 404
     expect ann.delete("/proposals/{id}").status() == 204
     expect ann.get("/proposals/{id}").status() == 404
@@ -367,4 +369,75 @@ test "a review is out of date once a sample has been added" {
     expect add_sample("A", admin()).status() == 201
     expect accept_at(id, seen, admin()).text_at("code") == "stale_revision"
   })
+}
+
+test "malformed edits get 400" {
+  with_latin(() => {
+    for change in [
+      `{"set_width":{"units":600.5}}`,
+      `{"set_width":{"units":1000000001}}`,
+      `{"set_width":{"from":"a/b"}}`,
+      `{"set_anchors":{"top":{"x":-1000000001,"y":0}}}`,
+      `{"set_anchors":{"":{"x":0,"y":0}}}`,
+      `{"set_parts":[{"character":"A","place":{"attach":{"anchor":"a","to_part":0,"to_anchor":"a"}}}]}`,
+      `{"add":{"typed_as":"ab","width":{"units":1}}}`,
+      `{"add":{"typed_as":"\u0000","width":{"units":1}}}`,
+      `{"add":{"width":{"units":1},"is_frozen":true}}`,
+    ] {
+      body = `{"title":"Bad","edits":[{"character":"new","change":` + change + `}]}`
+      expect admin().post("/fonts/1/proposals", body).status() == 400
+    }
+
+    expect propose(admin(), []).status() == 400
+  })
+}
+
+fn with_samples(scene: fn()) {
+  with_latin(() => {
+    for text in ["A", "AA"] { expect add_sample(text, admin()).status() == 201 }
+    scene()
+  })
+}
+
+fn set_up_contributor(name: Str) -> Customer {
+  contributor = add_contributor(name)
+
+  // The names make each contributor's reviews differ, which is how a leak is recognized.
+  design = Design { width: :units(500) }
+  edits = [1, 2].map(n => Edit { character: "{name}{n}", change: :add(design) })
+  for _ in 0..2 {
+    expect propose(contributor, edits, title: name).status() == 201
+  }
+
+  _ = contributor.get("/fonts/1/characters/A")
+  for list in ["/fonts/1/proposals", "/fonts/1/samples", "/fonts/1/characters"] {
+    _ = contributor.get("{list}?after={contributor.get("{list}?limit=1").text_at("next")}")
+  }
+
+  Customer {
+    people: [contributor],
+    staff: [admin()],
+    staff_only: [
+      "/accounts/*",
+      "POST /fonts",
+      "/fonts/:font_id/freeze",
+      "POST DELETE /fonts/:font_id/samples/*",
+      "/proposals/:id/accept",
+      "/proposals/:id/reject",
+    ],
+  }
+}
+
+// This finds each route by itself. It fails if a contributor can reach another's proposal, or use
+// a route that's for maintainers.
+test "each route keeps contributors apart" {
+  set_time_limit(10m)
+  access_test.run(with_samples, set_up_contributor, [
+    :shared("GET /fonts"),
+    :shared("GET /fonts/:font_id"),
+    :shared("GET /fonts/:font_id/characters/*"),
+    :shared("GET /fonts/:font_id/samples"),
+    :shared_input("/fonts/:font_id/proposals", "font_id"),
+    :shared_input("POST /fonts/:font_id/proposals", "typed_as"),  // A digit here is no id.
+  ])
 }

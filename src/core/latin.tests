@@ -7,5 +7,3 @@ const designs_json: Str = embed "latin.json"
 
 // Each character comes after those that it's built from.
 pub fn all() -> Map<Name, Design> { json.decode<Map<Name, Design>>(designs_json) }
-
-pub fn design(text: Str) -> Design { json.decode<Design>(text) }
