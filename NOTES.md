@@ -17,3 +17,22 @@
 5. A review misses nothing: no changed character, new collision, missing anchor or sample line
    whose length would change.
 6. Only a maintainer changes a font, and an accepted change does just what its review showed, once.
+
+## Other rules
+- A character inherits its parts' anchors, apart from the one that each is attached by. Its own
+  anchor wins over a part's, and a later part's over an earlier one's, so accents stack.
+- A part that can't be attached adds no outline or anchor, and nor does what's attached to it.
+- Two outlines in one character collide if their boxes share some area. Touching isn't colliding,
+  and neighbors in a line aren't compared.
+- A collision is new unless the same outlines already overlapped in just the same area.
+- A line is measured a code point at a time, with no kerning, ligatures or normalization.
+- A new sample may only use characters that the font has. If one is later removed, the line's length
+  is null, and the review of that removal lists the line.
+- Freezing doesn't fix a character's outline, anchors or parts. Its lenders may change too, if its
+  own width comes out the same.
+- A proposal's edits apply in order, and are judged by the font that they leave. One that has come
+  to be refused stays open until it's rejected or withdrawn.
+- Accepting, freezing, and adding or removing a sample each raise the font's revision.
+- A maintainer may accept their own proposal.
+- A width isn't negative. A name is 1 to 63 ASCII letters, digits, dots, dashes or underscores, and
+  not all dots. Case matters.

@@ -1,3 +1,96 @@
 # Letters Built From Letters
 
 An HTTP service on Postgres for maintaining fonts whose characters are built from other characters.
+Contributors propose edits, and the service works out every dependent character again. Maintainers
+see the moved accents, collisions, missing anchors and changed sample lines, and then decide.
+
+## Running it
+Build it with `stet build`. With `DATABASE_URL` naming an empty database on Postgres 14 or later:
+
+    export ADMIN_TOKEN=$(openssl rand -hex 16)    # signs in the first maintainer
+    tmp/main &                                    # HOST and PORT default to 127.0.0.1 and 8080
+
+Once it's listening, load a small font, and see what a wider A with a lower anchor would do:
+
+    api() { route=$1; shift; curl -s "127.0.0.1:8080$route" -H "Authorization: Bearer $ADMIN_TOKEN" "$@"; }
+    api /fonts --json '{"name": "Roman"}'
+    api /fonts/1/proposals --json '{"title": "First letters", "edits": [
+      {"character": "A", "change": {"add": {"typed_as": "A", "width": {"units": 600},
+        "outline": {"left": 10, "bottom": 0, "right": 590, "top": 700},
+        "anchors": {"top": {"x": 300, "y": 700}}}}},
+      {"character": "acute", "change": {"add": {"width": {"units": 0},
+        "outline": {"left": 20, "bottom": 530, "right": 160, "top": 680},
+        "anchors": {"_top": {"x": 55, "y": 500}}}}},
+      {"character": "Aacute", "change": {"add": {"typed_as": "Á", "width": {"from": "A"}, "parts": [
+        {"character": "A"},
+        {"character": "acute", "place": {"attach": {"anchor": "_top", "to_part": 0, "to_anchor": "top"}}}]}}}]}'
+    api /proposals/1/accept --json '{"revision": 0}'
+    api /fonts/1/samples --json '{"text": "ÁA"}'
+    api /fonts/1/proposals --json '{"title": "Wider A", "edits": [
+      {"character": "A", "change": {"set_width": {"units": 610}}},
+      {"character": "A", "change": {"set_anchors": {"top": {"x": 305, "y": 660}}}}]}'
+    api /proposals/2/review     # the acute moves into the A, and "ÁA" grows from 1200 to 1220
+    api /fonts/1/freeze --json '{"revision": 2, "characters": ["Aacute"]}'
+    api /proposals/2/accept --json '{"revision": 3}'    # 409 frozen_width
+
+## Routes
+Every route but `/healthz` needs a bearer token. Lists and reviews take `limit` (up to 100) and
+`after`, which is the last page's `next`.
+
+| Route | Who | What it does |
+|-|-|-|
+| `POST /accounts` | maintainer | Adds `{name, role}`, a `contributor` or a `maintainer` |
+| `POST /accounts/:id/token` | maintainer | Issues a token, and ends the last one |
+| `POST /fonts` | maintainer | Adds an empty font, `{name}` |
+| `GET /fonts`, `/fonts/:id` | anyone | Shows names and revisions |
+| `GET /fonts/:id/characters`, `…/:name` | anyone | Shows designs, their worked-out shapes, and collisions |
+| `POST /fonts/:id/freeze` | maintainer | Freezes `{revision, characters}`, for good |
+| `GET /fonts/:id/samples` | anyone | Shows sample lines and their lengths |
+| `POST /fonts/:id/samples`, `DELETE …/:id` | maintainer | Adds `{text}`, or removes a line |
+| `POST /fonts/:id/proposals` | anyone | Proposes `{title, edits}` |
+| `GET /fonts/:id/proposals?status=`, `/proposals/:id` | author, maintainer | Shows `open`, `accepted` and `rejected` proposals |
+| `DELETE /proposals/:id` | author | Withdraws an open proposal |
+| `GET /proposals/:id/review` | author, maintainer | Shows what it would do to the font as it is now |
+| `POST /proposals/:id/accept` | maintainer | Applies it, if the font is still at the review's `{revision}` |
+| `POST /proposals/:id/reject` | maintainer | Closes it |
+
+**An edit's `change`** is `"remove"`, or an object with one of `add` (a design), `set_width`,
+`set_outline` (a box or null), `set_anchors`, `remove_anchor` (a name) or `set_parts`.
+
+**A part's `place`** is `{"at": {x, y}}`, which defaults to the origin, or `attach`. That puts its
+`anchor` on `to_anchor` of the earlier part `to_part`, or with no `to_part`, on the character's own.
+
+**A review** names the characters that are `changed`, and those `with_moves`, `with_new_collisions`
+and `with_missing_anchors`. `samples` has each line whose length would change. `details`, the only
+part that's paged, has each changed character's findings, and its shape before and after.
+
+**A refused change** gets 409, with a `code` and the `characters` at fault, when it's proposed,
+reviewed or accepted: `cycle`, `frozen_width`, `frozen_removed`, `frozen_retyped`, `already_exists`,
+`unknown_character`, `unknown_anchor`, `unknown_source`, `typed_alike`, `out_of_range` or
+`too_large`. Only accepting gives `missing_anchor`.
+
+**Limits.** A font has up to 10,000 characters, and 2,000 samples of 500 characters. A character has
+16 parts, and 32 outlines and 32 anchors once expanded. Positions are within a billion units. An
+author has 100 open proposals of 2 MiB. A request works out the whole font, so with every limit
+reached at once a review takes about 3 s and 500 MB, and holds up other requests on its core.
+
+## What's proved, and what isn't
+Proved, for every font that the service works out (src/core/rules.stet has the definitions):
+- An attached part's anchor lands exactly on its target. It's left unplaced just when that anchor or
+  its target is missing. The character then has a missing anchor listed, and can't be saved.
+- No character is built from itself, through any chain of parts and borrowed widths.
+- A width is the character's own or exactly its lender's. A box is the smallest around its outlines.
+- The font that's passed to be saved keeps each frozen character, its width and how it's typed. So a
+  line of frozen characters keeps its length.
+- A line's length is the sum of its widths. Comparing two fonts finds every line whose length
+  differs, and exactly the characters whose shapes differ.
+
+Checked on every call: that characters are worked out once each, after their sources. The database
+refuses to thaw or delete a frozen character.
+
+Only tested:
+- Against a plain model, on random fonts: inherited anchors, the positions of nested outlines, the
+  lists of moves and collisions, and that a sound font isn't refused.
+- By examples: that an edit does what it says, loading and saving (including which characters are
+  frozen), the replies, access, races, crashes and retries.
+- In the built program: test/two_servers.py races two copies, and slow/largest.py fills every limit.
