@@ -9,9 +9,9 @@ import server/scenarios {
   Reply, TestClient, anonymous, as_user, becomes_true, day, kill, start, wait,
 }
 import server/test_db
-import ./core/designs { Design, Name, WidthSource }
-import ./core/editing { Edit }
-import ./core/geometry { Point, Units }
+import ./core/designs { Attachment, Design, Name, Part, WidthSource }
+import ./core/editing { Change, Edit }
+import ./core/geometry { Bounds, Point, Units }
 import ./core/latin
 
 with scenarios
@@ -392,6 +392,34 @@ test "malformed edits get 400" {
   })
 }
 
+fn every_kind_of_edit(character: Name) -> List<Edit> {
+  outline = Bounds { left: 0, bottom: 0, right: 9, top: 9 }
+  design = Design { width: :units(500), outline }
+  on_top = Attachment { anchor: "_top", to_part: 0, to_anchor: "top" }
+  changes: List<Change> = [
+    :add(design),
+    :remove,
+    :add(design),
+    :set_width(:from("space")),
+    :set_outline(none),
+    :set_anchors(Map.of_pairs([("top", geometry.origin), ("bottom", geometry.origin)])),
+    :remove_anchor("top"),
+    :set_parts([Part { character: "A" }, Part { character: "acute", place: :attach(on_top) }]),
+  ]
+  changes.map(change => Edit { character, change })
+}
+
+test "every kind of edit is stored and applied, in order" {
+  with_latin(() => {
+    expect accept(proposed(every_kind_of_edit("new"))).status() == 200
+    saved = character("new")
+    expect saved.int_at("shape.width") == 250
+    expect saved.json_at("shape.box") == `{"left":10,"bottom":0,"right":590,"top":880}`
+    expect saved.json_at("shape.anchors") == `{"bottom":{"x":0,"y":0},"top":{"x":300,"y":700}}`
+    expect saved.int_at("shape.outlines.1.part") == 1
+  })
+}
+
 fn with_samples(scene: fn()) {
   with_latin(() => {
     for text in ["A", "AA"] { expect add_sample(text, admin()).status() == 201 }
@@ -403,8 +431,7 @@ fn set_up_contributor(name: Str) -> Customer {
   contributor = add_contributor(name)
 
   // The names make each contributor's reviews differ, which is how a leak is recognized.
-  design = Design { width: :units(500) }
-  edits = [1, 2].map(n => Edit { character: "{name}{n}", change: :add(design) })
+  edits = every_kind_of_edit("{name}1") + every_kind_of_edit("{name}2")
   for _ in 0..2 {
     expect propose(contributor, edits, title: name).status() == 201
   }
