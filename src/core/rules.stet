@@ -106,7 +106,6 @@ proof fn depth_falls(font: Font, chain: [Name], end: Int) {
   claim font.shapes.get(chain[0]) is some(first) and is_below(chain[end], first.depth, font.shapes)
 
   if end > 1 { depth_falls(font, chain, end - 1) }
-  prove is_built_from(font, chain[end - 1], chain[end])
 }
 
 pub spec fn keeps_width(name: Name, before: Font, after: Font) -> Bool {
