@@ -62,7 +62,8 @@ Every route but `/healthz` needs a bearer token. Lists and reviews take `limit` 
 
 **A review** names the characters that are `changed`, and those `with_moves`, `with_new_collisions`
 and `with_missing_anchors`. `samples` has each line whose length would change. `details`, the only
-part that's paged, has each changed character's findings, and its shape before and after.
+part that's paged, has each changed character's findings, its shape `before` and `after`, and its
+`design_before` and `design_after`. A character is changed if its shape or its design is.
 
 **A refused change** gets 409, with a `code` and the `characters` at fault, when it's proposed,
 reviewed or accepted: `cycle`, `frozen_width`, `frozen_removed`, `frozen_retyped`, `already_exists`,

@@ -346,6 +346,21 @@ test "a review shows moved accents, collisions and longer lines, and accepting d
   })
 }
 
+test "a review shows a character that would only be typed another way" {
+  with_latin(() => {
+    colon = Design { typed_as: ':', width: :units(200) }
+    expect accept(proposed([Edit { character: "colon", change: :add(colon) }])).status() == 200
+
+    shown = review(proposed([
+      Edit { character: "colon", change: :remove },
+      Edit { character: "colon", change: :add(Design { ..colon, typed_as: ';' }) },
+    ]))
+    expect shown.json_at("changed") == `["colon"]`
+    expect shown.text_at("details.0.design_before.typed_as") == ":"
+    expect shown.text_at("details.0.design_after.typed_as") == ";"
+  })
+}
+
 test "each page of a review names every character with a missing anchor" {
   with_latin(() => {
     id = proposed([Edit { character: "A", change: :remove_anchor("top") }])

@@ -1,20 +1,36 @@
 // What differs between a font and the font that some edits would leave.
 import json { Json }
-import ./designs { Name }
+import ./designs { Design, Name }
 import ./expansion { Font }
 import ./findings { Collision, MissingAnchor }
 import ./geometry { Point }
+import ./rules
 import ./shapes { Outline, Shape }
 
-// Returns the characters that are added, removed or given another shape, in order of name.
+// Returns the characters that are added or removed, or get another design or shape, in order of
+// name. A shape doesn't show how a character is typed, or whose width it borrows.
 pub fn changed_characters(before: Font, after: Font) -> List<Name> {
-  claim every name: Name {
-    result.has(name) == (before.shapes.get(name) != after.shapes.get(name))
+  claim every name: Name { result.has(name) == rules.is_changed(name, before, after) }
+
+  removed = before.designs.keys().filter(name => not after.designs.has(name))
+  altered = after.designs.keys().filter(name => {
+    before.shapes.get(name) != after.shapes.get(name)
+      or before.designs.get(name) != after.designs.get(name)
+  })
+
+  prove every name: Name {
+    removed.has(name) == (before.designs.has(name) and not after.designs.has(name))
   }
 
-  removed = before.shapes.keys().filter(name => not after.shapes.has(name))
-  reshaped = after.shapes.keys().filter(name => before.shapes.get(name) != after.shapes.get(name))
-  (removed + reshaped).sorted()
+  prove every name: Name {
+    altered.has(name) == (after.designs.has(name) and rules.is_changed(name, before, after))
+  }
+
+  prove every name: Name {
+    (removed + altered).has(name) == rules.is_changed(name, before, after)
+  }
+
+  (removed + altered).sorted()
 }
 
 // Where one character's outline is drawn inside another. It may be drawn several times, or never.
@@ -27,6 +43,8 @@ pub data CharacterChange {
   missing_anchors: List<MissingAnchor>,
   before: Shape?,
   after: Shape?,
+  design_before: Design?,
+  design_after: Design?,
 }
 
 pub CharacterChange is Json { writes_null = true }
@@ -39,6 +57,8 @@ pub fn change_to(name: Name, before: Font, after: Font) -> CharacterChange {
     missing_anchors: missing_anchors(name, after),
     before: before.shapes.get(name),
     after: after.shapes.get(name),
+    design_before: before.designs.get(name),
+    design_after: after.designs.get(name),
   }
 }
 

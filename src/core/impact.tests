@@ -52,6 +52,12 @@ test "added and removed characters are changes" {
     == [LineChange { id: 1, text: "A A", before: 1450, after: none }]
 }
 
+test "a new lender is a change, even if the shape stays the same" {
+  (before, after) = before_and_after(all => all["Acircumflexacute"].width = :from("A"))
+  expect before.shapes == after.shapes
+  expect changed_characters(before, after) == ["Acircumflexacute"]
+}
+
 test "a line is listed only if its whole length changes" {
   (before, after) = before_and_after(all => {
     all["A"].width = :units(610)

@@ -108,6 +108,11 @@ proof fn depth_falls(font: Font, chain: [Name], end: Int) {
   if end > 1 { depth_falls(font, chain, end - 1) }
 }
 
+pub spec fn is_changed(name: Name, before: Font, after: Font) -> Bool {
+  before.designs.get(name) != after.designs.get(name)
+    or before.shapes.get(name) != after.shapes.get(name)
+}
+
 pub spec fn keeps_width(name: Name, before: Font, after: Font) -> Bool {
   before.shapes.get(name) is some(was)
     and after.shapes.get(name) is some(now)
