@@ -24,7 +24,8 @@
 - A part that can't be attached adds no outline or anchor, and nor does what's attached to it.
 - Two outlines in one character collide if their boxes share some area. Touching isn't colliding,
   and neighbors in a line aren't compared.
-- A collision is new unless the same outlines already overlapped in just the same area.
+- A collision is new unless the same two characters' outlines already overlapped in just the same
+  area, in either order.
 - A line is measured a code point at a time, with no kerning, ligatures or normalization.
 - A new sample may only use characters that the font has. If one is later removed, the line's length
   is null, and the review of that removal lists the line.

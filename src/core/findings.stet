@@ -11,9 +11,22 @@ pub data Collision is Json { first: Name, second: Name, overlap: Bounds }
 // This compares single outlines, and not whole parts, since an accent can fit in an empty corner
 // of a part's box.
 pub fn collisions(outlines: [Outline]) -> List<Collision> {
+  claim every hit: Collision { result.has(hit) == rules.is_collision_in(outlines, hit) }
+
   var found = List<Collision>()
   for index, second in outlines {
-    for first in outlines[..index] {
+    invariant every hit: Collision {
+      found.has(hit) == rules.is_collision_in(outlines[..index], hit)
+    }
+
+    spec so_far = found
+    for at, first in outlines[..index] {
+      invariant every hit: Collision {
+        found.has(hit)
+          == (so_far.has(hit)
+            or any done in 0..at { rules.is_collision_of(outlines[done], second, hit) })
+      }
+
       overlap = first.box.overlap(second.box) else continue
       found.push(Collision { first: first.character, second: second.character, overlap })
     }

@@ -66,10 +66,18 @@ pub fn missing_anchors(name: Name, after: Font) -> List<MissingAnchor> {
   if after.designs.has(name) { findings.missing_anchors(after, name) } else { [] }
 }
 
-// A collision is new unless the same outlines already overlapped in just the same area.
+// A collision is new unless the same outlines already overlapped in just the same area, whichever
+// of them came first.
 pub fn new_collisions(name: Name, before: Font, after: Font) -> List<Collision> {
+  claim every hit: Collision {
+    result.has(hit) == rules.is_new_collision(hit, name, before, after)
+  }
+
   known = Set.of(findings.collisions(outlines_of(before, name)))
-  findings.collisions(outlines_of(after, name)).filter(collision => not known.has(collision))
+  findings.collisions(outlines_of(after, name)).filter(hit => {
+    not known.has(hit)
+      and not known.has(Collision { first: hit.second, second: hit.first, overlap: hit.overlap })
+  })
 }
 
 fn outlines_of(font: Font, name: Name) -> [Outline] {

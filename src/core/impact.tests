@@ -1,4 +1,4 @@
-import ./designs { Design }
+import ./designs { Part }
 import ./expansion { Designs }
 import ./latin
 
@@ -37,6 +37,16 @@ test "a collision is new when it appears or its area changes" {
   expect new_collisions("Acircumflex", low, lower).size == 1
   expect new_collisions("Acircumflex", low, low).is_empty()
   expect new_collisions("Acircumflex", low, clear).is_empty()
+}
+
+test "a collision isn't new just because its parts are listed in another order" {
+  var all = latin.all()
+  all["space"].parts = [Part { character: "A" }, Part { character: "acute" }]
+  before = expansion.expand(all)
+  all["space"].parts = [Part { character: "acute" }, Part { character: "A" }]
+  after = expansion.expand(all)
+  expect findings.collisions(after.shapes["space"].outlines).size == 1
+  expect new_collisions("space", before, after).is_empty()
 }
 
 test "added and removed characters are changes" {

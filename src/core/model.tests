@@ -191,7 +191,8 @@ fn try_a_random_change(edit rng: Rng) {
       draw(was, name).filter(ink => ink.0 == inner) != draw(now, name).filter(ink => ink.0 == inner)
     })
 
-    known = overprints(was, name)
+    earlier = overprints(was, name)
+    known = earlier + earlier.map(((first, second, area)) => (copy second, copy first, copy area))
     expect change.new_collisions.map(hit => (copy hit.first, copy hit.second, squares(hit.overlap)))
       == overprints(now, name).filter(overprint => not known.has(overprint))
   }

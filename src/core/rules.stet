@@ -1,7 +1,8 @@
 // What it means for a shape to be right. Only proofs use these, and they call none of the code
-// that they judge.
+// that they judge. They do call `Bounds.overlap` and `Font.length_of`, whose own claims are exact.
 import ./designs { Attachment, Design, Name }
 import ./expansion { Font }
+import ./findings { Collision }
 import ./geometry { Bounds, Point }
 import ./shapes { Outline, Shape, Shapes }
 
@@ -106,6 +107,30 @@ proof fn depth_falls(font: Font, chain: [Name], end: Int) {
   claim font.shapes.get(chain[0]) is some(first) and is_below(chain[end], first.depth, font.shapes)
 
   if end > 1 { depth_falls(font, chain, end - 1) }
+}
+
+pub spec fn outlines_in(font: Font, name: Name) -> [Outline] {
+  shape = font.shapes.get(name) else return []
+  shape.outlines
+}
+
+pub spec fn is_collision_in(outlines: [Outline], hit: Collision) -> Bool {
+  any later in 0..outlines.size {
+    any earlier in 0..later { is_collision_of(outlines[earlier], outlines[later], hit) }
+  }
+}
+
+pub spec fn is_collision_of(first: Outline, second: Outline, hit: Collision) -> Bool {
+  hit.first == first.character
+    and hit.second == second.character
+    and first.box.overlap(second.box) == hit.overlap
+}
+
+pub spec fn is_new_collision(hit: Collision, name: Name, before: Font, after: Font) -> Bool {
+  reordered = Collision { first: hit.second, second: hit.first, overlap: hit.overlap }
+  is_collision_in(outlines_in(after, name), hit)
+    and not is_collision_in(outlines_in(before, name), hit)
+    and not is_collision_in(outlines_in(before, name), reordered)
 }
 
 pub spec fn is_changed(name: Name, before: Font, after: Font) -> Bool {
