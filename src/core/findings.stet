@@ -40,12 +40,18 @@ pub data MissingAnchor is Json { part: Size, character: Name, anchor: Name }
 
 pub fn missing_anchors(font: Font, name: Name) -> List<MissingAnchor> {
   claim result.is_empty() == rules.is_whole(name, font)
+  claim every missing: MissingAnchor {
+    result.has(missing) == rules.is_missing(missing, name, font)
+  }
 
   design = font.designs[name]
   spec offsets = font.shapes[name].part_offsets
   var found = List<MissingAnchor>()
   for index, part in design.parts {
     invariant found.is_empty() == every done in 0..index { offsets[done] is not none }
+    invariant every missing: MissingAnchor {
+      found.has(missing) == (missing.part < index and rules.is_missing(missing, name, font))
+    }
 
     prove rules.is_in_place(index, offsets, design, font.shapes)
 

@@ -86,10 +86,24 @@ fn outlines_of(font: Font, name: Name) -> [Outline] {
 }
 
 pub fn moves(name: Name, before: Font, after: Font) -> List<Move> {
+  claim every inner: Name {
+    result.any(move => move.character == inner) == rules.is_moved(inner, name, before, after)
+  }
+
+  claim every move in result {
+    move.before == rules.positions_of(move.character, rules.outlines_in(before, name))
+      and move.after == rules.positions_of(move.character, rules.outlines_in(after, name))
+  }
+
   (was, now) = (outlines_of(before, name), outlines_of(after, name))
   var drawn = Set<Name>()
   for outline in was { drawn.add(outline.character) }
   for outline in now { drawn.add(outline.character) }
+  prove every outline in was { drawn.has(outline.character) }
+  prove every outline in now { drawn.has(outline.character) }
+  prove every inner: Name {
+    if rules.is_moved(inner, name, before, after) { drawn.has(inner) }
+  }
 
   drawn
     .map(character => Move {
@@ -101,6 +115,8 @@ pub fn moves(name: Name, before: Font, after: Font) -> List<Move> {
 }
 
 fn offsets_of(character: Name, outlines: [Outline]) -> List<Point> {
+  claim result == rules.positions_of(character, outlines)
+
   outlines.filter(outline => outline.character == character).map(outline => outline.offset)
 }
 

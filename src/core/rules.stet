@@ -2,7 +2,7 @@
 // that they judge. They do call `Bounds.overlap` and `Font.length_of`, whose own claims are exact.
 import ./designs { Attachment, Design, Name }
 import ./expansion { Font }
-import ./findings { Collision }
+import ./findings { Collision, MissingAnchor }
 import ./geometry { Bounds, Point }
 import ./shapes { Outline, Shape, Shapes }
 
@@ -131,6 +131,32 @@ pub spec fn is_new_collision(hit: Collision, name: Name, before: Font, after: Fo
   is_collision_in(outlines_in(after, name), hit)
     and not is_collision_in(outlines_in(before, name), hit)
     and not is_collision_in(outlines_in(before, name), reordered)
+}
+
+pub spec fn positions_of(character: Name, outlines: [Outline]) -> [Point] {
+  claim result.is_empty() == not outlines.any(ink => ink.character == character)
+
+  outlines.filter(ink => ink.character == character).map(ink => ink.offset)
+}
+
+pub spec fn is_moved(inner: Name, name: Name, before: Font, after: Font) -> Bool {
+  positions_of(inner, outlines_in(before, name)) != positions_of(inner, outlines_in(after, name))
+}
+
+// Whether one of the character's attachments names this anchor, and it isn't there.
+pub spec fn is_missing(missing: MissingAnchor, name: Name, font: Font) -> Bool {
+  design = font.designs.get(name) else return false
+  part = design.parts.get(missing.part) else return false
+  :attach(attachment) = part.place else return false
+  is_absent = anchor_of(missing.character, missing.anchor, font.shapes) is none
+  is_absent_target = if attachment.to_part is some(base) {
+    design.parts.get(base)?.character == missing.character and is_absent
+  } else {
+    missing.character == name and not design.anchors.has(missing.anchor)
+  }
+
+  (missing.anchor == attachment.anchor and missing.character == part.character and is_absent)
+    or (missing.anchor == attachment.to_anchor and is_absent_target)
 }
 
 pub spec fn is_changed(name: Name, before: Font, after: Font) -> Bool {
