@@ -2,6 +2,7 @@
 import error
 import json
 import keys { FakeKeys }
+import sql
 import tasks
 import server/access_test { Customer }
 import server/db { Schema }
@@ -12,6 +13,7 @@ import server/test_db
 import ./core/designs { Attachment, Design, Name, Part, WidthSource }
 import ./core/editing { Change, Edit }
 import ./core/geometry { Bounds, Point, Units }
+import ./core/impact { CharacterChange, LineChange }
 import ./core/latin
 
 with scenarios
@@ -92,6 +94,15 @@ fn move_top(character: Name, x: Units, y: Units) -> Edit {
 }
 
 fn review(id: Int, query: Str = "") -> Reply { admin().get("/proposals/{id}/review{query}") }
+
+// Sends a statement straight to the scene's database, as another program might.
+fn run_sql(statement: sql.Statement) {
+  with db.Pool = db.new_pool(), db.Db = test_db.of_scene() {
+    db.transaction(tx => tx.execute(statement))
+  }
+}
+
+fn names_at(reply: Reply, path: Str) -> List<Name> { json.decode<List<Name>>(reply.json_at(path)) }
 
 test "only maintainers hand out tokens, and a new token ends the last one" {
   with_server(() => {
@@ -374,6 +385,40 @@ test "each page of a review names every character with a missing anchor" {
     expect second.json_at("details.0.missing_anchors")
       == `[{"part":1,"character":"A","anchor":"top"}]`
     expect second.json_at("next") == "null"
+  })
+}
+
+test "each page of a long review has all of its lists, and the pages have each character once" {
+  with_latin(() => {
+    copies = List.filled_by(120, number => Name("copy{number.zero_pad(3)}"))
+    design = Design { ..latin.all()["Acircumflex"], typed_as: none }
+    added = copies.map(character => Edit { character, change: :add(design) })
+    expect accept(proposed(added)).status() == 200
+    run_sql("insert into sample (font_id, text) select 1, 'A' from generate_series(1, 2000)")
+
+    id = proposed([set_width("A", :units(610)), move_top("A", 300, 660)])
+    accented: List<Name> = ["Acircumflex", "Acircumflexacute"] + copies
+    first = review(id)
+    second = review(id, "?after={first.text_at("next")}")
+    var detailed = List<Name>()
+    for page in [first, second] {
+      expect names_at(page, "changed") == ["A"] + accented
+      expect names_at(page, "with_moves") == accented
+      expect names_at(page, "with_new_collisions") == accented
+      expect json.decode<List<LineChange>>(page.json_at("samples"))
+        == List.filled_by(2000, index => LineChange {
+          id: index + 1,
+          text: "A",
+          before: 600,
+          after: 610,
+        })
+
+      for detail in json.decode<List<CharacterChange>>(page.json_at("details")) {
+        detailed.push(detail.name)
+      }
+    }
+
+    expect detailed == ["A"] + accented and second.json_at("next") == "null"
   })
 }
 

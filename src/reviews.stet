@@ -5,7 +5,10 @@ import server/http { MaybeStaff }
 import server/verbs { Verbs }
 import ./access { SampleRow }
 import ./core/designs { Name }
+import ./core/expansion { Font }
+import ./core/findings { Collision, MissingAnchor }
 import ./core/impact { CharacterChange, Line, LineChange }
+import ./core/rules
 import ./proposals
 import ./stored
 
@@ -31,28 +34,94 @@ type PageSize = Int where 1 <= it <= 100
 data Paging is http.Query { after: Text = "", limit: PageSize = 100 }
 
 fn review(user: MaybeStaff<Text>, edit tx: Tx, id: Int, paging: Paging) -> Review {
+  // The reply compares the proposal's font with what all of its edits would leave, on every sample
+  // that the database returned.
+  claim if succeeds {
+    last proposals.find_open(_, _, asked) returned proposal
+      and asked == id
+      and last stored.load(_, font_id) returned current
+      and font_id == proposal.summary.font_id
+      and last db.Tx.all<SampleRow> returned samples
+      and current.preview(proposal.edits.value) returns after
+      and identical(
+        result,
+        compare(
+          current.revision,
+          current.font,
+          after,
+          samples.map(row => Line { id: row.id, text: row.text }),
+          paging,
+        ),
+      )
+  }
+
   proposal = proposals.find_open(edit tx, access.visible_proposals(user), id)
   current = stored.load(edit tx, proposal.summary.font_id)
   samples = tx.all<SampleRow>("select * from {access.samples(current.id)} order by id")
   lines = samples.map(sample => Line { id: sample.id, text: sample.text })
+  compare(current.revision, current.font, current.preview(proposal.edits.value), lines, paging)
+}
 
-  before = current.font
-  after = current.preview(proposal.edits.value)
+fn compare(revision: Int, before: Font, after: Font, lines: [Line], paging: Paging) -> Review {
+  claim result.revision == revision
+  claim every name: Name {
+    result.changed.has(name) == rules.is_changed(name, before, after)
+  }
+
+  claim every name: Name {
+    result.with_moves.has(name) == rules.has_move(name, before, after)
+  }
+
+  claim every name: Name {
+    result.with_new_collisions.has(name) == rules.has_new_collision(name, before, after)
+  }
+
+  claim every name: Name {
+    result.with_missing_anchors.has(name) == rules.has_missing_anchor(name, after)
+  }
+
+  claim result.samples == impact.changed_lines(lines, before, after)
+  claim every detail in result.details {
+    identical(detail, impact.change_to(detail.name, before, after))
+  }
+
+  // Following `next` reaches the details of every changed character.
+  claim if result.next is some(last) { last > paging.after }
+  claim every name in result.changed {
+    name <= paging.after
+      or result.details.any(detail => detail.name == name)
+      or (result.next is some(last) and name > last)
+  }
+
   changed = impact.changed_characters(before, after)
-  remaining = changed.filter(name => name > paging.after)
-  page = remaining.first_items(paging.limit)
+  (page, next) = paging.cut(changed)
   Review {
-    revision: current.revision,
+    revision,
     with_moves: changed.filter(name => not impact.moves(name, before, after).is_empty()),
     with_new_collisions: changed.filter(
       name => not impact.new_collisions(name, before, after).is_empty()
     ),
-    with_missing_anchors: changed.filter(
-      name => not impact.missing_anchors(name, after).is_empty()
-    ),
+    with_missing_anchors: after.designs.keys()
+      .filter(name => not impact.missing_anchors(name, after).is_empty())
+      .sorted(),
     samples: impact.changed_lines(lines, before, after),
     details: page.map(name => impact.change_to(name, before, after)),
-    next: if page.size < remaining.size { page.last() } else { none },
+    next,
     changed,
   }
+}
+
+// Returns this page of the names, and the `after` that asks for the next page, if there is one.
+fn Paging.cut(self, names: [Name]) -> (List<Name>, Name?) {
+  proved require names.is_sorted()
+
+  claim if result.1 is some(last) { last > @after }
+  claim every name in names {
+    name <= @after or result.0.has(name) or (result.1 is some(last) and name > last)
+  }
+
+  remaining = names.filter(name => name > @after)
+  prove remaining.is_sorted()
+  if remaining.size <= @limit { return (remaining, none) }
+  (copy remaining[..@limit], remaining[@limit - 1])
 }

@@ -11,6 +11,7 @@ import ./shapes { Outline, Shape }
 // name. A shape doesn't show how a character is typed, or whose width it borrows.
 pub fn changed_characters(before: Font, after: Font) -> List<Name> {
   claim every name: Name { result.has(name) == rules.is_changed(name, before, after) }
+  claim result.is_sorted()
 
   removed = before.designs.keys().filter(name => not after.designs.has(name))
   altered = after.designs.keys().filter(name => {
@@ -50,6 +51,13 @@ pub data CharacterChange {
 pub CharacterChange is Json { writes_null = true }
 
 pub fn change_to(name: Name, before: Font, after: Font) -> CharacterChange {
+  claim result.before == before.shapes.get(name) and result.after == after.shapes.get(name)
+  claim result.design_before == before.designs.get(name)
+    and result.design_after == after.designs.get(name)
+  claim result.moves == moves(name, before, after)
+    and result.new_collisions == new_collisions(name, before, after)
+    and result.missing_anchors == missing_anchors(name, after)
+
   CharacterChange {
     name,
     moves: moves(name, before, after),
@@ -63,12 +71,18 @@ pub fn change_to(name: Name, before: Font, after: Font) -> CharacterChange {
 }
 
 pub fn missing_anchors(name: Name, after: Font) -> List<MissingAnchor> {
+  claim result.is_empty() == not rules.has_missing_anchor(name, after)
+  claim every missing: MissingAnchor {
+    result.has(missing) == rules.is_missing(missing, name, after)
+  }
+
   if after.designs.has(name) { findings.missing_anchors(after, name) } else { [] }
 }
 
 // A collision is new unless the same outlines already overlapped in just the same area, whichever
 // of them came first.
 pub fn new_collisions(name: Name, before: Font, after: Font) -> List<Collision> {
+  claim result.is_empty() == not rules.has_new_collision(name, before, after)
   claim every hit: Collision {
     result.has(hit) == rules.is_new_collision(hit, name, before, after)
   }
@@ -86,6 +100,7 @@ fn outlines_of(font: Font, name: Name) -> [Outline] {
 }
 
 pub fn moves(name: Name, before: Font, after: Font) -> List<Move> {
+  claim result.is_empty() == not rules.has_move(name, before, after)
   claim every inner: Name {
     result.any(move => move.character == inner) == rules.is_moved(inner, name, before, after)
   }
@@ -132,6 +147,11 @@ pub fn changed_lines(lines: [Line], before: Font, after: Font) -> List<LineChang
   }
 
   claim every listed in result { listed.before != listed.after }
+  claim every listed in result {
+    lines.has(Line { id: listed.id, text: listed.text })
+      and listed.before == before.length_of(listed.text.char_list())
+      and listed.after == after.length_of(listed.text.char_list())
+  }
 
   lines.map(line => measure(line, before, after)).filter(line => line.before != line.after)
 }

@@ -133,6 +133,12 @@ pub spec fn is_new_collision(hit: Collision, name: Name, before: Font, after: Fo
     and not is_collision_in(outlines_in(before, name), reordered)
 }
 
+pub spec fn has_new_collision(name: Name, before: Font, after: Font) -> Bool {
+  claim if result { is_changed(name, before, after) }
+
+  any hit: Collision { is_new_collision(hit, name, before, after) }
+}
+
 pub spec fn positions_of(character: Name, outlines: [Outline]) -> [Point] {
   claim result.is_empty() == not outlines.any(ink => ink.character == character)
 
@@ -141,6 +147,12 @@ pub spec fn positions_of(character: Name, outlines: [Outline]) -> [Point] {
 
 pub spec fn is_moved(inner: Name, name: Name, before: Font, after: Font) -> Bool {
   positions_of(inner, outlines_in(before, name)) != positions_of(inner, outlines_in(after, name))
+}
+
+pub spec fn has_move(name: Name, before: Font, after: Font) -> Bool {
+  claim if result { is_changed(name, before, after) }
+
+  any inner: Name { is_moved(inner, name, before, after) }
 }
 
 // Whether one of the character's attachments names this anchor, and it isn't there.
@@ -157,6 +169,10 @@ pub spec fn is_missing(missing: MissingAnchor, name: Name, font: Font) -> Bool {
 
   (missing.anchor == attachment.anchor and missing.character == part.character and is_absent)
     or (missing.anchor == attachment.to_anchor and is_absent_target)
+}
+
+pub spec fn has_missing_anchor(name: Name, font: Font) -> Bool {
+  any missing: MissingAnchor { is_missing(missing, name, font) }
 }
 
 pub spec fn is_changed(name: Name, before: Font, after: Font) -> Bool {
