@@ -78,7 +78,7 @@ fn character(name: Str) -> Reply { admin().get("/fonts/1/characters/{name}") }
 
 fn width_of(name: Str) -> Int { character(name).int_at("shape.width") }
 
-fn freeze_at(names: [Str], seen: Int, client: TestClient) -> Reply {
+fn freeze_at(names: [Name], seen: Int, client: TestClient) -> Reply {
   client.post(
     "/fonts/1/freeze",
     json.object().put("revision", seen).put("characters", names).finish(),
@@ -247,6 +247,39 @@ test "only a maintainer freezes, and it's all of the characters or none" {
     expect freeze_at(["A"], 1, admin()).int_at("revision") == 2
     expect character("A").json_at("is_frozen") == "true"
     expect character("space").json_at("is_frozen") == "false"
+  })
+}
+
+test "every frozen character is kept, whichever request froze it" {
+  with_latin(() => {
+    many = List.filled_by(1200, number => Name("c{number}"))
+    added = many.map(character => Edit { character, change: :add(Design { width: :units(1) }) })
+    expect accept(proposed(added)).status() == 200
+    expect freeze_at(many, 2, admin()).status() == 200
+    expect freeze_at(["space", "A", "acute"], 3, admin()).status() == 200
+
+    tried: List<Name> = ["A", "acute", "c0", "c1199", "c999", "space"]
+    for name in tried {
+      reply = propose(admin(), [set_width(name, :units(7))])
+      expect reply.text_at("code") == "frozen_width" and names_at(reply, "characters") == [name]
+    }
+
+    expect accept(proposed([set_width("circumflex", :units(7))])).status() == 200
+  })
+}
+
+test "freezing a character leaves its namesake in another font free to change" {
+  with_latin(() => {
+    other = add_font("Italic")
+    expect accept_at(propose(admin(), latin_edits(), other).int_at("id"), 0, admin()).status()
+      == 200
+    was = admin().get("/fonts/{other}/characters").body
+
+    expect freeze_at(["A"], 1, admin()).status() == 200
+    expect admin().get("/fonts/{other}/characters").body == was
+    wider = propose(admin(), [set_width("A", :units(610))], other).int_at("id")
+    expect accept_at(wider, 1, admin()).status() == 200
+    expect width_of("A") == 600
   })
 }
 

@@ -13,13 +13,33 @@ import ./refusals
 // For the routes that load a font, which may be as large as the limits allow.
 pub const route_options = http.Options { cpu: 20s, memory: 1 << 30 }
 
-pub data StoredFont { id: Int, revision: Int, font: Font, frozen: List<Name> }
+// Only `load` makes one, so no other module can leave a character out of `frozen`.
+pub type StoredFont {
+  pub readonly id: Int,
+  pub readonly revision: Int,
+  pub readonly font: Font,
+  pub readonly frozen: List<Name>,
+}
 
 pub fn find(edit tx: Tx, font_id: Int) -> FontRow {
   error.found(tx.find<FontRow>(access.fonts(), font_id))
 }
 
+spec fn has_just(loaded: StoredFont, rows: [CharacterRow]) -> Bool {
+  (every name: Name {
+    loaded.frozen.has(name) == rows.any(row => row.name == name and row.is_frozen)
+  })
+    and (every row in rows { loaded.font.designs.has(row.name) })
+    and every name, design in loaded.font.designs {
+      rows.any(row => row.name == name and identical(row.design.value, design))
+    }
+}
+
 pub fn load(edit tx: Tx, font_id: Int) -> StoredFont {
+  claim if succeeds {
+    result.id == font_id and last db.Tx.all<CharacterRow> returned rows and has_just(result, rows)
+  }
+
   revision = find(edit tx, font_id).revision
   rows = tx.all<CharacterRow>("select * from {access.characters(font_id)} order by name")
   font = expansion.expand(Map.of(rows, row => (copy row.name, copy row.design.value))) catch _ {
