@@ -8,14 +8,15 @@ import ./shapes { Outline, Shape, Shapes }
 
 pub spec fn all_follow(known: Shapes, all: Map<Name, Design>) -> Bool {
   every name, shape in known {
-    all.get(name) is some(design) and follows(shape, design, known)
+    all.get(name) is some(design) and follows(shape, name, design, known)
   }
 }
 
-pub spec fn follows(shape: Shape, design: Design, known: Shapes) -> Bool {
+pub spec fn follows(shape: Shape, name: Name, design: Design, known: Shapes) -> Bool {
   is_above_sources(shape.depth, design, known)
     and is_its_width(shape.width, design, known)
     and are_in_place(shape.part_offsets, design, known)
+    and are_its_outlines(shape.outlines, name, shape.part_offsets, design, known)
     and is_tight_around(shape.box, shape.outlines)
 }
 
@@ -85,6 +86,51 @@ spec fn anchor_of(character: Name, anchor: Name, known: Shapes) -> Point? {
   (try known.get(character)).anchors.get(anchor)
 }
 
+pub spec fn are_its_outlines(
+  outlines: [Outline],
+  name: Name,
+  offsets: [Point?],
+  design: Design,
+  known: Shapes,
+) -> Bool {
+  every ink: Outline {
+    outlines.has(ink) == is_drawn(ink, name, offsets, design, known)
+  }
+}
+
+// A character draws its own outline as designed, and each placed part's at that part's offset.
+pub spec fn is_drawn(
+  ink: Outline,
+  name: Name,
+  offsets: [Point?],
+  design: Design,
+  known: Shapes,
+) -> Bool {
+  index = ink.part
+    else return ink.character == name
+      and design.outline == ink.box
+      and ink.offset == Point { x: 0, y: 0 }
+
+  design.parts.get(index) is some(part)
+    and offsets.get(index) is some(some(by))
+    and known.get(part.character) is some(source)
+    and any inner in source.outlines { is_shifted(ink, inner, by) }
+}
+
+pub spec fn is_shifted(ink: Outline, inner: Outline, by: Point) -> Bool {
+  ink.character == inner.character
+    and ink.offset.x == inner.offset.x + by.x
+    and ink.offset.y == inner.offset.y + by.y
+    and is_shifted_box(ink.box, inner.box, by)
+}
+
+spec fn is_shifted_box(box: Bounds, inner: Bounds, by: Point) -> Bool {
+  box.left == inner.left + by.x
+    and box.right == inner.right + by.x
+    and box.bottom == inner.bottom + by.y
+    and box.top == inner.top + by.y
+}
+
 pub spec fn is_built_from(font: Font, name: Name, source: Name) -> Bool {
   design = font.designs.get(name) else return false
   design.width == :from(source) or design.parts.any(part => part.character == source)
@@ -107,6 +153,22 @@ proof fn depth_falls(font: Font, chain: [Name], end: Int) {
   claim font.shapes.get(chain[0]) is some(first) and is_below(chain[end], first.depth, font.shapes)
 
   if end > 1 { depth_falls(font, chain, end - 1) }
+}
+
+// However many levels an outline comes through, its box is the one that was designed, at the
+// position that's shown for it.
+pub proof fn outline_is_as_designed(font: Font, name: Name, ink: Outline) {
+  require outlines_in(font, name).has(ink)
+  decreases font.shapes[name].depth
+
+  claim font.designs.get(ink.character)?.outline is some(designed)
+    and is_shifted_box(ink.box, designed, ink.offset)
+
+  index = ink.part else return
+  source = font.designs[name].parts[index].character
+  by = font.shapes[name].part_offsets[index] else return
+  inner = outlines_in(font, source).first_where(each => is_shifted(ink, each, by)) else return
+  outline_is_as_designed(font, source, inner)
 }
 
 pub spec fn outlines_in(font: Font, name: Name) -> [Outline] {

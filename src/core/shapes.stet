@@ -34,7 +34,7 @@ pub type Shapes = Map<Name, Shape>
 
 // Works out a character's shape. `known` has to have the shapes of all its sources.
 pub fn build(name: Name, design: Design, known: Shapes) -> Shape {
-  claim if succeeds { rules.follows(result, design, known) }
+  claim if succeeds { rules.follows(result, name, design, known) }
 
   part_offsets = place_parts(design, known)
   outlines = gather_outlines(name, design, part_offsets, known)
@@ -96,14 +96,30 @@ fn find_target(design: Design, attachment: Attachment, earlier: [Point?], known:
 }
 
 fn gather_outlines(name: Name, design: Design, offsets: [Point?], known: Shapes) -> List<Outline> {
+  claim if succeeds { rules.are_its_outlines(result, name, offsets, design, known) }
+
   var outlines = List<Outline>()
   if design.outline is some(box) {
     outlines.push(Outline { character: name, part: none, offset: geometry.origin, box })
   }
 
   for index, part in design.parts {
+    invariant every ink: Outline {
+      outlines.has(ink)
+        == ((ink.part else -1) < index and rules.is_drawn(ink, name, offsets, design, known))
+    }
+
     offset = offsets[index] else continue
-    for inner in known[part.character].outlines {
+    brought = known[part.character].outlines
+    spec so_far = outlines
+    for at, inner in brought {
+      invariant every ink: Outline {
+        outlines.has(ink)
+          == (so_far.has(ink)
+            or (ink.part == index
+              and any done in 0..at { rules.is_shifted(ink, brought[done], offset) }))
+      }
+
       outlines.push(Outline {
         character: inner.character,
         part: index,
