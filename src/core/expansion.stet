@@ -42,7 +42,11 @@ pub fn expand(take all: Designs) -> Font {
     invariant rules.all_follow(known, all)
 
     if known.has(name) { panic("the order has each character once") }
+    spec earlier = known
     known[name] = build_shape(name, all[name], known)
+    prove every each, shape in known { rules.follows(shape, each, all[each], known) } by {
+      rules.still_follows(shape, each, all[each], earlier, known)
+    }
   }
 
   if not all.all((name, _) => known.has(name)) { panic("the order has every character") }

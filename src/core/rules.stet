@@ -16,8 +16,24 @@ pub spec fn follows(shape: Shape, name: Name, design: Design, known: Shapes) -> 
   is_above_sources(shape.depth, design, known)
     and is_its_width(shape.width, design, known)
     and are_in_place(shape.part_offsets, design, known)
+    and are_its_anchors(shape.anchors, design.parts.size, shape.part_offsets, design, known)
     and are_its_outlines(shape.outlines, name, shape.part_offsets, design, known)
     and is_tight_around(shape.box, shape.outlines)
+}
+
+// Working out one more character leaves the earlier ones right.
+pub proof fn still_follows(shape: Shape, name: Name, design: Design, known: Shapes, more: Shapes) {
+  require follows(shape, name, design, known)
+  require every source, _ in known { identical(more.get(source), known.get(source)) }
+
+  claim follows(shape, name, design, more)
+
+  prove every index: Int {
+    every anchor: Name {
+      offered(index, anchor, shape.part_offsets, design, more)
+        == offered(index, anchor, shape.part_offsets, design, known)
+    }
+  }
 }
 
 pub spec fn is_tight_around(box: Bounds?, outlines: [Outline]) -> Bool {
@@ -84,6 +100,57 @@ spec fn target_of(
 
 spec fn anchor_of(character: Name, anchor: Name, known: Shapes) -> Point? {
   (try known.get(character)).anchors.get(anchor)
+}
+
+// Whether these are the design's own anchors, and those of its first `count` parts.
+pub spec fn are_its_anchors(
+  anchors: Map<Name, Point>,
+  count: Int,
+  offsets: [Point?],
+  design: Design,
+  known: Shapes,
+) -> Bool {
+  every anchor: Name {
+    is_its_anchor(anchors.get(anchor), anchor, count, offsets, design, known)
+  }
+}
+
+// The design's own anchor wins, and otherwise that of the last part to offer one.
+pub spec fn is_its_anchor(
+  found: Point?,
+  anchor: Name,
+  count: Int,
+  offsets: [Point?],
+  design: Design,
+  known: Shapes,
+) -> Bool {
+  if design.anchors.get(anchor) is some(own) { return found == own }
+
+  point = found
+    else return every index in 0..count { offered(index, anchor, offsets, design, known) is none }
+
+  any index in 0..count {
+    offered(index, anchor, offsets, design, known) is some((x, y))
+      and point.x == x
+      and point.y == y
+      and every later in index + 1..count { offered(later, anchor, offsets, design, known) is none }
+  }
+}
+
+// Where a placed part's anchor lands. It doesn't offer the one that it's attached by.
+pub spec fn offered(
+  index: Int,
+  anchor: Name,
+  offsets: [Point?],
+  design: Design,
+  known: Shapes,
+) -> (Int, Int)? {
+  part = try design.parts.get(index)
+  if part.place is :attach(attachment) and attachment.anchor == anchor { return none }
+
+  point = try anchor_of(part.character, anchor, known)
+  by = try (try offsets.get(index))
+  (point.x + by.x, point.y + by.y)
 }
 
 pub spec fn are_its_outlines(

@@ -135,10 +135,28 @@ fn gather_outlines(name: Name, design: Design, offsets: [Point?], known: Shapes)
 // A later part's anchor replaces an earlier one's, so the next accent goes on top of the last. The
 // anchor that a part is attached by is used up, so a stack of accents hangs by its first one's.
 fn gather_anchors(design: Design, offsets: [Point?], known: Shapes) -> Map<Name, Point> {
+  claim if succeeds {
+    rules.are_its_anchors(result, design.parts.size, offsets, design, known)
+  }
+
   var anchors = copy design.anchors
   for index, part in design.parts {
+    invariant rules.are_its_anchors(anchors, index, offsets, design, known)
+
     offset = offsets[index] else continue
-    for name, point in known[part.character].anchors {
+    spec so_far = anchors
+    brought = known[part.character].anchors
+    for name, point in brought {
+      invariant every anchor: Name {
+        if not _rest.has(anchor)
+            and not design.anchors.has(anchor)
+            and rules.offered(index, anchor, offsets, design, known) is some((x, y)) {
+          anchors.get(anchor) is some(found) and found.x == x and found.y == y
+        } else {
+          anchors.get(anchor) == so_far.get(anchor)
+        }
+      }
+
       is_used_up = part.place is :attach(attachment) and attachment.anchor == name
       if not is_used_up and not design.anchors.has(name) { anchors[name] = point.moved(offset) }
     }
