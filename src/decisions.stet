@@ -12,6 +12,15 @@ pub fn add_routes(edit router: http.Router<Text>) {
 }
 
 fn accept(maintainer: Staff<Text>, edit tx: Tx, id: Int, reviewed: Revision) -> Revision {
+  // It applies this proposal's edits once, to its own font, at the revision that was reviewed.
+  claim stored.change.calls.size <= 1
+  claim before stored.change(_, _, base, edits) {
+    last close(id: id, status: :accepted) returned closed
+      and identical(edits, closed.edits.value[..])
+      and base.id == closed.summary.font_id
+      and base.revision == reviewed.revision
+  }
+
   proposal = close(edit tx, maintainer, id, :accepted)
   current = stored.load(edit tx, proposal.summary.font_id)
   stored.check_revision(current.revision, reviewed.revision)

@@ -17,6 +17,11 @@ import ./proposals
 import ./refusals
 import ./reviews
 import ./samples
+import ./stored
+
+// Designs only change when a proposal is accepted.
+claim never uses stored.save_designs except [stored.change]
+claim never uses stored.change except [decisions.accept]
 
 fn add_routes(edit router: http.Router<Text>) {
   accounts.add_routes(edit router)

@@ -67,6 +67,14 @@ pub fn check_revision(current: Int, seen: Int) {
 
 // This is the only way that designs change. It returns the font's new revision.
 pub fn change(edit tx: Tx, maintainer: Staff<Text>, current: StoredFont, edits: [Edit]) -> Int {
+  claim before save_designs(_, _, base, saved) {
+    identical(base, current) and identical(saved, current.preview(edits))
+  }
+
+  claim if succeeds {
+    save_designs returned _ and next_revision(font_id: current.id) returned _
+  }
+
   edited = editing.accept(current.font, current.frozen, edits) catch refusal {
     fail refusals.to_error(refusal)
   }

@@ -32,9 +32,21 @@ pub type Refusal =
 // Returns the font as the edits would leave it. `frozen` names characters of `font`.
 pub fn apply(font: Font, frozen: [Name], edits: [Edit]) -> Font {
   claim if succeeds { rules.keeps_frozen(frozen, font, result) }
+  claim every name: Name {
+    if succeeds and not edits.any(next => next.character == name) {
+      identical(result.designs.get(name), font.designs.get(name))
+    }
+  }
 
   var all = copy font.designs
-  for next in edits { change_design(edit all, next.character, next.change) }
+  for index, next in edits {
+    invariant every name: Name {
+      edits[..index].any(done => done.character == name)
+        or identical(all.get(name), font.designs.get(name))
+    }
+
+    change_design(edit all, next.character, next.change)
+  }
 
   edited = expansion.expand(all) catch flaw { fail Refusal.flawed(flaw) }
   for name in frozen { check_frozen(name, font, edited) }
@@ -46,6 +58,10 @@ pub fn accept(font: Font, frozen: [Name], edits: [Edit]) -> Font {
   claim if succeeds {
     rules.keeps_frozen(frozen, font, result) and rules.are_all_whole(result)
   }
+
+  // It gives the font that a review shows, and refuses that only for a missing anchor.
+  claim if succeeds { identical(result, apply(font, frozen, edits)) }
+  claim if apply(font, frozen, edits) returns shown { succeeds == rules.are_all_whole(shown) }
 
   edited = apply(font, frozen, edits)
   for name, _ in edited.designs {
@@ -74,6 +90,10 @@ fn check_frozen(name: Name, before: Font, after: Font) {
 }
 
 fn change_design(edit all: Designs, name: Name, change: Change) {
+  claim every other: Name {
+    other == name or identical(all.get(other), (old all).get(other))
+  }
+
   if not all.has(name) {
     :add(design) = change else fail Refusal.unknown_character(name)
     all[name] = design
