@@ -78,5 +78,18 @@ pub Migrations is db.Schema {
         create index sample_by_font on sample (font_id, id)
         """,
     ),
+    db_rules.on_update(
+      "frozen_stays_put",
+      "font_character",
+      "not old.is_frozen or (new.font_id = old.font_id and new.name = old.name)",
+    ),
+    db_rules.on_update("decision_is_final", "proposal", "old.status = 'open'"),
+
+    // Accepting only names the font's revision, so the rest of what was reviewed mustn't change.
+    db_rules.on_update(
+      "edits_are_final",
+      "proposal",
+      "new.font_id = old.font_id and new.edits = old.edits",
+    ),
   ]
 }

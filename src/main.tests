@@ -102,6 +102,12 @@ fn run_sql(statement: sql.Statement) {
   }
 }
 
+fn expect_broken(rule: Str, statement: sql.Statement) {
+  var reason = ""
+  run_sql(statement) catch error.Error(failure) { reason = "{failure.reason}" }
+  expect reason == "it broke the rule {rule}"
+}
+
 fn names_at(reply: Reply, path: Str) -> List<Name> { json.decode<List<Name>>(reply.json_at(path)) }
 
 test "only maintainers hand out tokens, and a new token ends the last one" {
@@ -199,6 +205,34 @@ test "of two proposals that make a cycle together, only one gets in, even in a r
     loser = if replies[0].status() == 200 { 1 } else { 0 }
     expect replies[loser].text_at("code") == "stale_revision"
     expect accept(ids[loser]).text_at("code") == "cycle"
+  })
+}
+
+test "of several requests that decide or withdraw one proposal at once, just one gets in" {
+  set_time_limit(5m)
+  first = each(0..3)
+  with_latin(() => {
+    // The admin is the author, since a contributor takes longer to sign in and would never win.
+    id = proposed([set_width("A", :units(610))])
+    outcomes = ["accepted", "rejected", "withdrawn", "accepted"]
+    replies = tasks.map_index(4, i => match outcomes[(first + i) % 4] {
+      "accepted" => accept_at(id, 1, admin())
+      "rejected" => admin().post("/proposals/{id}/reject", "")
+      else => admin().delete("/proposals/{id}")
+    })
+
+    expect replies.count(reply => reply.status() < 300) == 1
+    winner = replies.find_where(reply => reply.status() < 300) else panic("one was counted")
+    outcome = outcomes[(first + winner) % 4]
+    shown = admin().get("/proposals/{id}")
+    if outcome == "withdrawn" {
+      expect shown.status() == 404 and replies.count(reply => reply.status() == 404) == 3
+    } else {
+      expect shown.text_at("status") == outcome
+      expect replies.count(reply => reply.contains("not_open")) == 3
+    }
+
+    expect (revision(), width_of("A")) == if outcome == "accepted" { (2, 610) } else { (1, 600) }
   })
 }
 
@@ -347,6 +381,18 @@ test "the database refuses to thaw or delete a frozen character" {
         ..,
       }
     }
+  })
+}
+
+test "the database refuses to rename a frozen character, or to rewrite or reopen a proposal" {
+  with_latin(() => {
+    expect add_font("Italic") == 2 and proposed([set_width("A", :units(610))]) == 2
+    expect freeze_at(["space"], 1, admin()).status() == 200
+    expect_broken("frozen_stays_put", "update font_character set name = 'gap' where is_frozen")
+    expect_broken("frozen_stays_put", "update font_character set font_id = 2 where is_frozen")
+    expect_broken("decision_is_final", "update proposal set status = 'open' where id = 1")
+    expect_broken("edits_are_final", "update proposal set edits = '[]' where id = 2")
+    expect_broken("edits_are_final", "update proposal set font_id = 2 where id = 2")
   })
 }
 
