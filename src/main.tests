@@ -15,6 +15,7 @@ import ./core/editing { Change, Edit }
 import ./core/geometry { Bounds, Point, Units }
 import ./core/impact { CharacterChange, LineChange }
 import ./core/latin
+import ./history
 
 with scenarios
 
@@ -557,6 +558,11 @@ test "every kind of edit is stored and applied, in order" {
     expect saved.json_at("shape.anchors") == `{"bottom":{"x":0,"y":0},"top":{"x":300,"y":700}}`
     expect saved.int_at("shape.outlines.1.part") == 1
   })
+}
+
+test "two fonts agree with a plain model through a random history" (seed: u64) {
+  set_time_limit(10m)
+  with_server(() => history.play(admin(), seed))
 }
 
 fn with_samples(scene: fn()) {

@@ -1,0 +1,240 @@
+// Plays a random history of two fonts on the server and on a plain model, and compares them after
+// each step. The fonts share their characters' names, so a statement that strays from one shows in
+// the other. core/model.tests covers outlines and anchors.
+import json
+import random { Rng }
+import server/scenarios { Reply, TestClient }
+import ./core/designs { Design, Name, WidthSource }
+import ./core/editing { Edit }
+import ./core/impact { LineChange }
+
+const names: List<Name> = ["a", "b", "c", "d"]
+const letters: List<Char> = ['a', 'b', 'c', 'd', 'e']
+
+// ## The model
+
+type Designs = Map<Name, Design>
+
+data ModelFont {
+  id: Int,
+  revision: Int = 0,
+  designs: Designs = Map(),
+  frozen: Map<Name, Int> = Map(),  // Each one's width when it was frozen.
+  samples: List<(Int, Text)> = [],
+  open: List<(Int, List<Edit>)> = [],
+}
+
+// Returns none if the chain of lenders is broken, or never ends.
+fn width(all: Designs, name: Name, levels: Int = 4) -> Int? {
+  match (try all.get(name)).width {
+    :units(units) => units
+    :from(lender) => if levels > 0 { width(all, lender, levels - 1) } else { none }
+  }
+}
+
+fn depth(all: Designs, name: Name) -> Int {
+  if all.get(name)?.width is some(:from(lender)) { depth(all, lender) + 1 } else { 0 }
+}
+
+fn length(all: Designs, text: Str) -> Int? {
+  var total = 0
+  for letter in text.chars {
+    total += try width(all, try names.first_where(name => all.get(name)?.typed_as == letter))
+  }
+
+  total
+}
+
+// If edits would harm several frozen characters, the server may name any one of them.
+type Verdict = allowed(Designs) | refused(codes: List<Text>)
+
+fn judge(font: ModelFont, edits: [Edit]) -> Verdict {
+  var all = copy font.designs
+  for Edit { character, change } in edits {
+    match change {
+      :add(_) if all.has(character) => return :refused(["already_exists"])
+      :add(design) => all[character] = design
+      :remove if all.has(character) => all.retain((name, _) => name != character)
+      :set_width(source) if all.has(character) => all[character].width = source
+      else => return :refused(["unknown_character"])
+    }
+  }
+
+  if all.any((_, design) => design.width is :from(lender) and not all.has(lender)) {
+    return :refused(["unknown_source"])
+  }
+
+  if all.any((name, _) => width(all, name) is none) { return :refused(["cycle"]) }
+  if letters.any(letter => all.count((_, design) => design.typed_as == letter) > 1) {
+    return :refused(["typed_alike"])
+  }
+
+  var codes = List<Text>()
+  for name, promised in font.frozen {
+    if not all.has(name) {
+      codes.push("frozen_removed")
+    } else if width(all, name) != promised {
+      codes.push("frozen_width")
+    } else if font.designs[name].typed_as is some(letter) and all[name].typed_as != letter {
+      codes.push("frozen_retyped")
+    }
+  }
+
+  if codes.is_empty() { :allowed(all) } else { :refused(codes) }
+}
+
+// ## Steps
+
+fn expect_refused(reply: Reply, codes: [Text]) {
+  expect reply.status() == 409 and codes.has(reply.text_at("code"))
+}
+
+fn propose(client: TestClient, edit font: ModelFont, edits: List<Edit>) {
+  body = json.object().put("title", "A change").put("edits", edits).finish()
+  reply = client.post("/fonts/{font.id}/proposals", body)
+  match judge(font, edits) {
+    :refused(codes) => expect_refused(reply, codes)
+    :allowed(_) => font.open.push((reply.int_at("id"), edits))
+  }
+}
+
+// Reviews the oldest open proposal, and accepts it. If it has come to be refused, it's rejected.
+fn decide(client: TestClient, edit font: ModelFont) {
+  if font.open.is_empty() { return }
+
+  (id, edits) = font.open.remove(0)
+  review = client.get("/proposals/{id}/review")
+  body = json.object().put("revision", font.revision).finish()
+  reply = client.post("/proposals/{id}/accept", body)
+  match judge(font, edits) {
+    :refused(codes) => {
+      expect_refused(review, codes)
+      expect_refused(reply, codes)
+      expect client.post("/proposals/{id}/reject", "").status() == 204
+    }
+    :allowed(after) => {
+      expect_review(review, font, after)
+      font.designs = after
+      font.revision += 1
+      expect reply.int_at("revision") == font.revision
+    }
+  }
+}
+
+fn expect_review(review: Reply, font: ModelFont, after: Designs) {
+  before = font.designs
+  changed = names.filter(name => {
+    before.get(name) != after.get(name)
+      or width(before, name) != width(after, name)
+      or depth(before, name) != depth(after, name)
+  })
+
+  lines = font.samples.map(((id, text)) => {
+    LineChange { id, text, before: length(before, text), after: length(after, text) }
+  })
+
+  expect review.int_at("revision") == font.revision
+  expect review.json_at("changed") == json.encode(changed)
+  expect review.json_at("samples") == json.encode(lines.filter(line => line.before != line.after))
+}
+
+fn freeze(client: TestClient, edit font: ModelFont, name: Name) {
+  body = json.object().put("revision", font.revision).put("characters", [name]).finish()
+  reply = client.post("/fonts/{font.id}/freeze", body)
+  promised = width(font.designs, name) else return expect_refused(reply, ["unknown_character"])
+  font.frozen[name] = promised
+  font.revision += 1
+  expect reply.int_at("revision") == font.revision
+}
+
+fn add_sample(client: TestClient, edit font: ModelFont, text: Text) {
+  reply = client.post("/fonts/{font.id}/samples", json.object().put("text", text).finish())
+  measured = length(font.designs, text) else return expect_refused(reply, ["not_in_font"])
+  expect reply.int_at("length") == measured
+  font.samples.push((reply.int_at("id"), text))
+  font.revision += 1
+}
+
+fn remove_sample(client: TestClient, edit font: ModelFont) {
+  (id, _) = font.samples.pop() else return
+  expect client.delete("/fonts/{font.id}/samples/{id}").status() == 204
+  font.revision += 1
+}
+
+fn listed(client: TestClient, path: Str, fields: [Str]) -> List<Text> {
+  reply = client.get(path)
+  List.filled_by(reply.int_at("items.size"), index => {
+    fields.map(field => reply.json_at("items.{index}.{field}")).join(" ")
+  })
+}
+
+fn expect_stored(client: TestClient, font: ModelFont) {
+  path = "/fonts/{font.id}"
+  characters = font.designs.keys().sorted().map(name => {
+    units = json.encode(font.frozen.get(name) else width(font.designs, name))
+    "{json.quote(name)} {font.frozen.has(name)} {json.encode(font.designs[name])} {units}"
+  })
+
+  samples = font.samples.map(((id, text)) => "{id} {json.encode(length(font.designs, text))}")
+  expect client.get(path).int_at("revision") == font.revision
+  expect listed(client, "{path}/characters", ["name", "is_frozen", "design", "shape.width"])
+    == characters
+  expect listed(client, "{path}/samples", ["id", "length"]) == samples
+  expect listed(client, "{path}/proposals?status=open", ["id"])
+    == font.open.map(((id, _)) => "{id}")
+}
+
+// ## Histories
+
+fn random_edits(edit rng: Rng) -> List<Edit> {
+  character = names[rng.below(4)]
+  source: WidthSource = if rng.below(2) == 0 {
+    :units(rng.below(3))
+  } else {
+    :from(names[rng.below(4)])
+  }
+
+  add = Edit {
+    character,
+    change: :add(Design { typed_as: letters.get(rng.below(6)), width: source }),
+  }
+
+  remove = Edit { character, change: :remove }
+  match rng.below(8) {
+    0 => [add]
+    1 => [remove]
+    2..=4 => [remove, add]
+    else => [Edit { character, change: :set_width(source) }]
+  }
+}
+
+// Starts a font whose widths are all 1, so that many edits leave them alone.
+fn add_font(client: TestClient, name: Str) -> ModelFont {
+  id = client.post("/fonts", json.object().put("name", name).finish()).int_at("id")
+  var font = ModelFont { id }
+  sources: List<WidthSource> = [:units(1), :from("a"), :from("b"), :units(1)]
+  propose(client, edit font, List.filled_by(4, index => Edit {
+    character: names[index],
+    change: :add(Design { typed_as: letters[index], width: sources[index] }),
+  }))
+
+  decide(client, edit font)
+  font
+}
+
+pub fn play(maintainer: TestClient, seed: u64) {
+  var rng = random.new(seed)
+  var fonts = [add_font(maintainer, "Roman"), add_font(maintainer, "Italic")]
+  for _ in 0..40 {
+    edit font = fonts[rng.below(2)]
+    match rng.below(12) {
+      0..=4 => propose(maintainer, edit font, random_edits(edit rng))
+      5..=7 => decide(maintainer, edit font)
+      8 => freeze(maintainer, edit font, names[rng.below(4)])
+      9 => remove_sample(maintainer, edit font)
+      else => add_sample(maintainer, edit font, "{letters[rng.below(5)]}{letters[rng.below(4)]}")
+    }
+
+    for each in fonts { expect_stored(maintainer, each) }
+  }
+}
