@@ -34,6 +34,8 @@
 - A proposal's edits apply in order, and are judged by the font that they leave. One that has come
   to be refused stays open until it's rejected or withdrawn.
 - Accepting, freezing, and adding or removing a sample each raise the font's revision.
+- Proposals are numbered in order, so a contributor can tell how many others have been made, but
+  not what they say or how they were decided, until one changes a font.
 - A maintainer may accept their own proposal.
 - A width isn't negative. A name is 1 to 63 ASCII letters, digits, dots, dashes or underscores, and
   not all dots. Case matters.

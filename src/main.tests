@@ -10,6 +10,7 @@ import server/scenarios {
   Reply, TestClient, anonymous, as_user, becomes_true, day, kill, start, wait,
 }
 import server/test_db
+import server/two_worlds
 import ./core/designs { Attachment, Design, Name, Part, WidthSource }
 import ./core/editing { Change, Edit }
 import ./core/geometry { Bounds, Point, Units }
@@ -612,4 +613,35 @@ test "each route keeps contributors apart" {
     :shared_input("/fonts/:font_id/proposals", "font_id"),
     :shared_input("POST /fonts/:font_id/proposals", "typed_as"),  // A digit here is no id.
   ])
+}
+
+// Proposals are numbered in order, so Bo can tell that there is one.
+test "a contributor can't tell what another has proposed" {
+  set_time_limit(10m)
+  two_worlds.run(with_samples, worlds => {
+    (ann, bo) = (add_contributor("ann"), add_contributor("bo"))
+    _ = worlds.secretly_either(
+      owner: ann,
+      outsiders: [bo, anonymous()],
+      () => propose(ann, every_kind_of_edit("thorn"), title: "Icelandic"),
+      () => propose(ann, [set_width("A", :units(610))], title: "Wider"),
+    )
+
+    // Only the second is now refused, so a refusal could give it away.
+    expect freeze_at(["A"], revision(), admin()).status() == 200
+    expect propose(bo, every_kind_of_edit("thorn")).status() == 201
+  })
+}
+
+test "a contributor can't tell that another's proposal was rejected" {
+  set_time_limit(10m)
+  two_worlds.run(with_samples, worlds => {
+    (ann, bo) = (add_contributor("ann"), add_contributor("bo"))
+    id = propose(ann, [set_width("A", :units(610))]).int_at("id")
+    _ = worlds.secretly(
+      owner: ann,
+      outsiders: [bo, anonymous()],
+      () => admin().post("/proposals/{id}/reject", ""),
+    )
+  })
 }
