@@ -15,6 +15,7 @@ pub fn collisions(outlines: [Outline]) -> List<Collision> {
 
   var found = List<Collision>()
   for index, second in outlines {
+    // Every pair of the earlier outlines has been compared.
     invariant every hit: Collision {
       found.has(hit) == rules.is_collision_in(outlines[..index], hit)
     }

@@ -76,7 +76,13 @@ pub fn missing_anchors(name: Name, after: Font) -> List<MissingAnchor> {
     result.has(missing) == rules.is_missing(missing, name, after)
   }
 
-  if after.designs.has(name) { findings.missing_anchors(after, name) } else { [] }
+  if not after.designs.has(name) { return [] }
+
+  found = findings.missing_anchors(after, name)
+
+  // The first one shows that there is one.
+  prove if found.first() is some(first) { rules.is_missing(first, name, after) }
+  found
 }
 
 // A collision is new unless the same outlines already overlapped in just the same area, whichever

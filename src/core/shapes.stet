@@ -104,6 +104,7 @@ fn gather_outlines(name: Name, design: Design, offsets: [Point?], known: Shapes)
   }
 
   for index, part in design.parts {
+    // So far it has the character's own outline, and those of the earlier parts.
     invariant every ink: Outline {
       outlines.has(ink)
         == ((ink.part else -1) < index and rules.is_drawn(ink, name, offsets, design, known))
