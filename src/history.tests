@@ -98,6 +98,11 @@ fn propose(client: TestClient, edit font: ModelFont, edits: List<Edit>) {
   }
 }
 
+fn withdraw(client: TestClient, edit font: ModelFont) {
+  (id, _) = font.open.pop() else return
+  expect client.delete("/proposals/{id}").status() == 204
+}
+
 // Reviews the oldest open proposal, and accepts it. If it has come to be refused, it's rejected.
 fn decide(client: TestClient, edit font: ModelFont) {
   if font.open.is_empty() { return }
@@ -227,11 +232,12 @@ pub fn play(maintainer: TestClient, seed: u64) {
   var fonts = [add_font(maintainer, "Roman"), add_font(maintainer, "Italic")]
   for _ in 0..40 {
     edit font = fonts[rng.below(2)]
-    match rng.below(12) {
+    match rng.below(13) {
       0..=4 => propose(maintainer, edit font, random_edits(edit rng))
       5..=7 => decide(maintainer, edit font)
       8 => freeze(maintainer, edit font, names[rng.below(4)])
       9 => remove_sample(maintainer, edit font)
+      10 => withdraw(maintainer, edit font)
       else => add_sample(maintainer, edit font, "{letters[rng.below(5)]}{letters[rng.below(4)]}")
     }
 

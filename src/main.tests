@@ -122,6 +122,15 @@ test "only maintainers hand out tokens, and a new token ends the last one" {
   })
 }
 
+test "an account that's added as a maintainer's can accept a proposal" {
+  with_latin(() => {
+    id = admin().post("/accounts", `{"name":"mo","role":"maintainer"}`).int_at("id")
+    mo = with_token("mo", admin().post("/accounts/{id}/token", "").text_at("token"))
+    expect accept_at(proposed([set_width("A", :units(610))]), 1, mo).status() == 200
+    expect width_of("A") == 610
+  })
+}
+
 test "only maintainers add fonts, each under a name of its own" {
   with_server(() => {
     body = `{"name":"Roman"}`
