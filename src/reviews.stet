@@ -6,7 +6,6 @@ import server/verbs { Verbs }
 import ./access { SampleRow }
 import ./core/designs { Name }
 import ./core/expansion { Font }
-import ./core/findings { Collision, MissingAnchor }
 import ./core/impact { CharacterChange, Line, LineChange }
 import ./core/rules
 import ./proposals
