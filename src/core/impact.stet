@@ -149,7 +149,9 @@ pub LineChange is Json { writes_null = true }
 
 pub fn changed_lines(lines: [Line], before: Font, after: Font) -> List<LineChange> {
   claim every line in lines {
-    if length(line, before) != length(line, after) { result.any(listed => listed.id == line.id) }
+    if before.length_of(line.text.char_list()) != after.length_of(line.text.char_list()) {
+      result.any(listed => listed.id == line.id)
+    }
   }
 
   claim every listed in result { listed.before != listed.after }
