@@ -14,9 +14,11 @@
 2. No character is built from itself, at any depth.
 3. A frozen character's width never changes, however many others it's borrowed through.
 4. No character is left out of date: its width, box and parts follow from what it's built from.
-5. A review misses nothing: no changed character, new collision, missing anchor or sample line
-   whose length would change.
+5. A review misses nothing: no character whose design or shape would change, and no move, new
+   collision, missing anchor or sample line whose length would change.
 6. Only a maintainer changes a font, and an accepted change does just what its review showed, once.
+7. A contributor can't tell what another has proposed, or how it was decided, until it changes a
+   font.
 
 ## Other rules
 - A character inherits its parts' anchors, apart from the one that each is attached by. Its own
@@ -34,8 +36,7 @@
 - A proposal's edits apply in order, and are judged by the font that they leave. One that has come
   to be refused stays open until it's rejected or withdrawn.
 - Accepting, freezing, and adding or removing a sample each raise the font's revision.
-- Proposals are numbered in order, so a contributor can tell how many others have been made, but
-  not what they say or how they were decided, until one changes a font.
+- Proposals are numbered in order, so a contributor can tell how many others have been made.
 - A maintainer may accept their own proposal.
 - A width isn't negative. A name is 1 to 63 ASCII letters, digits, dots, dashes or underscores, and
   not all dots. Case matters.

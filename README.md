@@ -76,22 +76,47 @@ author has 100 open proposals of 2 MiB. A request works out the whole font, so w
 reached at once a review takes about 3 s and 500 MB, and holds up other requests on its core.
 
 ## What's proved, and what isn't
-Proved, for every font that the service works out (src/core/rules.stet has the definitions):
+src/core/rules.stet has the definitions that the claims use.
+
+**Proved, for every font that the service works out:**
 - An attached part's anchor lands exactly on its target. It's left unplaced just when that anchor or
   its target is missing. The character then has a missing anchor listed, and can't be saved.
+- A character has just its own outline and those of its placed parts, moved by their offsets. At any
+  depth, an outline's box is the one that was designed, at the position that's shown.
+- Each anchor is the character's own, or else is where the last part that offers it puts it.
 - No character is built from itself, through any chain of parts and borrowed widths.
 - A width is the character's own or exactly its lender's. A box is the smallest around its outlines.
-- The font that's passed to be saved keeps each frozen character, its width and how it's typed. So a
-  line of frozen characters keeps its length.
-- A line's length is the sum of its widths. Comparing two fonts finds every line whose length
-  differs, and exactly the characters whose shapes differ.
+  A line's length is the sum of its widths.
 
-Checked on every call: that characters are worked out once each, after their sources. The database
-refuses to thaw or delete a frozen character.
+**Proved of a review's reply,** on every page:
+- It names exactly the characters whose design or shape would change, and exactly those with a move,
+  a new collision or a missing anchor. Their details have just those findings, and following `next`
+  skips no changed character.
+- Of the samples that were read, it has just those whose length would change, with both lengths.
 
-Only tested:
-- Against a plain model, on random fonts: inherited anchors, the positions of nested outlines, the
-  lists of moves and collisions, and that a sound font isn't refused.
-- By examples: that an edit does what it says, loading and saving (including which characters are
-  frozen), the replies, access, races, crashes and retries.
+**Proved of accepting:**
+- A loaded font has just the designs and frozen characters of the rows that were read.
+- The font that's passed to be saved keeps each of those frozen characters, its width and how it's
+  typed. So a line of frozen characters keeps its length.
+- That font is worked out as a review's is, from the proposal's own edits and font, at the revision
+  that was named. A design that no edit names stays as it was.
+
+**Where the proofs stop.** They can't see what a SQL statement does, so reading the right rows, and
+saving and freezing them, are only tested. They end at the reply's record, before it's written as
+JSON. They say which outlines and findings a list has, but not how many times or in what order. They
+cover the calls that return, and would allow a sound edit to be refused.
+
+**Checked as it runs:** that characters are worked out once each, after their sources. The database
+refuses to thaw, rename, move or delete a frozen character, to rewrite a proposal's edits, and to
+update a proposal that has been decided.
+
+**Only tested:**
+- Against a plain model, on random fonts (src/core/model.tests): the order and number of outlines
+  and collisions, and that a sound font isn't refused.
+- Against a plain model, on random histories of two fonts in the server (src/history.tests): widths,
+  freezing, samples, revisions, which edits are refused, and that neither font affects the other.
+- By examples: that an edit does what it says, a review of 2,000 samples, 1,200 frozen characters,
+  who may use each route, races, crashes and retries.
+- By playing a scene with and without a secret: that no reply tells a contributor what another has
+  proposed, or that it was rejected.
 - In the built program: test/two_servers.py races two copies, and slow/largest.py fills every limit.
