@@ -11,6 +11,7 @@ import server/scenarios {
 }
 import server/test_db
 import server/two_worlds
+import ./access { Role }
 import ./core/designs { Attachment, Design, Name, Part, WidthSource }
 import ./core/editing { Change, Edit }
 import ./core/geometry { Bounds, Point, Units }
@@ -34,11 +35,14 @@ fn with_token(name: Str, token: Str) -> TestClient {
 
 fn admin() -> TestClient { with_token("admin", admin_token) }
 
-fn add_contributor(name: Str) -> TestClient {
-  body = json.object().text("name", name).text("role", "contributor").finish()
-  id = admin().post("/accounts", body).int_at("id")
+fn add_account(name: Str, role: Role) -> TestClient {
+  id = admin()
+    .post("/accounts", json.object().put("name", name).put("role", role).finish())
+    .int_at("id")
   with_token(name, admin().post("/accounts/{id}/token", "").text_at("token"))
 }
+
+fn add_contributor(name: Str) -> TestClient { add_account(name, :contributor) }
 
 fn add_font(name: Str) -> Int {
   admin().post("/fonts", json.object().text("name", name).finish()).int_at("id")
@@ -122,10 +126,28 @@ test "only maintainers hand out tokens, and a new token ends the last one" {
   })
 }
 
+// Sends a request slowly, and replaces account 2's token while its body is still arriving.
+fn outlast_token(client: TestClient, method: Str, path: Str, body: Str) -> Reply {
+  replies = tasks.map_index(2, i => {
+    if i == 0 { return client.with_slow_body(2s).call(method, path, body) }
+    wait(1s)
+    admin().post("/accounts/2/token", "")
+  })
+
+  expect replies[1].status() == 201
+  copy replies[0]
+}
+
+test "a maintainer whose token is replaced can't get another by a request that had begun" {
+  with_server(() => {
+    mo = add_account("mo", :maintainer)
+    expect outlast_token(mo, "POST", "/accounts/2/token", "\{}").status() == 401
+  })
+}
+
 test "an account that's added as a maintainer's can accept a proposal" {
   with_latin(() => {
-    id = admin().post("/accounts", `{"name":"mo","role":"maintainer"}`).int_at("id")
-    mo = with_token("mo", admin().post("/accounts/{id}/token", "").text_at("token"))
+    mo = add_account("mo", :maintainer)
     expect accept_at(proposed([set_width("A", :units(610))]), 1, mo).status() == 200
     expect width_of("A") == 610
   })
