@@ -138,10 +138,55 @@ fn outlast_token(client: TestClient, method: Str, path: Str, body: Str) -> Reply
   copy replies[0]
 }
 
+fn all_but_account_2() -> Text {
+  [
+    test_db.rows("select account::text from account where id <> 2 order by id"),
+    test_db.rows("select font::text from font order by id"),
+    test_db.rows("select font_character::text from font_character order by font_id, name"),
+    test_db.rows("select sample::text from sample order by id"),
+    test_db.rows("select proposal::text from proposal order by id"),
+  ]
+    .map(rows => "{rows}")
+    .join("\n")
+}
+
 test "a maintainer whose token is replaced can't get another by a request that had begun" {
   with_server(() => {
     mo = add_account("mo", :maintainer)
     expect outlast_token(mo, "POST", "/accounts/2/token", "\{}").status() == 401
+  })
+}
+
+test "no route saves anything for a token that has been replaced" {
+  set_time_limit(5m)
+  (method, path, body) = each(
+    ("POST", "/accounts", `{"name":"mo again","role":"maintainer"}`),
+    ("POST", "/accounts/3/token", "\{}"),
+    ("POST", "/fonts", `{"name":"Italic"}`),
+    ("POST", "/fonts/1/freeze", `{"revision":3,"characters":["A"]}`),
+    ("POST", "/fonts/1/samples", `{"text":"A"}`),
+    ("DELETE", "/fonts/1/samples/1", "\{}"),
+    (
+      "POST",
+      "/fonts/1/proposals",
+      `{"title":"No","edits":[{"character":"space","change":"remove"}]}`,
+    ),
+    ("DELETE", "/proposals/2", "\{}"),
+    ("POST", "/proposals/2/accept", `{"revision":3}`),
+    ("POST", "/proposals/2/reject", "\{}"),
+  )
+
+  with_samples(() => {
+    mo = add_account("mo", :maintainer)
+    _ = add_contributor("ann")
+    expect propose(mo, [set_width("A", :units(610))]).int_at("id") == 2
+    was = all_but_account_2()
+    expect outlast_token(mo, method, path, body).status() == 401
+    expect all_but_account_2() == was
+
+    // The request itself is a good one.
+    renewed = with_token("mo", admin().post("/accounts/2/token", "").text_at("token"))
+    expect renewed.with_slow_body(2s).call(method, path, body).status() < 300
   })
 }
 
