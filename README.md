@@ -116,7 +116,7 @@ update a proposal that has been decided.
 - Against a plain model, on random histories of two fonts in the server (src/history.tests): widths,
   freezing, samples, revisions, which edits are refused, and that neither font affects the other.
 - By examples: that an edit does what it says, a review of 2,000 samples, 1,200 frozen characters,
-  who may use each route, races, crashes and retries.
+  who may use each route, replaced tokens, races, crashes and retries.
 - By playing a scene with and without a secret: that no reply tells a contributor what another has
   proposed, or that it was rejected.
 - In the built program: test/two_servers.py races two copies, and slow/largest.py fills every limit.

@@ -1,17 +1,21 @@
 // Who is calling, and which rows they may reach. A statement takes each table from one of these
 // functions, and the library adds the owner's condition, so a handler can't forget it.
 
+import error
 import json { Json }
 import keys
 import sql { Row }
 import server/auth
+import server/db { Tx }
 import server/http { MaybeStaff, SignedIn, Staff }
 import server/row_ids { Id }
 import server/tables
+import server/verbs
 import ./core/designs { Design, Name }
 
 // ## Callers
-// A handler that takes a Staff is for maintainers alone.
+// A handler that reads takes one of the library's callers. One that writes takes an Author or a
+// Maintainer, since only those can get a table to change.
 
 // In order of rank, since the library knows a role by its number.
 pub type Role = contributor | maintainer
@@ -19,24 +23,68 @@ pub Role is Json
 pub Role is Row
 
 // The first migration adds this account, which is a maintainer's.
-const admin_id: Str = "1"
+const admin_id = 1
+
+// An account, and the stored token that it signed in with. ADMIN_TOKEN isn't stored.
+pub type Login { account_id: Int, token_hash: [u8; 32]? }
+
+fn Login.account(self) -> Text { "{@account_id}" }
 
 data TokenOwner is Row { id: Int, role: Role }
 
 // The admin's token is a setting. Every other is stored, as its hash.
-pub fn sign_in(request: http.SignInRequest, admin_token: keys.Key) -> auth.SignIn<Text> {
+pub fn sign_in(request: http.SignInRequest, admin_token: keys.Key) -> auth.SignIn<Login> {
   proof = auth.verify_key("ADMIN_TOKEN", request.bearer(), admin_token) catch e {
     return auth.key_unavailable(e)
   }
 
   if proof is not none {
-    return auth.by_proof_lookup(proof, _ => :found(copy admin_id, Int(Role.maintainer)))
+    admin = Login { account_id: admin_id, token_hash: none }
+    return auth.by_proof_lookup_with_id(
+      proof,
+      _ => :found(admin, Int(Role.maintainer)),
+      login => login.account(),
+    )
   }
 
-  auth.by_hash(request.bearer(), hash => {
-    owner = Accounts.whole().find_by_token<TokenOwner>("token_hash", hash) else return :unknown
-    :found("{owner.id}", Int(owner.role))
-  })
+  auth.by_hash_with_id(request.bearer(), hash => find_login(hash), login => login.account())
+}
+
+fn find_login(hash: [u8; 32]) -> auth.LookupResult<Login> {
+  owner = Accounts.whole().find_by_token<TokenOwner>("token_hash", hash) else return :unknown
+  :found(Login { account_id: owner.id, token_hash: hash }, Int(owner.role))
+}
+
+// A request signs in before its body arrives, and the token may be replaced in between. So a write
+// looks again in its transaction, which then counts as coming before any replacement.
+fn confirm_token(edit tx: Tx, caller: SignedIn<Login>) {
+  hash = caller.id.token_hash else return
+  own = Accounts.readable(caller.owner())
+  if tx.one<Int>("select id from {own} where token_hash = {hash}") is none {
+    fail error.new(401, code: "token_replaced")
+  }
+}
+
+// Anyone whose token is still good in this transaction.
+pub check Author { caller: SignedIn<Login> }
+
+pub Author is verbs.Caller<Login> {
+  checks = ["token"]
+  fn admit(take by: SignedIn<Login>, _given: (), edit tx: Tx) -> Author {
+    confirm_token(edit tx, by)
+    Author { caller: by }
+  }
+}
+
+// A maintainer whose token is still good in this transaction.
+pub check Maintainer { staff: Staff<Login> }
+
+pub Maintainer is verbs.Caller<Login> {
+  checks = ["token"]
+  fn admit(take by: Staff<Login>, _given: (), edit tx: Tx) -> Maintainer {
+    confirm_token(edit tx, http.caller_of_staff(by))
+    Maintainer { staff: by }
+  }
 }
 
 // ## Tables
@@ -50,8 +98,8 @@ Accounts is tables.OfMember {
   member_column = "id"
 }
 
-pub fn accounts_to_change(maintainer: Staff<Text>) -> sql.Writable<Accounts, sql.Everyone> {
-  Accounts.whole().for_staff(maintainer)
+pub fn accounts_to_change(maintainer: Maintainer) -> sql.Writable<Accounts, sql.Everyone> {
+  Accounts.whole().for_staff(maintainer.staff)
 }
 
 pub type Fonts {}
@@ -69,8 +117,8 @@ pub Fonts is row_ids.Table {
 
 pub fn fonts() -> sql.Rows<FontRow> { Fonts.readable() }
 
-pub fn fonts_to_change(maintainer: Staff<Text>) -> sql.Writable<Fonts, sql.Everyone> {
-  Fonts.whole().for_staff(maintainer)
+pub fn fonts_to_change(maintainer: Maintainer) -> sql.Writable<Fonts, sql.Everyone> {
+  Fonts.whole().for_staff(maintainer.staff)
 }
 
 pub type Characters {}
@@ -91,8 +139,8 @@ pub fn characters(font_id: Int) -> sql.Rows<CharacterRow> {
   Characters.readable().where("font_id = {font_id}")
 }
 
-pub fn characters_to_change(maintainer: Staff<Text>) -> sql.Writable<Characters, sql.Everyone> {
-  Characters.whole().for_staff(maintainer)
+pub fn characters_to_change(maintainer: Maintainer) -> sql.Writable<Characters, sql.Everyone> {
+  Characters.whole().for_staff(maintainer.staff)
 }
 
 pub type Samples {}
@@ -107,8 +155,8 @@ pub fn samples(font_id: Int) -> sql.Rows<SampleRow> {
   Samples.readable().where("font_id = {font_id}")
 }
 
-pub fn samples_to_change(maintainer: Staff<Text>) -> sql.Writable<Samples, sql.Everyone> {
-  Samples.whole().for_staff(maintainer)
+pub fn samples_to_change(maintainer: Maintainer) -> sql.Writable<Samples, sql.Everyone> {
+  Samples.whole().for_staff(maintainer.staff)
 }
 
 pub type Proposals {}
@@ -118,16 +166,16 @@ Proposals is tables.OfMember {
   member_column = "author_id"
 }
 
-pub fn own_proposals(author: SignedIn<Text>) -> sql.Writable<Proposals> {
-  Proposals.writable(author.owner())
+pub fn own_proposals(author: Author) -> sql.Writable<Proposals> {
+  Proposals.writable(author.caller.owner())
 }
 
-pub fn all_proposals(maintainer: Staff<Text>) -> sql.Writable<Proposals, sql.Everyone> {
-  Proposals.whole().for_staff(maintainer)
+pub fn all_proposals(maintainer: Maintainer) -> sql.Writable<Proposals, sql.Everyone> {
+  Proposals.whole().for_staff(maintainer.staff)
 }
 
 // Maintainers see everyone's proposals, and a contributor only their own.
-pub fn visible_proposals(user: MaybeStaff<Text>) -> sql.Rows<Proposals> {
-  if user.staff is some(maintainer) { return all_proposals(maintainer).read_only() }
+pub fn visible_proposals(user: MaybeStaff<Login>) -> sql.Rows<Proposals> {
+  if user.staff is some(staff) { return Proposals.whole().for_staff(staff).read_only() }
   Proposals.readable(user.caller.owner())
 }

@@ -1,17 +1,17 @@
 // Maintainers accept or reject proposals.
 import server/db { Tx }
-import server/http { Staff }
+import server/http
 import server/verbs { Verbs }
-import ./access
+import ./access { Login, Maintainer }
 import ./proposals { Proposal, Status }
 import ./stored { Revision }
 
-pub fn add_routes(edit router: http.Router<Text>) {
+pub fn add_routes(edit router: http.Router<Login>) {
   router.with(stored.route_options, group => group.change("POST /proposals/:id/accept", accept))
   router.change("POST /proposals/:id/reject", reject)
 }
 
-fn accept(maintainer: Staff<Text>, edit tx: Tx, id: Int, reviewed: Revision) -> Revision {
+fn accept(maintainer: Maintainer, edit tx: Tx, id: Int, reviewed: Revision) -> Revision {
   // It applies this proposal's edits once, to its own font, at the revision that was reviewed.
   claim stored.change.calls.size <= 1
   claim before stored.change(_, _, base, edits) {
@@ -27,12 +27,12 @@ fn accept(maintainer: Staff<Text>, edit tx: Tx, id: Int, reviewed: Revision) -> 
   Revision { revision: stored.change(edit tx, maintainer, current, proposal.edits.value) }
 }
 
-fn reject(maintainer: Staff<Text>, edit tx: Tx, id: Int) {
+fn reject(maintainer: Maintainer, edit tx: Tx, id: Int) {
   _ = close(edit tx, maintainer, id, :rejected)
 }
 
 // If the request fails later, this is rolled back, and the proposal stays open.
-fn close(edit tx: Tx, maintainer: Staff<Text>, id: Int, status: Status) -> Proposal {
+fn close(edit tx: Tx, maintainer: Maintainer, id: Int, status: Status) -> Proposal {
   all = access.all_proposals(maintainer)
   proposal = proposals.find_open(edit tx, all.read_only(), id)
   tx.must_change("update {all} set status = {status} where id = {id}")

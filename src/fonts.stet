@@ -3,17 +3,17 @@ import error
 import json { Json }
 import sql { Row }
 import server/db { Page, Tx }
-import server/http { Created, SignedIn, Staff }
+import server/http { Created, SignedIn }
 import server/owned
 import server/verbs { Verbs }
-import ./access { FontRow }
+import ./access { FontRow, Login, Maintainer }
 import ./core/designs { Design, Name }
 import ./core/findings { Collision }
 import ./core/shapes { Shape }
 import ./refusals
 import ./stored { Revision }
 
-pub fn add_routes(edit router: http.Router<Text>) {
+pub fn add_routes(edit router: http.Router<Login>) {
   router.change("POST /fonts", add_font)
   router.read("GET /fonts", list_fonts)
   router.query("GET /fonts/:font_id", show_font)
@@ -31,7 +31,7 @@ pub fn add_routes(edit router: http.Router<Text>) {
 type FontName = Text where 1 <= it.char_count() <= 100
 data NewFont is Json { name: FontName }
 
-fn add_font(maintainer: Staff<Text>, edit tx: Tx, new: NewFont) -> Created<FontRow> {
+fn add_font(maintainer: Maintainer, edit tx: Tx, new: NewFont) -> Created<FontRow> {
   added = tx.execute_one<FontRow>("""
     insert into {access.fonts_to_change(maintainer)} (name) values ({new.name})
     on conflict (name) do nothing returning *
@@ -41,11 +41,11 @@ fn add_font(maintainer: Staff<Text>, edit tx: Tx, new: NewFont) -> Created<FontR
 
 type Paging = owned.Wanted<100>
 
-fn list_fonts(_: SignedIn<Text>, paging: Paging) -> Page<FontRow> {
+fn list_fonts(_: SignedIn<Login>, paging: Paging) -> Page<FontRow> {
   db.page<FontRow>(access.fonts(), "id", paging.page())
 }
 
-fn show_font(_: SignedIn<Text>, edit tx: Tx, font_id: Int) -> FontRow {
+fn show_font(_: SignedIn<Login>, edit tx: Tx, font_id: Int) -> FontRow {
   stored.find(edit tx, font_id)
 }
 
@@ -72,7 +72,7 @@ fn view(current: stored.StoredFont, name: Name) -> CharacterView {
 data Listed is Row { name: Name }
 
 fn list_characters(
-  _: SignedIn<Text>,
+  _: SignedIn<Login>,
   edit tx: Tx,
   font_id: Int,
   paging: Paging,
@@ -82,14 +82,14 @@ fn list_characters(
   Page { items: page.items.map(listed => view(current, listed.name)), next: page.next }
 }
 
-fn show_character(_: SignedIn<Text>, edit tx: Tx, font_id: Int, name: Name) -> CharacterView {
+fn show_character(_: SignedIn<Login>, edit tx: Tx, font_id: Int, name: Name) -> CharacterView {
   view(stored.load(edit tx, font_id), name)
 }
 
 data Freeze is Json { revision: Int, characters: List<Name> }
 
 // This can't be undone, so it's refused if the widths may have changed since they were looked at.
-fn freeze(maintainer: Staff<Text>, edit tx: Tx, font_id: Int, wanted: Freeze) -> Revision {
+fn freeze(maintainer: Maintainer, edit tx: Tx, font_id: Int, wanted: Freeze) -> Revision {
   stored.check_revision(stored.find(edit tx, font_id).revision, wanted.revision)
   found = Set.of(tx.execute_all<Name>("""
     update {access.characters_to_change(maintainer)} set is_frozen = true

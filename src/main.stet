@@ -8,7 +8,7 @@ import system
 import server/config
 import server/db { Db, Tx }
 import server/http
-import ./access { Role }
+import ./access { Login, Role }
 import ./accounts
 import ./database
 import ./decisions
@@ -23,7 +23,7 @@ import ./stored
 claim never uses stored.save_designs except [stored.change]
 claim never uses stored.change except [decisions.accept]
 
-fn add_routes(edit router: http.Router<Text>) {
+fn add_routes(edit router: http.Router<Login>) {
   accounts.add_routes(edit router)
   fonts.add_routes(edit router)
   samples.add_routes(edit router)

@@ -4,17 +4,17 @@ import format
 import json { Json }
 import sql { Row }
 import server/db { Page, Tx }
-import server/http { Created, MaybeStaff, SignedIn }
+import server/http { Created, MaybeStaff }
 import server/owned
 import server/row
 import server/verbs { Verbs }
-import ./access
+import ./access { Author, Login }
 import ./core/editing { Edit }
 import ./stored
 
 const max_open_per_author = 100
 
-pub fn add_routes(edit router: http.Router<Text>) {
+pub fn add_routes(edit router: http.Router<Login>) {
   router.with(http.Options { ..stored.route_options, max_body: 2 << 20 }, group => {
     group.change("POST /fonts/:font_id/proposals", propose)
   })
@@ -54,7 +54,7 @@ type Edits = List<Edit> where not it.is_empty(), "can't be empty"
 data NewProposal is Json { title: Title, edits: Edits }
 data Added is Json, Row { id: Int }
 
-fn propose(author: SignedIn<Text>, edit tx: Tx, font_id: Int, new: NewProposal) -> Created<Added> {
+fn propose(author: Author, edit tx: Tx, font_id: Int, new: NewProposal) -> Created<Added> {
   own = access.own_proposals(author)
   open = row.required(tx.one<Int>("select count(*) from {own} where status = 'open'"))
   if open >= max_open_per_author {
@@ -72,7 +72,7 @@ fn propose(author: SignedIn<Text>, edit tx: Tx, font_id: Int, new: NewProposal) 
 data Filter is http.Query { status: Status? = none }
 
 fn list_proposals(
-  user: MaybeStaff<Text>,
+  user: MaybeStaff<Login>,
   edit tx: Tx,
   font_id: Int,
   filter: Filter,
@@ -86,13 +86,13 @@ fn list_proposals(
 
 data ProposalView is Json { summary: format.Flat<Summary>, edits: List<Edit> }
 
-fn show_proposal(user: MaybeStaff<Text>, edit tx: Tx, id: Int) -> ProposalView {
+fn show_proposal(user: MaybeStaff<Login>, edit tx: Tx, id: Int) -> ProposalView {
   proposal = error.found(tx.find<Proposal>(access.visible_proposals(user), id))
   ProposalView { summary: format.Flat(proposal.summary), edits: proposal.edits.value }
 }
 
 // A proposal that has been decided stays, as a record of the decision.
-fn withdraw(author: SignedIn<Text>, edit tx: Tx, id: Int) {
+fn withdraw(author: Author, edit tx: Tx, id: Int) {
   own = access.own_proposals(author)
   _ = find_open(edit tx, own.read_only(), id)
   tx.must_change("delete from {own} where id = {id}")

@@ -3,7 +3,7 @@ import json { Json }
 import server/db { Tx }
 import server/http { MaybeStaff }
 import server/verbs { Verbs }
-import ./access { SampleRow }
+import ./access { Login, SampleRow }
 import ./core/designs { Name }
 import ./core/expansion { Font }
 import ./core/impact { CharacterChange, Line, LineChange }
@@ -11,7 +11,7 @@ import ./core/rules
 import ./proposals
 import ./stored
 
-pub fn add_routes(edit router: http.Router<Text>) {
+pub fn add_routes(edit router: http.Router<Login>) {
   router.with(stored.route_options, group => group.query("GET /proposals/:id/review", review))
 }
 
@@ -32,7 +32,7 @@ Review is Json { writes_null = true }
 type PageSize = Int where 1 <= it <= 100
 data Paging is http.Query { after: Text = "", limit: PageSize = 100 }
 
-fn review(user: MaybeStaff<Text>, edit tx: Tx, id: Int, paging: Paging) -> Review {
+fn review(user: MaybeStaff<Login>, edit tx: Tx, id: Int, paging: Paging) -> Review {
   // The reply compares the proposal's font with what all of its edits would leave, on every sample
   // that the database returned.
   claim if succeeds {

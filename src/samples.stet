@@ -2,16 +2,16 @@
 import error
 import json { Json }
 import server/db { Page, Tx }
-import server/http { Created, SignedIn, Staff }
+import server/http { Created, SignedIn }
 import server/owned
 import server/row
 import server/verbs { Verbs }
-import ./access { SampleRow }
+import ./access { Login, Maintainer, SampleRow }
 import ./stored
 
 const max_per_font = 2_000
 
-pub fn add_routes(edit router: http.Router<Text>) {
+pub fn add_routes(edit router: http.Router<Login>) {
   router.with(stored.route_options, group => {
     group.change("POST /fonts/:font_id/samples", add_sample)
     group.query("GET /fonts/:font_id/samples", list_samples)
@@ -24,12 +24,7 @@ type LineText = Text where 1 <= it.char_count() <= 500
 data NewSample is Json { text: LineText }
 data Added is Json { id: Int, length: Int }
 
-fn add_sample(
-  maintainer: Staff<Text>,
-  edit tx: Tx,
-  font_id: Int,
-  new: NewSample,
-) -> Created<Added> {
+fn add_sample(maintainer: Maintainer, edit tx: Tx, font_id: Int, new: NewSample) -> Created<Added> {
   font = stored.load(edit tx, font_id).font
   letters = new.text.char_list()
   if letters.find_where(letter => font.width_of(letter) is none) is some(index) {
@@ -54,7 +49,7 @@ data Sample { id: Int, text: Text, length: Int? }
 Sample is Json { writes_null = true }
 
 fn list_samples(
-  _: SignedIn<Text>,
+  _: SignedIn<Login>,
   edit tx: Tx,
   font_id: Int,
   paging: owned.Wanted<100>,
@@ -70,7 +65,7 @@ fn list_samples(
   Page { items, next: page.next }
 }
 
-fn remove_sample(maintainer: Staff<Text>, edit tx: Tx, font_id: Int, id: Int) {
+fn remove_sample(maintainer: Maintainer, edit tx: Tx, font_id: Int, id: Int) {
   tx.must_change(
     "delete from {access.samples_to_change(maintainer)} where font_id = {font_id} and id = {id}"
   )

@@ -2,8 +2,8 @@
 import error
 import json { Json }
 import server/db { Tx }
-import server/http { Staff }
-import ./access { CharacterRow, FontRow }
+import server/http
+import ./access { CharacterRow, FontRow, Maintainer }
 import ./core/designs { Name }
 import ./core/editing { Edit }
 import ./core/expansion { Font }
@@ -66,7 +66,7 @@ pub fn check_revision(current: Int, seen: Int) {
 }
 
 // This is the only way that designs change. It returns the font's new revision.
-pub fn change(edit tx: Tx, maintainer: Staff<Text>, current: StoredFont, edits: [Edit]) -> Int {
+pub fn change(edit tx: Tx, maintainer: Maintainer, current: StoredFont, edits: [Edit]) -> Int {
   claim before save_designs(_, _, base, saved) {
     identical(base, current) and identical(saved, current.preview(edits))
   }
@@ -83,7 +83,7 @@ pub fn change(edit tx: Tx, maintainer: Staff<Text>, current: StoredFont, edits: 
   next_revision(edit tx, maintainer, current.id)
 }
 
-fn save_designs(edit tx: Tx, maintainer: Staff<Text>, current: StoredFont, edited: Font) {
+fn save_designs(edit tx: Tx, maintainer: Maintainer, current: StoredFont, edited: Font) {
   proved require rules.keeps_frozen(current.frozen, current.font, edited)
   proved require rules.are_all_whole(edited)
 
@@ -98,7 +98,7 @@ fn save_designs(edit tx: Tx, maintainer: Staff<Text>, current: StoredFont, edite
 }
 
 // Call this in each transaction that changes what a review of the font would show.
-pub fn next_revision(edit tx: Tx, maintainer: Staff<Text>, font_id: Int) -> Int {
+pub fn next_revision(edit tx: Tx, maintainer: Maintainer, font_id: Int) -> Int {
   error.found(tx.execute_one<Int>("""
     update {access.fonts_to_change(maintainer)} set revision = revision + 1 where id = {font_id}
     returning revision
