@@ -126,6 +126,13 @@ test "only maintainers hand out tokens, and a new token ends the last one" {
   })
 }
 
+test "the admin's account can't be given a second token" {
+  with_server(() => {
+    reply = add_account("mo", :maintainer).post("/accounts/1/token", "")
+    expect reply.status() == 409 and reply.text_at("code") == "token_is_setting"
+  })
+}
+
 // Sends a request slowly, and replaces account 2's token while its body is still arriving.
 fn outlast_token(client: TestClient, method: Str, path: Str, body: Str) -> Reply {
   replies = tasks.map_index(2, i => {
