@@ -133,6 +133,20 @@ test "the admin's account can't be given a second token" {
   })
 }
 
+test "every account has just one token that works, however often it's replaced" {
+  id = each(1..=3)
+  with_server(() => {
+    firsts = [admin(), add_account("mo", :maintainer), add_contributor("ann")]
+    var holders: List<TestClient> = [copy firsts[id - 1]]
+    for _ in 0..2 {
+      reply = admin().post("/accounts/{id}/token", "")
+      if reply.status() == 201 { holders.push(with_token("next", reply.text_at("token"))) }
+      expect holders.map(holder => holder.get("/fonts").status())
+        == List.filled(holders.size - 1, 401) + [200]
+    }
+  })
+}
+
 // Sends a request slowly, and replaces account 2's token while its body is still arriving.
 fn outlast_token(client: TestClient, method: Str, path: Str, body: Str) -> Reply {
   replies = tasks.map_index(2, i => {
