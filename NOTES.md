@@ -19,7 +19,8 @@
 6. Only a maintainer changes a font, and an accepted change does just what its review showed, once.
 7. A contributor can't tell what another has proposed, or how it was decided, until it changes a
    font.
-8. A replaced token begins no more changes, even by a request that was already being sent.
+8. An account has one token at a time. A replaced one begins no more changes, even by a request
+   that was already being sent.
 
 ## Other rules
 - A character inherits its parts' anchors, apart from the one that each is attached by. Its own

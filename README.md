@@ -40,7 +40,7 @@ Every route but `/healthz` needs a bearer token. Lists and reviews take `limit` 
 | Route | Who | What it does |
 |-|-|-|
 | `POST /accounts` | maintainer | Adds `{name, role}`, a `contributor` or a `maintainer` |
-| `POST /accounts/:id/token` | maintainer | Issues a token, and ends the last one |
+| `POST /accounts/:id/token` | maintainer | Issues a token, and ends the last one. Account 1 has only `ADMIN_TOKEN`, and gets 409 |
 | `POST /fonts` | maintainer | Adds an empty font, `{name}` |
 | `GET /fonts`, `/fonts/:id` | anyone | Shows names and revisions |
 | `GET /fonts/:id/characters`, `…/:name` | anyone | Shows designs, their worked-out shapes, and collisions |

@@ -22,8 +22,8 @@ pub type Role = contributor | maintainer
 pub Role is Json
 pub Role is Row
 
-// The first migration adds this account, which is a maintainer's.
-const admin_id = 1
+// The first migration adds this account, which is a maintainer's. Only ADMIN_TOKEN signs it in.
+pub const admin_id = 1
 
 // An account, and the stored token that it signed in with. ADMIN_TOKEN isn't stored.
 pub type Login { account_id: Int, token_hash: [u8; 32]? }
@@ -52,6 +52,7 @@ pub fn sign_in(request: http.SignInRequest, admin_token: keys.Key) -> auth.SignI
 
 fn find_login(hash: [u8; 32]) -> auth.LookupResult<Login> {
   owner = Accounts.whole().find_by_token<TokenOwner>("token_hash", hash) else return :unknown
+  if owner.id == admin_id { return :unknown }  // An older build may have stored one for it.
   :found(Login { account_id: owner.id, token_hash: hash }, Int(owner.role))
 }
 

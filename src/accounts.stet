@@ -1,4 +1,5 @@
 // Maintainers add accounts, and hand out their tokens.
+import error
 import json { Json }
 import sql { Row }
 import server/auth
@@ -29,6 +30,13 @@ fn add_account(maintainer: Maintainer, edit tx: Tx, new: NewAccount) -> Created<
 
 // The account's last token stops working. `must_change` fails with 404 if no row matches.
 fn replace_token(maintainer: Maintainer, edit tx: Tx, id: Int) -> http.Response {
+  if id == access.admin_id {
+    fail error.conflict(
+      "To replace the admin's token, change ADMIN_TOKEN.",
+      code: "token_is_setting",
+    )
+  }
+
   token = auth.new_token()
   tx.must_change(
     "update {access.accounts_to_change(maintainer)} set token_hash = {token.hash} where id = {id}"

@@ -133,6 +133,15 @@ test "the admin's account can't be given a second token" {
   })
 }
 
+test "a token that an older build stored for the admin's account doesn't work" {
+  with_server(() => {
+    mo = add_account("mo", :maintainer)
+    run_sql("delete from account where id = 1")
+    run_sql("update account set id = 1")
+    expect mo.get("/fonts").status() == 401 and admin().get("/fonts").status() == 200
+  })
+}
+
 test "every account has just one token that works, however often it's replaced" {
   id = each(1..=3)
   with_server(() => {
