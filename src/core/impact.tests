@@ -49,6 +49,16 @@ test "a collision isn't new just because its parts are listed in another order" 
   expect new_collisions("space", before, after).is_empty()
 }
 
+test "two copies of an accent don't move just because they're listed in another order" {
+  left = Part { character: "acute" }
+  right = Part { character: "acute", place: :at(Point { x: 200, y: 0 }) }
+  var all = latin.all()
+  all["space"].parts = [left, right]
+  before = expansion.expand(all)
+  all["space"].parts = [right, left]
+  expect moves("space", before, expansion.expand(all)).is_empty()
+}
+
 test "added and removed characters are changes" {
   (before, after) = before_and_after(all => {
     all.swap_remove("space")
