@@ -188,7 +188,8 @@ fn try_a_random_change(edit rng: Rng) {
   for name in names {
     change = impact.change_to(name, before, after)
     expect change.moves.map(move => copy move.character).sorted() == names.filter(inner => {
-      draw(was, name).filter(ink => ink.0 == inner) != draw(now, name).filter(ink => ink.0 == inner)
+      draw(was, name).filter(ink => ink.0 == inner).sorted()
+        != draw(now, name).filter(ink => ink.0 == inner).sorted()
     })
 
     earlier = overprints(was, name)
@@ -201,4 +202,23 @@ fn try_a_random_change(edit rng: Rng) {
 test "shapes, moves and collisions agree with the model" (seed: u64) {
   var rng = random.new(seed)
   for _ in 0..20 { try_a_random_change(edit rng) }
+}
+
+test "the order of a character's parts makes no move or new collision" (seed: u64) {
+  var rng = random.new(seed)
+  var all = Designs()
+  for index, name in names { all[name] = random_design(edit rng, index) }
+
+  var parts = List.filled_by(3, _ => Part {
+    character: names[rng.below(3)],
+    place: :at(random_point(edit rng)),
+  })
+
+  all["d"] = Design { ..all["d"], parts }
+  before = expand_and_compare(all) else return
+
+  rng.shuffle(edit parts)
+  all["d"] = Design { ..all["d"], parts }
+  change = impact.change_to("d", before, expansion.expand(all))
+  expect change.moves.is_empty() and change.new_collisions.is_empty()
 }

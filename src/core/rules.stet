@@ -274,8 +274,11 @@ pub spec fn positions_of(character: Name, outlines: [Outline]) -> [Point] {
   outlines.filter(ink => ink.character == character).map(ink => ink.offset)
 }
 
+// Some place gains or loses a copy of the outline. The order of drawing doesn't show on a page.
 pub spec fn is_moved(inner: Name, name: Name, before: Font, after: Font) -> Bool {
-  positions_of(inner, outlines_in(before, name)) != positions_of(inner, outlines_in(after, name))
+  was = positions_of(inner, outlines_in(before, name))
+  now = positions_of(inner, outlines_in(after, name))
+  any place: Point { was.count(at => at == place) != now.count(at => at == place) }
 }
 
 pub spec fn has_move(name: Name, before: Font, after: Font) -> Bool {
