@@ -30,6 +30,8 @@
   and neighbors in a line aren't compared.
 - A collision is new unless the same two characters' outlines already overlapped in just the same
   area, in either order.
+- An outline moves if some place in the character gains or loses a copy of it. Listing parts in
+  another order moves nothing.
 - A line is measured a code point at a time, with no kerning, ligatures or normalization.
 - A new sample may only use characters that the font has. If one is later removed, the line's length
   is null, and the review of that removal lists the line.

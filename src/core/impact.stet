@@ -126,13 +126,27 @@ pub fn moves(name: Name, before: Font, after: Font) -> List<Move> {
     if rules.is_moved(inner, name, before, after) { drawn.has(inner) }
   }
 
-  drawn
-    .map(character => Move {
-      character,
-      before: offsets_of(character, was),
-      after: offsets_of(character, now),
-    })
-    .filter(move => move.before != move.after)
+  moved = drawn.keys()
+    .filter(inner => not are_same_places(offsets_of(inner, was), offsets_of(inner, now)))
+  prove every inner: Name {
+    moved.has(inner) == rules.is_moved(inner, name, before, after)
+  }
+
+  prove if moved.first() is some(first) { rules.is_moved(first, name, before, after) }
+  moved.map(character => Move {
+    character,
+    before: offsets_of(character, was),
+    after: offsets_of(character, now),
+  })
+}
+
+// Whether the lists have each place equally often, in any order.
+fn are_same_places(was: [Point], now: [Point]) -> Bool {
+  claim result
+    == every place: Point { was.count(at => at == place) == now.count(at => at == place) }
+
+  was == now
+    or (was + now).all(place => was.count(at => at == place) == now.count(at => at == place))
 }
 
 fn offsets_of(character: Name, outlines: [Outline]) -> List<Point> {
