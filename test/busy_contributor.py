@@ -103,7 +103,13 @@ def run():
     token = ask(f"/accounts/{account}/token", {})["token"]
     moved = proposal([("heap", {"set_anchors": {f"{0:063}": {"x": 1, "y": 1}}})])
     review = f"/proposals/{ask(f'{font}/proposals', moved, token)['id']}/review?limit=1"
-    flood(review, None, token, small_font)
+    long = proposal([("c0", {"set_parts": [{"character": "c1"}]})] * 28_000)
+    shown = f"/proposals/{ask(f'{font}/proposals', long, token)['id']}"
+
+    # This is every route on which a contributor can cause much more work than they send.
+    for path in [review, shown, f"{font}/characters", f"{font}/characters/c0", f"{font}/samples"]:
+        flood(path, None, token, small_font)
+    flood(f"{font}/proposals", moved, token, small_font)
 
 
 with open("server.log", "w") as log:
