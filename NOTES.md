@@ -21,6 +21,7 @@
    font.
 8. An account has one token at a time. A replaced one begins no more changes, even by a request
    that was already being sent.
+9. One contributor's costly requests don't stall everyone else's.
 
 ## Other rules
 - A character inherits its parts' anchors, apart from the one that each is attached by. Its own

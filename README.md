@@ -73,7 +73,10 @@ reviewed or accepted: `cycle`, `frozen_width`, `frozen_removed`, `frozen_retyped
 **Limits.** A font has up to 10,000 characters, and 2,000 samples of 500 characters. A character has
 16 parts, and 32 outlines and 32 anchors once expanded. Positions are within a billion units. An
 author has 100 open proposals of 2 MiB. A request works out the whole font, so with every limit
-reached at once a review takes about 3 s and 500 MB, and holds up other requests on its core.
+reached at once a review takes about 3 s and 500 MB. So proposing, and reading characters, samples, a
+proposal or a review, take turns: each server runs four at once, and one for each account. One that
+has waited 15 s gets 429 `busy`. Accepting and adding a sample don't wait for a turn, and on such a
+font they hold up other requests on their core for about a second.
 
 ## What's proved, and what isn't
 src/core/rules.stet has the definitions that the claims use.
@@ -119,4 +122,5 @@ update a proposal that has been decided.
   who may use each route, replaced tokens, races, crashes and retries.
 - By playing a scene with and without a secret: that no reply tells a contributor what another has
   proposed, or that it was rejected.
-- In the built program: test/two_servers.py races two copies, and slow/largest.py fills every limit.
+- In the built program: test/two_servers.py races two copies, test/busy_contributor.py floods one
+  with costly requests, and slow/largest.py fills every limit.

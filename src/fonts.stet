@@ -12,14 +12,15 @@ import ./core/findings { Collision }
 import ./core/shapes { Shape }
 import ./refusals
 import ./stored { Revision }
+import ./turns
 
 pub fn add_routes(edit router: http.Router<Login>) {
   router.change("POST /fonts", add_font)
   router.read("GET /fonts", list_fonts)
   router.query("GET /fonts/:font_id", show_font)
   router.with(stored.route_options, group => {
-    group.query("GET /fonts/:font_id/characters", list_characters)
-    group.query("GET /fonts/:font_id/characters/:name", show_character)
+    group.read("GET /fonts/:font_id/characters", list_characters)
+    group.read("GET /fonts/:font_id/characters/:name", show_character)
   })
 
   // This is enough to name every character of the largest font.
@@ -71,19 +72,16 @@ fn view(current: stored.StoredFont, name: Name) -> CharacterView {
 
 data Listed is Row { name: Name }
 
-fn list_characters(
-  _: SignedIn<Login>,
-  edit tx: Tx,
-  font_id: Int,
-  paging: Paging,
-) -> Page<CharacterView> {
-  current = stored.load(edit tx, font_id)
-  page = tx.page<Listed>(access.characters(font_id), "name", paging.page())
-  Page { items: page.items.map(listed => view(current, listed.name)), next: page.next }
+fn list_characters(_: SignedIn<Login>, font_id: Int, paging: Paging) -> Page<CharacterView> {
+  turns.read(tx => {
+    current = stored.load(edit tx, font_id)
+    page = tx.page<Listed>(access.characters(font_id), "name", paging.page())
+    Page { items: page.items.map(listed => view(current, listed.name)), next: page.next }
+  })
 }
 
-fn show_character(_: SignedIn<Login>, edit tx: Tx, font_id: Int, name: Name) -> CharacterView {
-  view(stored.load(edit tx, font_id), name)
+fn show_character(_: SignedIn<Login>, font_id: Int, name: Name) -> CharacterView {
+  turns.read(tx => view(stored.load(edit tx, font_id), name))
 }
 
 data Freeze is Json { revision: Int, characters: List<Name> }

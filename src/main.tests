@@ -355,6 +355,32 @@ test "a retry doesn't accept twice, whatever fails" {
   })
 }
 
+test "a retry doesn't propose twice, whatever fails" {
+  set_time_limit(5m)
+  with_latin(() => {
+    author = admin().with_header("idempotency-key", "k")
+    wider = [set_width("A", :units(610))]
+    _ = simulate(() => propose(author, wider))
+    expect becomes_true(5m, () => propose(author, wider).end is :status(201))
+    expect admin().get("/fonts/1/proposals?status=open").int_at("items.size") == 1
+  })
+}
+
+test "requests that wait for a turn all get one, and keep to the limit on open proposals" {
+  set_time_limit(5m)
+  with_latin(() => {
+    authors = [add_contributor("ann"), add_contributor("bo")]
+    run_sql("""
+      insert into proposal (font_id, author_id, title, edits)
+      select 1, 2, 'Old', '[]' from generate_series(1, 98)
+      """)
+    statuses =
+      tasks.map_index(8, i => propose(authors[i / 4], [set_width("A", :units(610))]).status())
+    expect statuses[..4].sorted() == [201, 201, 409, 409]
+    expect statuses[4..] == [201, 201, 201, 201]
+  })
+}
+
 test "a change to one font leaves another alone" {
   with_latin(() => {
     other = add_font("Italic")

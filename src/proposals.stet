@@ -11,16 +11,17 @@ import server/verbs { Verbs }
 import ./access { Author, Login }
 import ./core/editing { Edit }
 import ./stored
+import ./turns
 
 const max_open_per_author = 100
 
 pub fn add_routes(edit router: http.Router<Login>) {
   router.with(http.Options { ..stored.route_options, max_body: 2 << 20 }, group => {
-    group.change("POST /fonts/:font_id/proposals", propose)
+    group.change_after("POST /fonts/:font_id/proposals", check_edits, propose)
   })
 
   router.query("GET /fonts/:font_id/proposals", list_proposals)
-  router.query("GET /proposals/:id", show_proposal)
+  router.read("GET /proposals/:id", show_proposal)
   router.change("DELETE /proposals/:id", withdraw)
 }
 
@@ -41,12 +42,14 @@ pub data Proposal is Row { summary: Summary, edits: json.AsText<List<Edit>> }
 
 pub fn find_open(edit tx: Tx, among: sql.Rows<access.Proposals>, id: Int) -> Proposal {
   proposal = error.found(tx.find<Proposal>(among, id))
-  status = proposal.summary.status
-  if status != :open {
-    fail error.conflict("It has already been {status}.", code: "not_open")
-  }
-
+  proposal.summary.check_open()
   proposal
+}
+
+fn Summary.check_open(self) {
+  if @status != :open {
+    fail error.conflict("It has already been {@status}.", code: "not_open")
+  }
 }
 
 type Title = Text where 1 <= it.char_count() <= 200
@@ -54,18 +57,25 @@ type Edits = List<Edit> where not it.is_empty(), "can't be empty"
 data NewProposal is Json { title: Title, edits: Edits }
 data Added is Json, Row { id: Int }
 
-fn propose(author: Author, edit tx: Tx, font_id: Int, new: NewProposal) -> Created<Added> {
+data Checked { font_id: Int, title: Title, edits: List<Edit> }
+
+// The font may change before the proposal is saved, as it may afterward. Accepting checks again.
+fn check_edits(_: Author, take _key: http.CallKey, font_id: Int, new: NewProposal) -> Checked {
+  turns.read(tx => { _ = stored.load(edit tx, font_id).preview(new.edits) })
+  Checked { font_id, title: new.title, edits: new.edits }
+}
+
+fn propose(author: Author, edit tx: Tx, new: Checked) -> Created<Added> {
   own = access.own_proposals(author)
   open = row.required(tx.one<Int>("select count(*) from {own} where status = 'open'"))
   if open >= max_open_per_author {
     fail error.conflict("You already have {open} open proposals.", code: "too_many_proposals")
   }
 
-  _ = stored.load(edit tx, font_id).preview(new.edits)
-
   edits = json.AsText<List<Edit>>(new.edits)
   Created(row.required(tx.execute_one<Added>("""
-    insert into {own} (font_id, title, edits) values ({font_id}, {new.title}, {edits}) returning id
+    insert into {own} (font_id, title, edits) values ({new.font_id}, {new.title}, {edits})
+    returning id
     """)))
 }
 
@@ -86,14 +96,14 @@ fn list_proposals(
 
 data ProposalView is Json { summary: format.Flat<Summary>, edits: List<Edit> }
 
-fn show_proposal(user: MaybeStaff<Login>, edit tx: Tx, id: Int) -> ProposalView {
-  proposal = error.found(tx.find<Proposal>(access.visible_proposals(user), id))
+fn show_proposal(user: MaybeStaff<Login>, id: Int) -> ProposalView {
+  proposal = turns.read(tx => error.found(tx.find<Proposal>(access.visible_proposals(user), id)))
   ProposalView { summary: format.Flat(proposal.summary), edits: proposal.edits.value }
 }
 
 // A proposal that has been decided stays, as a record of the decision.
 fn withdraw(author: Author, edit tx: Tx, id: Int) {
   own = access.own_proposals(author)
-  _ = find_open(edit tx, own.read_only(), id)
+  error.found(tx.find<Summary>(own, id)).check_open()
   tx.must_change("delete from {own} where id = {id}")
 }

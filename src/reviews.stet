@@ -10,9 +10,10 @@ import ./core/impact { CharacterChange, Line, LineChange }
 import ./core/rules
 import ./proposals
 import ./stored
+import ./turns
 
 pub fn add_routes(edit router: http.Router<Login>) {
-  router.with(stored.route_options, group => group.query("GET /proposals/:id/review", review))
+  router.with(stored.route_options, group => group.read("GET /proposals/:id/review", show_review))
 }
 
 // Only `details` comes in pages, so a problem can't hide on a page that nobody opens.
@@ -31,6 +32,10 @@ Review is Json { writes_null = true }
 
 type PageSize = Int where 1 <= it <= 100
 data Paging is http.Query { after: Text = "", limit: PageSize = 100 }
+
+fn show_review(user: MaybeStaff<Login>, id: Int, paging: Paging) -> Review {
+  turns.read(tx => review(user, edit tx, id, paging))
+}
 
 fn review(user: MaybeStaff<Login>, edit tx: Tx, id: Int, paging: Paging) -> Review {
   // The reply compares the proposal's font with what all of its edits would leave, on every sample

@@ -8,13 +8,14 @@ import server/row
 import server/verbs { Verbs }
 import ./access { Login, Maintainer, SampleRow }
 import ./stored
+import ./turns
 
 const max_per_font = 2_000
 
 pub fn add_routes(edit router: http.Router<Login>) {
   router.with(stored.route_options, group => {
     group.change("POST /fonts/:font_id/samples", add_sample)
-    group.query("GET /fonts/:font_id/samples", list_samples)
+    group.read("GET /fonts/:font_id/samples", list_samples)
   })
 
   router.change("DELETE /fonts/:font_id/samples/:id", remove_sample)
@@ -48,21 +49,18 @@ fn add_sample(maintainer: Maintainer, edit tx: Tx, font_id: Int, new: NewSample)
 data Sample { id: Int, text: Text, length: Int? }
 Sample is Json { writes_null = true }
 
-fn list_samples(
-  _: SignedIn<Login>,
-  edit tx: Tx,
-  font_id: Int,
-  paging: owned.Wanted<100>,
-) -> Page<Sample> {
-  font = stored.load(edit tx, font_id).font
-  page = tx.page<SampleRow>(access.samples(font_id), "id", paging.page())
-  items = page.items.map(line => Sample {
-    id: line.id,
-    text: line.text,
-    length: font.length_of(line.text.char_list()),
-  })
+fn list_samples(_: SignedIn<Login>, font_id: Int, paging: owned.Wanted<100>) -> Page<Sample> {
+  turns.read(tx => {
+    font = stored.load(edit tx, font_id).font
+    page = tx.page<SampleRow>(access.samples(font_id), "id", paging.page())
+    items = page.items.map(line => Sample {
+      id: line.id,
+      text: line.text,
+      length: font.length_of(line.text.char_list()),
+    })
 
-  Page { items, next: page.next }
+    Page { items, next: page.next }
+  })
 }
 
 fn remove_sample(maintainer: Maintainer, edit tx: Tx, font_id: Int, id: Int) {
