@@ -14,6 +14,7 @@ pub fn add_routes(edit router: http.Router<Login>) {
 fn accept(maintainer: Maintainer, edit tx: Tx, id: Int, reviewed: Revision) -> Revision {
   // It applies this proposal's edits once, to its own font, at the revision that was reviewed.
   claim stored.change.calls.size <= 1
+  claim if succeeds { stored.change returned _ }
   claim before stored.change(_, _, base, edits) {
     last close(id: id, status: :accepted) returned closed
       and identical(edits, closed.edits.value[..])

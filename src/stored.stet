@@ -40,6 +40,10 @@ pub fn load(edit tx: Tx, font_id: Int) -> StoredFont {
     result.id == font_id and last db.Tx.all<CharacterRow> returned rows and has_just(result, rows)
   }
 
+  claim if succeeds {
+    last find(font_id: font_id) returned row and result.revision == row.revision
+  }
+
   revision = find(edit tx, font_id).revision
   rows = tx.all<CharacterRow>("select * from {access.characters(font_id)} order by name")
   font = expansion.expand(Map.of(rows, row => (copy row.name, copy row.design.value))) catch _ {
