@@ -8,6 +8,17 @@
   around the promise. So a character that's frozen by mistake stays frozen.
 - **Does borrowing a width count as being built from a character?** Here it does, so `A` can't
   borrow its width from an `Aacute` that has `A` as a part.
+- **Does an accent move if only its own outline box is shifted?** Here it doesn't, since a move is a
+  change in where a character is placed. The review lists each character that uses it as `changed`,
+  with both boxes, but not in `with_moves`. Comparing boxes would also list every resized accent.
+- **Should maintainers be trusted with each other's accounts?** Here any of them can add a
+  maintainer, or take a token for any account but the admin's, and no route lists or closes accounts.
+  So replacing someone's token doesn't end others that they took earlier. Only the admin could be
+  allowed to do these things.
+- **May a contributor count others' proposals?** Here they can, as proposals are numbered in order.
+  Random ids would hide that, but would change the API's ids.
+- **Should a contributor's writes be limited by rate?** Here they aren't. Each that has an
+  `idempotency-key` keeps a row for a day, so proposing and withdrawing in a loop can store millions.
 
 ## Rules that must always hold
 1. An attached accent's anchor lands exactly on the anchor that it's attached to, in whole units.
@@ -41,7 +52,6 @@
 - A proposal's edits apply in order, and are judged by the font that they leave. One that has come
   to be refused stays open until it's rejected or withdrawn.
 - Accepting, freezing, and adding or removing a sample each raise the font's revision.
-- Proposals are numbered in order, so a contributor can tell how many others have been made.
 - A maintainer may accept their own proposal.
 - A width isn't negative. A name is 1 to 63 ASCII letters, digits, dots, dashes or underscores, and
   not all dots. Case matters.

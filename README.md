@@ -101,13 +101,15 @@ src/core/rules.stet has the definitions that the claims use.
 - A loaded font has just the designs and frozen characters of the rows that were read.
 - The font that's passed to be saved keeps each of those frozen characters, its width and how it's
   typed. So a line of frozen characters keeps its length.
-- That font is worked out as a review's is, from the proposal's own edits and font, at the revision
-  that was named. A design that no edit names stays as it was.
+- An acceptance that succeeds does pass a font to be saved. It's worked out as a review's is,
+  from the proposal's own edits and font, and the revision that was read is the one that was named.
+  A design that no edit names stays as it was.
 
 **Where the proofs stop.** They can't see what a SQL statement does, so reading the right rows, and
-saving and freezing them, are only tested. They end at the reply's record, before it's written as
-JSON. They say which outlines and findings a list has, but not how many times or in what order. They
-cover the calls that return, and would allow a sound edit to be refused.
+saving and freezing them, are only tested. They end at the reply's record, before it's handed back
+from its turn and written as JSON. They say which outlines and findings a list has, but not how many
+times or in what order. They cover the calls that return, and would allow a sound edit to be refused,
+or to do something else to the character that it names.
 
 **Checked as it runs:** that characters are worked out once each, after their sources. The database
 refuses to thaw, rename, move or delete a frozen character, to rewrite a proposal's edits, and to
