@@ -12,9 +12,9 @@
   change in where a character is placed. The review lists each character that uses it as `changed`,
   with both boxes, but not in `with_moves`. Comparing boxes would also list every resized accent.
 - **Should maintainers be trusted with each other's accounts?** Here any of them can add a
-  maintainer, or take a token for any account but the admin's, and no route lists or closes accounts.
-  So replacing someone's token doesn't end others that they took earlier. Only the admin could be
-  allowed to do these things.
+  maintainer, or take a token for any account but the admin's, and no route lists or closes
+  accounts. So replacing someone's token doesn't end others that they took earlier. The alternative
+  is to leave all that to the admin.
 - **May a contributor count others' proposals?** Here they can, as proposals are numbered in order.
   Random ids would hide that, but would change the API's ids.
 - **Should a contributor's writes be limited by rate?** Here they aren't. Each that has an

@@ -73,10 +73,10 @@ reviewed or accepted: `cycle`, `frozen_width`, `frozen_removed`, `frozen_retyped
 **Limits.** A font has up to 10,000 characters, and 2,000 samples of 500 characters. A character has
 16 parts, and 32 outlines and 32 anchors once expanded. Positions are within a billion units. An
 author has 100 open proposals of 2 MiB. A request works out the whole font, so with every limit
-reached at once a review takes about 3 s and 500 MB. So proposing, and reading characters, samples, a
-proposal or a review, take turns: each server runs four at once, and one for each account. One that
-has waited 15 s gets 429 `busy`. Accepting and adding a sample don't wait for a turn, and on such a
-font they hold up other requests on their core for about a second.
+reached at once a review takes about 3 s and 500 MB. So proposing, and reading characters, samples,
+a proposal or a review, take turns: each server runs four at once, and one for each account. One
+that has waited 15 s gets 429 `busy`. Accepting and adding a sample don't wait for a turn, and on
+such a font they hold up other requests on their core for about a second.
 
 ## What's proved, and what isn't
 src/core/rules.stet has the definitions that the claims use.
@@ -108,8 +108,8 @@ src/core/rules.stet has the definitions that the claims use.
 **Where the proofs stop.** They can't see what a SQL statement does, so reading the right rows, and
 saving and freezing them, are only tested. They end at the reply's record, before it's handed back
 from its turn and written as JSON. They say which outlines and findings a list has, but not how many
-times or in what order. They cover the calls that return, and would allow a sound edit to be refused,
-or to do something else to the character that it names.
+times or in what order. They cover the calls that return, and would allow a sound edit to be
+refused, or to do something else to the character that it names.
 
 **Checked as it runs:** that characters are worked out once each, after their sources. The database
 refuses to thaw, rename, move or delete a frozen character, to rewrite a proposal's edits, and to
