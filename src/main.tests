@@ -570,6 +570,70 @@ test "a review shows moved accents, collisions and longer lines, and accepting d
   })
 }
 
+// Reviews the edits on README.md's font, which has A, acute and Aacute.
+fn with_review(edits: [Edit], inspect: fn(Reply)) {
+  on_top = Attachment { anchor: "_top", to_part: 0, to_anchor: "top" }
+  accented = Design {
+    typed_as: 'Á',
+    width: :from("A"),
+    parts: [Part { character: "A" }, Part { character: "acute", place: :attach(on_top) }],
+  }
+
+  first_letters = [
+    Edit { character: "A", change: :add(latin.all()["A"]) },
+    Edit { character: "acute", change: :add(latin.all()["acute"]) },
+    Edit { character: "Aacute", change: :add(accented) },
+  ]
+  with_server(() => {
+    expect add_font("Roman") == 1
+    expect accept(proposed(first_letters)).status() == 200
+    inspect(review(proposed(edits)))
+  })
+}
+
+fn redraw_acute(left: Units, bottom: Units, right: Units, top: Units) -> Edit {
+  Edit { character: "acute", change: :set_outline(Bounds { left, bottom, right, top }) }
+}
+
+test "an accent that's redrawn away from its anchor moves" {
+  with_review([redraw_acute(220, 530, 360, 680)], shown => {
+    expect names_at(shown, "with_moves") == ["Aacute", "acute"]
+  })
+}
+
+test "an accent that's shifted along with its anchor doesn't move on its letter" {
+  anchors: Map<Name, Point> = Map.of_pairs([("_top", Point { x: -35, y: 500 })])
+  centered = [
+    redraw_acute(-70, 530, 70, 680),
+    Edit { character: "acute", change: :set_anchors(anchors) },
+  ]
+  with_review(centered, shown => {
+    expect names_at(shown, "changed") == ["Aacute", "acute"]
+    expect names_at(shown, "with_moves") == ["acute"]
+    expect shown.text_at("details.0.name") == "Aacute" and shown.json_at("details.0.moves") == "[]"
+  })
+}
+
+test "a resized accent counts as moved" {
+  with_review([redraw_acute(20, 530, 160, 690)], shown => {
+    expect names_at(shown, "with_moves") == ["Aacute", "acute"]
+  })
+}
+
+test "a character that's only added or only removed has no moves" {
+  design = Design { width: :units(5), outline: Bounds { left: 0, bottom: 0, right: 5, top: 5 } }
+  edits = [
+    Edit { character: "B", change: :add(design) },
+    Edit { character: "Aacute", change: :remove },
+  ]
+  with_review(edits, shown => {
+    expect names_at(shown, "changed") == ["Aacute", "B"]
+    for path in ["with_moves", "details.0.moves", "details.1.moves"] {
+      expect shown.json_at(path) == "[]"
+    }
+  })
+}
+
 test "a review shows a character that would only be typed another way" {
   with_latin(() => {
     colon = Design { typed_as: ':', width: :units(200) }
