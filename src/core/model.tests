@@ -107,6 +107,15 @@ fn draw(all: Designs, name: Name, x: Int = 0, y: Int = 0) -> List<(Name, Spot)> 
   drawn
 }
 
+// Lists the corners of each copy of one outline, in an order that doesn't depend on the parts'.
+fn corners(all: Designs, name: Name, inner: Name) -> List<(Spot, Spot)> {
+  box = all[inner].outline else return []
+  draw(all, name)
+    .filter(ink => ink.0 == inner)
+    .map(((_, (x, y))) => ((x + box.left, y + box.bottom), (x + box.right, y + box.top)))
+    .sorted()
+}
+
 fn extent(all: Designs, name: Name) -> List<Int?> {
   var xs = List<Int>(), ys = List<Int>()
   for (character, (x, y)) in draw(all, name) {
@@ -182,15 +191,16 @@ fn try_a_random_change(edit rng: Rng) {
   var now = copy was
   redrawn = rng.below(names.size)
   now[names[redrawn]] = random_design(edit rng, redrawn)
+  compare_findings(was, now)
+}
 
+fn compare_findings(was: Designs, now: Designs) {
   before = expand_and_compare(was) else return
   after = expand_and_compare(now) else return
   for name in names {
     change = impact.change_to(name, before, after)
-    expect change.moves.map(move => copy move.character).sorted() == names.filter(inner => {
-      draw(was, name).filter(ink => ink.0 == inner).sorted()
-        != draw(now, name).filter(ink => ink.0 == inner).sorted()
-    })
+    expect change.moves.map(move => copy move.character).sorted()
+      == names.filter(inner => corners(was, name, inner) != corners(now, name, inner))
 
     earlier = overprints(was, name)
     known = earlier + earlier.map(((first, second, area)) => (copy second, copy first, copy area))
@@ -202,6 +212,23 @@ fn try_a_random_change(edit rng: Rng) {
 test "shapes, moves and collisions agree with the model" (seed: u64) {
   var rng = random.new(seed)
   for _ in 0..20 { try_a_random_change(edit rng) }
+}
+
+// A new random design almost never leaves the ink where it was, as shifting both can.
+test "moves agree with the model when an outline, its anchors or both are shifted" (seed: u64) {
+  var rng = random.new(seed)
+  var was = Designs()
+  for index, name in names { was[name] = random_design(edit rng, index) }
+
+  shift = random_point(edit rng)
+  (outline_by, anchors_by) =
+    each((shift, geometry.origin), (geometry.origin, shift), (shift, shift))
+  for name in names {
+    var now = copy was
+    now[name].outline = was[name].outline.map(box => box.moved(outline_by))
+    for anchor, point in was[name].anchors { now[name].anchors[anchor] = point.moved(anchors_by) }
+    compare_findings(was, now)
+  }
 }
 
 test "the order of a character's parts makes no move or new collision" (seed: u64) {

@@ -274,17 +274,66 @@ pub spec fn positions_of(character: Name, outlines: [Outline]) -> [Point] {
   outlines.filter(ink => ink.character == character).map(ink => ink.offset)
 }
 
-// Some place gains or loses a copy of the outline. The order of drawing doesn't show on a page.
+pub spec fn boxes_of(character: Name, outlines: [Outline]) -> [Bounds] {
+  claim result.is_empty() == not outlines.any(ink => ink.character == character)
+
+  outlines.filter(ink => ink.character == character).map(ink => ink.box)
+}
+
+pub spec fn is_kept(name: Name, before: Font, after: Font) -> Bool {
+  before.designs.has(name) and after.designs.has(name)
+}
+
+// Some box gains or loses a copy of the outline. The order of drawing doesn't show on a page.
 pub spec fn is_moved(inner: Name, name: Name, before: Font, after: Font) -> Bool {
-  was = positions_of(inner, outlines_in(before, name))
-  now = positions_of(inner, outlines_in(after, name))
-  any place: Point { was.count(at => at == place) != now.count(at => at == place) }
+  was = boxes_of(inner, outlines_in(before, name))
+  now = boxes_of(inner, outlines_in(after, name))
+  is_kept(name, before, after)
+    and any box: Bounds { was.count(at => at == box) != now.count(at => at == box) }
 }
 
 pub spec fn has_move(name: Name, before: Font, after: Font) -> Bool {
   claim if result { is_changed(name, before, after) }
 
   any inner: Name { is_moved(inner, name, before, after) }
+}
+
+// What a reader sees of a character: which outline is in which box, however it came to be there.
+spec fn picture_of(font: Font, name: Name) -> [(Name, Bounds)] {
+  outlines_in(font, name).map(ink => (ink.character, ink.box))
+}
+
+// A maintainer who skips a character with no move misses no ink that comes or goes.
+pub proof fn no_move_is_missed(name: Name, before: Font, after: Font, inner: Name, box: Bounds) {
+  require is_kept(name, before, after) and not has_move(name, before, after)
+
+  claim picture_of(before, name).has((inner, box)) == picture_of(after, name).has((inner, box))
+
+  prove not is_moved(inner, name, before, after)
+  picture_has_the_boxes(before, name, inner, box)
+  picture_has_the_boxes(after, name, inner, box)
+}
+
+// A maintainer is never sent to a character that looks just as it did.
+pub proof fn no_move_is_invented(name: Name, before: Font, after: Font) {
+  require picture_of(before, name) == picture_of(after, name)
+
+  claim not has_move(name, before, after)
+
+  prove every inner: Name {
+    every box: Bounds {
+      boxes_of(inner, outlines_in(before, name)).count(at => at == box)
+        == boxes_of(inner, outlines_in(after, name)).count(at => at == box)
+    }
+  } by {
+    picture_has_the_boxes(before, name, inner, box)
+    picture_has_the_boxes(after, name, inner, box)
+  }
+}
+
+proof fn picture_has_the_boxes(font: Font, name: Name, inner: Name, box: Bounds) {
+  claim picture_of(font, name).count(seen => seen == (inner, box))
+    == boxes_of(inner, outlines_in(font, name)).count(at => at == box)
 }
 
 // Whether one of the character's attachments names this anchor, and it isn't there.
