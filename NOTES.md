@@ -8,9 +8,6 @@
   around the promise. So a character that's frozen by mistake stays frozen.
 - **Does borrowing a width count as being built from a character?** Here it does, so `A` can't
   borrow its width from an `Aacute` that has `A` as a part.
-- **Does an accent move if only its own outline box is shifted?** Here it doesn't, since a move is a
-  change in where a character is placed. The review lists each character that uses it as `changed`,
-  with both boxes, but not in `with_moves`. Comparing boxes would also list every resized accent.
 - **Should maintainers be trusted with each other's accounts?** Here any of them can add a
   maintainer, or take a token for any account but the admin's, and no route lists or closes
   accounts. So replacing someone's token doesn't end others that they took earlier. The alternative
@@ -33,6 +30,8 @@
 8. An account has one token at a time. A replaced one begins no more changes, even by a request
    that was already being sent.
 9. One contributor's costly requests don't stall everyone else's.
+10. Among the characters that a proposal keeps, its review reports a move in exactly those whose
+    outlines' boxes would differ, however deep the cause.
 
 ## Other rules
 - A character inherits its parts' anchors, apart from the one that each is attached by. Its own
@@ -42,8 +41,6 @@
   and neighbors in a line aren't compared.
 - A collision is new unless the same two characters' outlines already overlapped in just the same
   area, in either order.
-- An outline moves if some place in the character gains or loses a copy of it. Listing parts in
-  another order moves nothing.
 - A line is measured a code point at a time, with no kerning, ligatures or normalization.
 - A new sample may only use characters that the font has. If one is later removed, the line's length
   is null, and the review of that removal lists the line.

@@ -65,6 +65,11 @@ and `with_missing_anchors`. `samples` has each line whose length would change. `
 part that's paged, has each changed character's findings, its shape `before` and `after`, and its
 `design_before` and `design_after`. A character is changed if its shape or its design is.
 
+**An outline moves** in a character if some box there gains or loses a copy of it. That's the box
+where it's finally drawn, at any depth, and a character's own outline counts too. The order of parts
+doesn't matter. Boxes can't tell a redrawn outline from a shifted one, so a resized outline counts
+as moved. A character that's only added or only removed has no moves, but keeps its other findings.
+
 **A refused change** gets 409, with a `code` and the `characters` at fault, when it's proposed,
 reviewed or accepted: `cycle`, `frozen_width`, `frozen_removed`, `frozen_retyped`, `already_exists`,
 `unknown_character`, `unknown_anchor`, `unknown_source`, `typed_alike`, `out_of_range` or

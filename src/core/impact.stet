@@ -3,7 +3,7 @@ import json { Json }
 import ./designs { Design, Name }
 import ./expansion { Font }
 import ./findings { Collision, MissingAnchor }
-import ./geometry { Point }
+import ./geometry { Bounds, Point }
 import ./rules
 import ./shapes { Outline, Shape }
 
@@ -116,6 +116,8 @@ pub fn moves(name: Name, before: Font, after: Font) -> List<Move> {
       and move.after == rules.positions_of(move.character, rules.outlines_in(after, name))
   }
 
+  if not before.designs.has(name) or not after.designs.has(name) { return [] }
+
   (was, now) = (outlines_of(before, name), outlines_of(after, name))
   var drawn = Set<Name>()
   for outline in was { drawn.add(outline.character) }
@@ -126,8 +128,8 @@ pub fn moves(name: Name, before: Font, after: Font) -> List<Move> {
     if rules.is_moved(inner, name, before, after) { drawn.has(inner) }
   }
 
-  moved = drawn.keys()
-    .filter(inner => not are_same_places(offsets_of(inner, was), offsets_of(inner, now)))
+  moved =
+    drawn.keys().filter(inner => not are_same_boxes(boxes_of(inner, was), boxes_of(inner, now)))
   prove every inner: Name {
     moved.has(inner) == rules.is_moved(inner, name, before, after)
   }
@@ -140,13 +142,17 @@ pub fn moves(name: Name, before: Font, after: Font) -> List<Move> {
   })
 }
 
-// Whether the lists have each place equally often, in any order.
-fn are_same_places(was: [Point], now: [Point]) -> Bool {
-  claim result
-    == every place: Point { was.count(at => at == place) == now.count(at => at == place) }
+// Whether the lists have each box equally often, in any order.
+fn are_same_boxes(was: [Bounds], now: [Bounds]) -> Bool {
+  claim result == every box: Bounds { was.count(at => at == box) == now.count(at => at == box) }
 
-  was == now
-    or (was + now).all(place => was.count(at => at == place) == now.count(at => at == place))
+  was == now or (was + now).all(box => was.count(at => at == box) == now.count(at => at == box))
+}
+
+fn boxes_of(character: Name, outlines: [Outline]) -> List<Bounds> {
+  claim result == rules.boxes_of(character, outlines)
+
+  outlines.filter(outline => outline.character == character).map(outline => outline.box)
 }
 
 fn offsets_of(character: Name, outlines: [Outline]) -> List<Point> {

@@ -310,6 +310,7 @@ pub proof fn no_move_is_missed(name: Name, before: Font, after: Font, inner: Nam
   claim picture_of(before, name).has((inner, box)) == picture_of(after, name).has((inner, box))
 
   prove not is_moved(inner, name, before, after)
+
   picture_has_the_boxes(before, name, inner, box)
   picture_has_the_boxes(after, name, inner, box)
 }
