@@ -69,6 +69,8 @@ part that's paged, has each changed character's findings, its shape `before` and
 where it's finally drawn, at any depth, and a character's own outline counts too. The order of parts
 doesn't matter. Boxes can't tell a redrawn outline from a shifted one, so a resized outline counts
 as moved. A character that's only added or only removed has no moves, but keeps its other findings.
+Each of a character's `moves` has the outline's `character`, its copies' offsets `before` and
+`after`, and their `boxes_before` and `boxes_after`, in the same order.
 
 **A refused change** gets 409, with a `code` and the `characters` at fault, when it's proposed,
 reviewed or accepted: `cycle`, `frozen_width`, `frozen_removed`, `frozen_retyped`, `already_exists`,

@@ -558,7 +558,9 @@ test "a review shows moved accents, collisions and longer lines, and accepting d
     expect shown.json_at("with_missing_anchors") == "[]"
     expect shown.json_at("samples") == `[{"id":2,"text":"Ấ Â","before":1450,"after":1470}]`
     expect shown.json_at("details.2.moves.1")
-      == `{"character":"acute","before":[{"x":245,"y":350}],"after":[{"x":250,"y":310}]}`
+      == `{"character":"acute","before":[{"x":245,"y":350}],"after":[{"x":250,"y":310}],`
+        + `"boxes_before":[{"left":265,"bottom":880,"right":405,"top":1030}],`
+        + `"boxes_after":[{"left":270,"bottom":840,"right":410,"top":990}]}`
     expect shown.json_at("details.2.new_collisions.0.overlap")
       == `{"left":205,"bottom":690,"right":405,"top":700}`
 
@@ -598,6 +600,10 @@ fn redraw_acute(left: Units, bottom: Units, right: Units, top: Units) -> Edit {
 test "an accent that's redrawn away from its anchor moves" {
   with_review([redraw_acute(220, 530, 360, 680)], shown => {
     expect names_at(shown, "with_moves") == ["Aacute", "acute"]
+    expect shown.json_at("details.0.moves")
+      == `[{"character":"acute","before":[{"x":245,"y":200}],"after":[{"x":245,"y":200}],`
+        + `"boxes_before":[{"left":265,"bottom":730,"right":405,"top":880}],`
+        + `"boxes_after":[{"left":465,"bottom":730,"right":605,"top":880}]}]`
   })
 }
 
@@ -617,6 +623,9 @@ test "an accent that's shifted along with its anchor doesn't move on its letter"
 test "a resized accent counts as moved" {
   with_review([redraw_acute(20, 530, 160, 690)], shown => {
     expect names_at(shown, "with_moves") == ["Aacute", "acute"]
+    expect shown.int_at("details.0.moves.size") == 1
+    expect shown.json_at("details.0.moves.0.boxes_after")
+      == `[{"left":265,"bottom":730,"right":405,"top":890}]`
   })
 }
 

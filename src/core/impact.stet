@@ -35,7 +35,13 @@ pub fn changed_characters(before: Font, after: Font) -> List<Name> {
 }
 
 // Where one character's outline is drawn inside another. It may be drawn several times, or never.
-pub data Move is Json { character: Name, before: List<Point>, after: List<Point> }
+pub data Move is Json {
+  character: Name,
+  before: List<Point>,
+  after: List<Point>,
+  boxes_before: List<Bounds>,  // These are the same copies, in the same order.
+  boxes_after: List<Bounds>,
+}
 
 pub data CharacterChange {
   name: Name,
@@ -114,6 +120,8 @@ pub fn moves(name: Name, before: Font, after: Font) -> List<Move> {
   claim every move in result {
     move.before == rules.positions_of(move.character, rules.outlines_in(before, name))
       and move.after == rules.positions_of(move.character, rules.outlines_in(after, name))
+      and move.boxes_before == rules.boxes_of(move.character, rules.outlines_in(before, name))
+      and move.boxes_after == rules.boxes_of(move.character, rules.outlines_in(after, name))
   }
 
   if not before.designs.has(name) or not after.designs.has(name) { return [] }
@@ -139,6 +147,8 @@ pub fn moves(name: Name, before: Font, after: Font) -> List<Move> {
     character,
     before: offsets_of(character, was),
     after: offsets_of(character, now),
+    boxes_before: boxes_of(character, was),
+    boxes_after: boxes_of(character, now),
   })
 }
 

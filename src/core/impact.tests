@@ -22,11 +22,15 @@ test "moving an anchor moves the accents at every level above it" {
       character: "circumflex",
       before: [Point { x: 200, y: 200 }],
       after: [Point { x: 200, y: 205 }],
+      boxes_before: [Bounds { left: 200, bottom: 730, right: 400, top: 850 }],
+      boxes_after: [Bounds { left: 200, bottom: 735, right: 400, top: 855 }],
     },
     Move {
       character: "acute",
       before: [Point { x: 245, y: 350 }],
       after: [Point { x: 245, y: 355 }],
+      boxes_before: [Bounds { left: 265, bottom: 880, right: 405, top: 1030 }],
+      boxes_after: [Bounds { left: 265, bottom: 885, right: 405, top: 1035 }],
     },
   ]
 }
@@ -57,6 +61,37 @@ test "two copies of an accent don't move just because they're listed in another 
   before = expansion.expand(all)
   all["space"].parts = [right, left]
   expect moves("space", before, expansion.expand(all)).is_empty()
+}
+
+test "a second copy in one box is a move, which lists each copy's offset and box in one order" {
+  (near, far) = (geometry.origin, Point { x: 200, y: 0 })
+  near_box = Bounds { left: 20, bottom: 530, right: 160, top: 680 }
+  far_box = Bounds { left: 220, bottom: 530, right: 360, top: 680 }
+  var all = latin.all()
+  all["space"].parts = [far, near].map(offset => Part { character: "acute", place: :at(offset) })
+  before = expansion.expand(all)
+  all["space"].parts =
+    [near, far, far].map(offset => Part { character: "acute", place: :at(offset) })
+  expect moves("space", before, expansion.expand(all)) == [
+    Move {
+      character: "acute",
+      before: [far, near],
+      after: [near, far, far],
+      boxes_before: [far_box, near_box],
+      boxes_after: [near_box, far_box, far_box],
+    },
+  ]
+}
+
+test "an added character has no moves, but keeps its other findings" {
+  (before, after) = before_and_after(all => {
+    all["A"].anchors.clear()
+    parts = all["Acircumflex"].parts + [Part { character: "acute" }]
+    all["new"] = Design { width: :units(0), parts }
+  })
+
+  expect change_to("new", before, after)
+    is CharacterChange { moves: [], new_collisions: [_], missing_anchors: [_], .. }
 }
 
 test "added and removed characters are changes" {
