@@ -35,11 +35,20 @@ fn with_token(name: Str, token: Str) -> TestClient {
 
 fn admin() -> TestClient { with_token("admin", admin_token) }
 
+fn post_account(client: TestClient, name: Str, role: Role) -> Reply {
+  client.post("/accounts", json.object().put("name", name).put("role", role).finish())
+}
+
+fn issue_token(client: TestClient, id: Int) -> Reply { client.post("/accounts/{id}/token", "") }
+
+fn holder_of(issued: Reply) -> TestClient {
+  expect issued.status() == 201
+  with_token("holder", issued.text_at("token"))
+}
+
 fn add_account(name: Str, role: Role) -> TestClient {
-  id = admin()
-    .post("/accounts", json.object().put("name", name).put("role", role).finish())
-    .int_at("id")
-  with_token(name, admin().post("/accounts/{id}/token", "").text_at("token"))
+  id = post_account(admin(), name, role).int_at("id")
+  with_token(name, issue_token(admin(), id).text_at("token"))
 }
 
 fn add_contributor(name: Str) -> TestClient { add_account(name, :contributor) }
@@ -217,6 +226,35 @@ test "no route saves anything for a token that has been replaced" {
     // The request itself is a good one.
     renewed = with_token("mo", admin().post("/accounts/2/token", "").text_at("token"))
     expect renewed.with_slow_body(2s).call(method, path, body).status() < 300
+  })
+}
+
+test "only the admin adds a maintainer, or issues another maintainer's token" {
+  with_server(() => {
+    (mo, pat) = (add_account("mo", :maintainer), add_account("pat", :maintainer))
+    was = all_but_account_2()
+    for reply in [post_account(mo, "spare", :maintainer), issue_token(mo, 3)] {
+      expect reply.status() == 403 and reply.text_at("code") == "admin_only"
+    }
+
+    expect pat.get("/fonts").status() == 200
+    expect issue_token(mo, 1).status() == 409 and issue_token(mo, 9999).status() == 404
+    expect all_but_account_2() == was
+  })
+}
+
+test "a maintainer manages contributors and their own token, until the admin replaces it" {
+  with_latin(() => {
+    mo = add_account("mo", :maintainer)
+    _ = add_account("pat", :maintainer)
+    added = post_account(mo, "ann", :contributor)
+    expect added.status() == 201
+    ann = holder_of(issue_token(mo, added.int_at("id")))
+    renewed = holder_of(issue_token(mo, 2))
+    expect mo.get("/fonts").status() == 401 and renewed.get("/fonts").status() == 200
+
+    expect issue_token(admin(), 2).status() == 201
+    expect [mo, renewed, ann].map(client => freeze_at(["A"], 1, client).status()) == [401, 401, 403]
   })
 }
 
