@@ -2,6 +2,7 @@
 import error
 import json
 import keys { FakeKeys }
+import random
 import sql
 import tasks
 import server/access_test { Customer }
@@ -255,6 +256,57 @@ test "a maintainer manages contributors and their own token, until the admin rep
 
     expect issue_token(admin(), 2).status() == 201
     expect [mo, renewed, ann].map(client => freeze_at(["A"], 1, client).status()) == [401, 401, 403]
+  })
+}
+
+test "no token that a maintainer can obtain changes a font once they're locked out" (seed: u64) {
+  set_time_limit(5m)
+  with_latin(() => {
+    var rng = random.new(seed)
+    (mo, pat) = (add_account("mo", :maintainer), add_account("pat", :maintainer))
+    _ = add_contributor("ann")
+
+    // Mo keeps every token, and asks for more with the latest one for each account.
+    var obtained: List<TestClient> = [copy mo], latest = Map.of_pairs([(2, copy mo)]), last_id = 4
+    for _ in 0..20 {
+      client = copy latest.values()[rng.below(latest.size)]
+      if rng.below(3) == 0 {
+        added = post_account(client, "spare", Role.all[rng.below(Role.all.size)])
+        if added.status() == 201 { last_id = added.int_at("id") }
+      } else {
+        id = 1 + rng.below(last_id)
+        issued = issue_token(client, id)
+        if issued.status() != 201 { continue }
+        latest[id] = holder_of(issued)
+        obtained.push(latest[id])
+      }
+    }
+
+    expect issue_token(admin(), 2).status() == 201
+    for client in obtained { expect freeze_at(["A"], 1, client).status() is 401 | 403 }
+    expect freeze_at(["A"], 1, pat).status() == 200
+  })
+}
+
+test "a maintainer can't keep a token by replacing it just as the admin does" {
+  set_time_limit(5m)
+  with_server(() => {
+    var mo = add_account("mo", :maintainer), outcomes = Set<Int>()
+    for head_start in 0..20 {
+      replies = tasks.map_index(2, i => {
+        if i == 0 { return issue_token(mo, 2) }
+        wait(1ms * head_start)
+        issue_token(admin(), 2)
+      })
+
+      outcomes.add(replies[0].status())
+      if replies[0].status() == 201 { expect holder_of(replies[0]).get("/fonts").status() == 401 }
+      expect mo.get("/fonts").status() == 401
+      mo = holder_of(replies[1])
+      expect mo.get("/fonts").status() == 200
+    }
+
+    expect outcomes.keys().sorted() == [201, 401]  // Each of them was sometimes first.
   })
 }
 
@@ -830,9 +882,14 @@ fn set_up_contributor(name: Str) -> Customer {
     _ = contributor.get("{list}?after={contributor.get("{list}?limit=1").text_at("next")}")
   }
 
+  maintainer_id = post_account(admin(), "maintainer", :maintainer).int_at("id")
+  maintainer = with_token("maintainer", issue_token(admin(), maintainer_id).text_at("token"))
   Customer {
     people: [contributor],
-    staff: [admin()],
+    staff: [admin(), maintainer],
+    never_changes: [
+      ([maintainer], "select * from account where role = 'maintainer' and id <> {maintainer_id}"),
+    ],
     staff_only: [
       "/accounts/*",
       "POST /fonts",
@@ -845,17 +902,22 @@ fn set_up_contributor(name: Str) -> Customer {
 }
 
 // This finds each route by itself. It fails if a contributor can reach another's proposal, or use
-// a route that's for maintainers.
+// a route that's for maintainers, or if a maintainer can add or change another's account.
 test "each route keeps contributors apart" {
   set_time_limit(10m)
-  access_test.run(with_samples, set_up_contributor, [
-    :shared("GET /fonts"),
-    :shared("GET /fonts/:font_id"),
-    :shared("GET /fonts/:font_id/characters/*"),
-    :shared("GET /fonts/:font_id/samples"),
-    :shared_input("/fonts/:font_id/proposals", "font_id"),
-    :shared_input("POST /fonts/:font_id/proposals", "typed_as"),  // A digit here is no id.
-  ])
+  access_test.run(
+    with_samples,
+    set_up_contributor,
+    [
+      :shared("GET /fonts"),
+      :shared("GET /fonts/:font_id"),
+      :shared("GET /fonts/:font_id/characters/*"),
+      :shared("GET /fonts/:font_id/samples"),
+      :shared_input("/fonts/:font_id/proposals", "font_id"),
+      :shared_input("POST /fonts/:font_id/proposals", "typed_as"),  // A digit here is no id.
+    ],
+    read_rows: test_db.rows,
+  )
 }
 
 // Proposals are numbered in order, so Bo can tell that there is one.
