@@ -8,10 +8,6 @@
   around the promise. So a character that's frozen by mistake stays frozen.
 - **Does borrowing a width count as being built from a character?** Here it does, so `A` can't
   borrow its width from an `Aacute` that has `A` as a part.
-- **Should maintainers be trusted with each other's accounts?** Here any of them can add a
-  maintainer, or take a token for any account but the admin's, and no route lists or closes
-  accounts. So replacing someone's token doesn't end others that they took earlier. The alternative
-  is to leave all that to the admin.
 - **May a contributor count others' proposals?** Here they can, as proposals are numbered in order.
   Random ids would hide that, but would change the API's ids.
 - **Should a contributor's writes be limited by rate?** Here they aren't. Each that has an
@@ -32,6 +28,8 @@
 9. One contributor's costly requests don't stall everyone else's.
 10. Among the characters that a proposal keeps, its review reports a move in exactly those whose
     outlines' boxes would differ, however deep the cause.
+11. Nobody but the admin can gain a second maintainer's account. So once the admin has replaced a
+    maintainer's token, no token that the maintainer could obtain under these rules changes a font.
 
 ## Other rules
 - A character inherits its parts' anchors, apart from the one that each is attached by. Its own

@@ -39,7 +39,7 @@ Every route but `/healthz` needs a bearer token. Lists and reviews take `limit` 
 
 | Route | Who | What it does |
 |-|-|-|
-| `POST /accounts` | maintainer | Adds `{name, role}`, a `contributor` or a `maintainer` |
+| `POST /accounts` | maintainer | Adds `{name, role}`, a `contributor` or, for the admin, a `maintainer` |
 | `POST /accounts/:id/token` | maintainer | Issues a token, and ends the last one. Account 1 has only `ADMIN_TOKEN`, and gets 409 |
 | `POST /fonts` | maintainer | Adds an empty font, `{name}` |
 | `GET /fonts`, `/fonts/:id` | anyone | Shows names and revisions |
@@ -53,6 +53,11 @@ Every route but `/healthz` needs a bearer token. Lists and reviews take `limit` 
 | `GET /proposals/:id/review` | author, maintainer | Shows what it would do to the font as it is now |
 | `POST /proposals/:id/accept` | maintainer | Applies it, if the font is still at the review's `{revision}` |
 | `POST /proposals/:id/reject` | maintainer | Closes it |
+
+**Only the admin,** account 1, may add a maintainer or issue another maintainer's token. Any other
+maintainer gets 403 `admin_only`, but may replace their own token, and any contributor's.
+
+**To lock someone out,** replace their token, and discard the new one.
 
 **An edit's `change`** is `"remove"`, or an object with one of `add` (a design), `set_width`,
 `set_outline` (a box or null), `set_anchors`, `remove_anchor` (a name) or `set_parts`.

@@ -88,6 +88,15 @@ pub Maintainer is verbs.Caller<Login> {
   }
 }
 
+fn Maintainer.account_id(self) -> Int { @staff.id.account_id }
+
+// With a second maintainer's account, someone could go on after the admin had locked them out.
+fn Maintainer.check_manages(self, role: Role) {
+  if role != :contributor and @account_id() != admin_id {
+    fail error.forbidden("Only the admin manages other maintainers' accounts.", code: "admin_only")
+  }
+}
+
 // ## Tables
 // Each has a line that says whose its rows are. Anyone who is signed in may read an unowned table,
 // and only maintainers may change it.
@@ -99,8 +108,29 @@ Accounts is tables.OfMember {
   member_column = "id"
 }
 
-pub fn accounts_to_change(maintainer: Maintainer) -> sql.Writable<Accounts, sql.Everyone> {
-  Accounts.whole().for_staff(maintainer.staff)
+pub fn accounts_to_add(maintainer: Maintainer, role: Role) -> sql.Writable<Accounts, sql.Everyone> {
+  claim succeeds == (role == :contributor or maintainer.account_id() == admin_id)
+
+  maintainer.check_manages(role)
+  Accounts.whole().for_staff(maintainer.staff).restrict_to("role = {role}")
+}
+
+// Any maintainer may change their own account. This fails with 404 if there's no such account.
+pub fn account_to_change(
+  edit tx: Tx,
+  maintainer: Maintainer,
+  id: Int,
+) -> sql.Writable<Accounts, sql.Everyone> {
+  claim if succeeds and maintainer.account_id() != admin_id and maintainer.account_id() != id {
+    db.Tx.one<Role> returned some(:contributor)
+  }
+
+  account = Accounts.whole().for_staff(maintainer.staff).restrict_to("id = {id}")
+  if id != maintainer.account_id() {
+    maintainer.check_manages(error.found(tx.one<Role>("select role from {account}")))
+  }
+
+  account
 }
 
 pub type Fonts {}

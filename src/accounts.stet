@@ -1,4 +1,4 @@
-// Maintainers add accounts, and hand out their tokens.
+// Maintainers add contributors and hand out their tokens. The admin does that for maintainers too.
 import error
 import json { Json }
 import sql { Row }
@@ -22,13 +22,13 @@ data NewAccount is Json { name: Name, role: Role }
 data Added is Json, Row { id: Int }
 
 fn add_account(maintainer: Maintainer, edit tx: Tx, new: NewAccount) -> Created<Added> {
+  accounts = access.accounts_to_add(maintainer, new.role)
   Created(row.required(tx.execute_one<Added>("""
-    insert into {access.accounts_to_change(maintainer)} (name, role) values ({new.name}, {new.role})
-    returning *
+    insert into {accounts} (name, role) values ({new.name}, {new.role}) returning *
     """)))
 }
 
-// The account's last token stops working. `must_change` fails with 404 if no row matches.
+// The account's last token stops working.
 fn replace_token(maintainer: Maintainer, edit tx: Tx, id: Int) -> http.Response {
   if id == access.admin_id {
     fail error.conflict(
@@ -37,9 +37,8 @@ fn replace_token(maintainer: Maintainer, edit tx: Tx, id: Int) -> http.Response 
     )
   }
 
+  account = access.account_to_change(edit tx, maintainer, id)
   token = auth.new_token()
-  tx.must_change(
-    "update {access.accounts_to_change(maintainer)} set token_hash = {token.hash} where id = {id}"
-  )
+  tx.must_change("update {account} set token_hash = {token.hash}")
   http.json_with_token(201, "token", token)
 }

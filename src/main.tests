@@ -94,15 +94,15 @@ fn character(name: Str) -> Reply { admin().get("/fonts/1/characters/{name}") }
 
 fn width_of(name: Str) -> Int { character(name).int_at("shape.width") }
 
-fn freeze_at(names: [Name], seen: Int, client: TestClient) -> Reply {
+fn freeze_at(names: [Name], seen: Int, client: TestClient, font_id: Int = 1) -> Reply {
   client.post(
-    "/fonts/1/freeze",
+    "/fonts/{font_id}/freeze",
     json.object().put("revision", seen).put("characters", names).finish(),
   )
 }
 
-fn add_sample(text: Str, client: TestClient) -> Reply {
-  client.post("/fonts/1/samples", json.object().text("text", text).finish())
+fn add_sample(text: Str, client: TestClient, font_id: Int = 1) -> Reply {
+  client.post("/fonts/{font_id}/samples", json.object().text("text", text).finish())
 }
 
 fn move_top(character: Name, x: Units, y: Units) -> Edit {
@@ -178,6 +178,10 @@ fn outlast_token(client: TestClient, method: Str, path: Str, body: Str) -> Reply
   copy replies[0]
 }
 
+fn account_rows() -> Text {
+  "{test_db.rows("select account::text from account order by id")}"
+}
+
 fn all_but_account_2() -> Text {
   [
     test_db.rows("select account::text from account where id <> 2 order by id"),
@@ -200,7 +204,7 @@ test "a maintainer whose token is replaced can't get another by a request that h
 test "no route saves anything for a token that has been replaced" {
   set_time_limit(5m)
   (method, path, body) = each(
-    ("POST", "/accounts", `{"name":"mo again","role":"maintainer"}`),
+    ("POST", "/accounts", `{"name":"mo again","role":"contributor"}`),
     ("POST", "/accounts/3/token", "\{}"),
     ("POST", "/fonts", `{"name":"Italic"}`),
     ("POST", "/fonts/1/freeze", `{"revision":3,"characters":["A"]}`),
@@ -233,14 +237,14 @@ test "no route saves anything for a token that has been replaced" {
 test "only the admin adds a maintainer, or issues another maintainer's token" {
   with_server(() => {
     (mo, pat) = (add_account("mo", :maintainer), add_account("pat", :maintainer))
-    was = all_but_account_2()
+    was = account_rows()
     for reply in [post_account(mo, "spare", :maintainer), issue_token(mo, 3)] {
       expect reply.status() == 403 and reply.text_at("code") == "admin_only"
     }
 
     expect pat.get("/fonts").status() == 200
     expect issue_token(mo, 1).status() == 409 and issue_token(mo, 9999).status() == 404
-    expect all_but_account_2() == was
+    expect account_rows() == was
   })
 }
 
@@ -313,8 +317,10 @@ test "a maintainer can't keep a token by replacing it just as the admin does" {
 test "an account that's added as a maintainer's can accept a proposal" {
   with_latin(() => {
     mo = add_account("mo", :maintainer)
+    accounts_before = account_rows()
     expect accept_at(proposed([set_width("A", :units(610))]), 1, mo).status() == 200
     expect width_of("A") == 610
+    expect account_rows() == accounts_before  // The access test can't check this route for that.
   })
 }
 
@@ -884,6 +890,14 @@ fn set_up_contributor(name: Str) -> Customer {
 
   maintainer_id = post_account(admin(), "maintainer", :maintainer).int_at("id")
   maintainer = with_token("maintainer", issue_token(admin(), maintainer_id).text_at("token"))
+
+  // The test copies these requests. In font 1, they'd raise the revision in the other's reviews.
+  font_id = add_font("Font {maintainer_id}")
+  letter = Edit { character: "A", change: :add(Design { typed_as: 'A', width: :units(600) }) }
+  expect accept_at(propose(admin(), [letter], font_id).int_at("id"), 0, admin()).status() == 200
+  expect add_sample("A", admin(), font_id).status() == 201
+  expect freeze_at(["A"], 2, admin(), font_id).status() == 200
+
   Customer {
     people: [contributor],
     staff: [admin(), maintainer],
