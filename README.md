@@ -39,6 +39,7 @@ Every route but `/healthz` needs a bearer token. Lists and reviews take `limit` 
 
 | Route | Who | What it does |
 |-|-|-|
+| `GET /accounts` | maintainer | Shows each account's `id`, `name` and `role`, in order of id |
 | `POST /accounts` | maintainer | Adds `{name, role}`, a `contributor` or, for the admin, a `maintainer` |
 | `POST /accounts/:id/token` | maintainer | Issues a token, and ends the last one. Account 1 has only `ADMIN_TOKEN`, and gets 409 |
 | `POST /fonts` | maintainer | Adds an empty font, `{name}` |
@@ -57,7 +58,10 @@ Every route but `/healthz` needs a bearer token. Lists and reviews take `limit` 
 **Only the admin,** account 1, may add a maintainer or issue another maintainer's token. Any other
 maintainer gets 403 `admin_only`, but may replace their own token, and any contributor's.
 
-**To lock someone out,** replace their token, and discard the new one.
+**To lock someone out,** replace their token, and discard the new one. A maintainer keeps any
+contributors' tokens that they issued, but those can't change a font. Earlier builds let any
+maintainer add maintainers and take their tokens, which still work. So on a database from one of
+those, look through `GET /accounts`, and replace each maintainer's token that you can't vouch for.
 
 **An edit's `change`** is `"remove"`, or an object with one of `add` (a design), `set_width`,
 `set_outline` (a box or null), `set_anchors`, `remove_anchor` (a name) or `set_parts`.

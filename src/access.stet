@@ -108,6 +108,12 @@ Accounts is tables.OfMember {
   member_column = "id"
 }
 
+pub data AccountRow is Json, Row { id: Int, name: Text, role: Role }
+
+pub fn accounts(staff: Staff<Login>) -> sql.Rows<AccountRow> {
+  "select id, name, role from {Accounts.whole().for_staff(staff)}"
+}
+
 pub fn accounts_to_add(maintainer: Maintainer, role: Role) -> sql.Writable<Accounts, sql.Everyone> {
   claim succeeds == (role == :contributor or maintainer.account_id() == admin_id)
 

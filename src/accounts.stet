@@ -3,17 +3,23 @@ import error
 import json { Json }
 import sql { Row }
 import server/auth
-import server/db { Tx }
-import server/http { Created }
+import server/db { Page, Tx }
+import server/http { Created, Staff }
+import server/owned
 import server/row
 import server/verbs { Verbs }
-import ./access { Login, Maintainer, Role }
+import ./access { AccountRow, Login, Maintainer, Role }
 
 pub fn add_routes(edit router: http.Router<Login>) {
+  router.read("GET /accounts", list_accounts)
   router.change("POST /accounts", add_account)
 
   // A token is never stored, so a retry can't be sent the same one. It gets a new one.
   router.change("POST /accounts/:id/token", replace_token, key: :ignored)
+}
+
+fn list_accounts(staff: Staff<Login>, paging: owned.Wanted<100>) -> Page<AccountRow> {
+  db.page<AccountRow>(access.accounts(staff), "id", paging.page())
 }
 
 type Name = Text where 1 <= it.char_count() <= 100

@@ -314,6 +314,29 @@ test "a maintainer can't keep a token by replacing it just as the admin does" {
   })
 }
 
+test "maintainers see every account, in pages, and nothing about its token" {
+  with_server(() => {
+    (mo, pat) = (add_account("mo", :maintainer), add_account("pat", :maintainer))
+    ann = holder_of(issue_token(mo, post_account(mo, "ann", :contributor).int_at("id")))
+    expect issue_token(admin(), 2).status() == 201
+
+    all = [
+      `{"id":1,"name":"admin","role":"maintainer"}`,
+      `{"id":2,"name":"mo","role":"maintainer"}`,
+      `{"id":3,"name":"pat","role":"maintainer"}`,
+      `{"id":4,"name":"ann","role":"contributor"}`,
+    ]
+    for reader in [admin(), pat] {
+      expect reader.get("/accounts").json_at("items") == "[{all.join(",")}]"
+      first = reader.get("/accounts?limit=3")
+      expect first.json_at("items") == "[{all[..3].join(",")}]"
+      expect reader.get("/accounts?after={first.text_at("next")}").json_at("items") == "[{all[3]}]"
+    }
+
+    expect ann.get("/accounts").status() == 403 and anonymous().get("/accounts").status() == 401
+  })
+}
+
 test "an account that's added as a maintainer's can accept a proposal" {
   with_latin(() => {
     mo = add_account("mo", :maintainer)
