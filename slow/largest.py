@@ -97,6 +97,11 @@ def run():
     cycle = propose([(0, {"set_width": {"from": name(last)}})], 409)["characters"]
     assert name(0) in cycle and name(last) in cycle
 
+    shifted = {"set_outline": {"left": 1, "bottom": 0, "right": 901, "top": 900}}
+    redrawn = propose([(number, shifted) for number in range(32)])
+    review = call("GET", f"/proposals/{redrawn['id']}/review")
+    assert len(review["with_moves"]) == CHARACTERS and len(review["details"][-1]["moves"]) == 32
+
     proposal = propose([
         (0, {"set_width": {"units": 1}}),
         (31, {"set_anchors": {name(0): {"x": 5, "y": 5}}}),

@@ -101,7 +101,7 @@ fn compare(revision: Int, before: Font, after: Font, lines: [Line], paging: Pagi
   (page, next) = paging.cut(changed)
   Review {
     revision,
-    with_moves: changed.filter(name => not impact.moves(name, before, after).is_empty()),
+    with_moves: changed.filter(name => not impact.moved_outlines(name, before, after).is_empty()),
     with_new_collisions: changed.filter(
       name => not impact.new_collisions(name, before, after).is_empty()
     ),

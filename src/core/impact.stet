@@ -124,6 +124,23 @@ pub fn moves(name: Name, before: Font, after: Font) -> List<Move> {
       and move.boxes_after == rules.boxes_of(move.character, rules.outlines_in(after, name))
   }
 
+  (was, now) = (outlines_of(before, name), outlines_of(after, name))
+  moved_outlines(name, before, after).map(character => Move {
+    character,
+    before: offsets_of(character, was),
+    after: offsets_of(character, now),
+    boxes_before: boxes_of(character, was),
+    boxes_after: boxes_of(character, now),
+  })
+}
+
+// Names the characters whose outlines move inside this one. This is much cheaper than `moves`.
+pub fn moved_outlines(name: Name, before: Font, after: Font) -> List<Name> {
+  claim result.is_empty() == not rules.has_move(name, before, after)
+  claim every inner: Name {
+    result.has(inner) == rules.is_moved(inner, name, before, after)
+  }
+
   if not before.designs.has(name) or not after.designs.has(name) { return [] }
 
   (was, now) = (outlines_of(before, name), outlines_of(after, name))
@@ -143,13 +160,7 @@ pub fn moves(name: Name, before: Font, after: Font) -> List<Move> {
   }
 
   prove if moved.first() is some(first) { rules.is_moved(first, name, before, after) }
-  moved.map(character => Move {
-    character,
-    before: offsets_of(character, was),
-    after: offsets_of(character, now),
-    boxes_before: boxes_of(character, was),
-    boxes_after: boxes_of(character, now),
-  })
+  moved
 }
 
 // Whether the lists have each box equally often, in any order.
