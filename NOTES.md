@@ -1,18 +1,5 @@
 # Notes
 
-## Open questions
-- **May a change that leaves an anchor missing be accepted?** The spec has maintainers see missing
-  anchors, and also says that attached anchors coincide. Here it can be proposed and reviewed, but
-  not accepted. A collision is only shown, since a cedilla overlaps its letter on purpose.
-- **Can a character be unfrozen?** The spec doesn't say. Here it can't, as that would be a way
-  around the promise. So a character that's frozen by mistake stays frozen.
-- **Does borrowing a width count as being built from a character?** Here it does, so `A` can't
-  borrow its width from an `Aacute` that has `A` as a part.
-- **May a contributor count others' proposals?** Here they can, as proposals are numbered in order.
-  Random ids would hide that, but would change the API's ids.
-- **Should a contributor's writes be limited by rate?** Here they aren't. Each that has an
-  `idempotency-key` keeps a row for a day, so proposing and withdrawing in a loop can store millions.
-
 ## Rules that must always hold
 1. An attached accent's anchor lands exactly on the anchor that it's attached to, in whole units.
 2. No character is built from itself, at any depth.
@@ -32,6 +19,10 @@
     maintainer's token, no token that the maintainer could obtain under these rules changes a font.
 
 ## Other rules
+- A missing anchor blocks acceptance, though it can be proposed and reviewed. A collision doesn't,
+  since a cedilla overlaps its letter on purpose.
+- Borrowing a width counts toward a cycle, so `A` can't borrow from an `Aacute` that has it as a
+  part.
 - A character inherits its parts' anchors, apart from the one that each is attached by. Its own
   anchor wins over a part's, and a later part's over an earlier one's, so accents stack.
 - A part that can't be attached adds no outline or anchor, and nor does what's attached to it.
@@ -42,11 +33,14 @@
 - A line is measured a code point at a time, with no kerning, ligatures or normalization.
 - A new sample may only use characters that the font has. If one is later removed, the line's length
   is null, and the review of that removal lists the line.
+- Freezing is for good, even if it was a mistake.
 - Freezing doesn't fix a character's outline, anchors or parts. Its lenders may change too, if its
   own width comes out the same.
 - A proposal's edits apply in order, and are judged by the font that they leave. One that has come
   to be refused stays open until it's rejected or withdrawn.
 - Accepting, freezing, and adding or removing a sample each raise the font's revision.
 - A maintainer may accept their own proposal.
+- Proposals are numbered in order, though that lets a contributor count others'.
+- Writes have no rate limit, since contributors are invited and can be locked out.
 - A width isn't negative. A name is 1 to 63 ASCII letters, digits, dots, dashes or underscores, and
   not all dots. Case matters.

@@ -7,7 +7,7 @@ see the moved accents, collisions, missing anchors and changed sample lines, and
 ## Running it
 Build it with `stet build`. With `DATABASE_URL` naming an empty database on Postgres 14 or later:
 
-    export ADMIN_TOKEN=$(openssl rand -hex 16)    # signs in the first maintainer
+    export ADMIN_TOKEN=$(openssl rand -hex 16)    # signs in the admin, the first maintainer
     tmp/main &                                    # HOST and PORT default to 127.0.0.1 and 8080
 
 Once it's listening, load a small font, and see what a wider A with a lower anchor would do:
@@ -94,6 +94,9 @@ a proposal or a review, take turns: each server runs four at once, and one for e
 that has waited 15 s gets 429 `busy`. Accepting and adding a sample don't wait for a turn, and on
 such a font they hold up other requests on their core for about a second.
 
+Writes have no rate limit, and each that has an `idempotency-key` keeps a row for a day. So lock out
+anyone who floods the service.
+
 ## What's proved, and what isn't
 src/core/rules.stet has the definitions that the claims use.
 
@@ -111,6 +114,8 @@ src/core/rules.stet has the definitions that the claims use.
 - It names exactly the characters whose design or shape would change, and exactly those with a move,
   a new collision or a missing anchor. Their details have just those findings, and following `next`
   skips no changed character.
+- In a kept character with no move, no outline comes to a box or leaves one. A character that draws
+  the same outlines in the same boxes has no move.
 - Of the samples that were read, it has just those whose length would change, with both lengths.
 
 **Proved of accepting:**
@@ -120,6 +125,11 @@ src/core/rules.stet has the definitions that the claims use.
 - An acceptance that succeeds does pass a font to be saved. It's worked out as a review's is,
   from the proposal's own edits and font, and the revision that was read is the one that was named.
   A design that no edit names stays as it was.
+
+**Proved of the checks on accounts:**
+- The check for adding one passes just if it's a contributor's, or the caller is the admin.
+- The check for issuing a token passes only for the admin, for the caller's own account, or if the
+  role that was read is a contributor's.
 
 **Where the proofs stop.** They can't see what a SQL statement does, so reading the right rows, and
 saving and freezing them, are only tested. They end at the reply's record, before it's handed back
@@ -137,7 +147,9 @@ update a proposal that has been decided.
 - Against a plain model, on random histories of two fonts in the server (src/history.tests): widths,
   freezing, samples, revisions, which edits are refused, and that neither font affects the other.
 - By examples: that an edit does what it says, a review of 2,000 samples, 1,200 frozen characters,
-  who may use each route, replaced tokens, races, crashes and retries.
+  who may use each route, the list of accounts, replaced tokens, races, crashes and retries.
+- By random requests and a race: that a maintainer who is locked out has no token that can freeze a
+  character. By trying each route: that only the admin adds or changes another maintainer's account.
 - By playing a scene with and without a secret: that no reply tells a contributor what another has
   proposed, or that it was rejected.
 - In the built program: test/two_servers.py races two copies, test/busy_contributor.py floods one
