@@ -17,6 +17,11 @@
     outlines' boxes would differ, however deep the cause.
 11. Nobody but the admin can gain a second maintainer's account. So once the admin has replaced a
     maintainer's token, no token that the maintainer could obtain under these rules changes a font.
+12. A sealed document keeps its line breaks for good, whatever is accepted, in whatever order, and
+    however its widths are borrowed.
+13. A review lists exactly the paragraphs that would reflow.
+14. A paragraph's lines lose and repeat nothing, apart from the spaces at breaks and unprinted soft
+    hyphens.
 
 ## Other rules
 - A missing anchor blocks acceptance, though it can be proposed and reviewed. A collision doesn't,
@@ -38,7 +43,14 @@
   own width comes out the same.
 - A proposal's edits apply in order, and are judged by the font that they leave. One that has come
   to be refused stays open until it's rejected or withdrawn.
-- Accepting, freezing, and adding or removing a sample each raise the font's revision.
+- Accepting, freezing, sealing, and adding or removing a sample or a document each raise the font's
+  revision.
+- Sealing a document again succeeds and raises the revision, as freezing a character again does.
+- A document that isn't the font's gets 404 before a stale revision or a refused change gets 409.
+- A paragraph needs the font's space even if all of its spaces fall at breaks, and the hyphen even
+  if none of its soft hyphens is printed. A character that's typed as U+00AD is never used in one.
+- An overfull line may grow, or come to fit, without a reflow. Once it fits, a change that makes it
+  overfull again is a reflow.
 - A maintainer may accept their own proposal.
 - Proposals are numbered in order, though that lets a contributor count others'.
 - Writes have no rate limit, since contributors are invited and can be locked out.
