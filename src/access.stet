@@ -12,6 +12,7 @@ import server/row_ids { Id }
 import server/tables
 import server/verbs
 import ./core/designs { Design, Name }
+import ./core/typesetting { Document }
 
 // ## Callers
 // A handler that reads takes one of the library's callers. One that writes takes an Author or a
@@ -194,6 +195,21 @@ pub fn samples(font_id: Int) -> sql.Rows<SampleRow> {
 
 pub fn samples_to_change(maintainer: Maintainer) -> sql.Writable<Samples, sql.Everyone> {
   Samples.whole().for_staff(maintainer.staff)
+}
+
+pub type Documents {}
+
+Documents is tables.Unowned {
+  name = "document"
+  Public = Document
+}
+
+pub fn documents(font_id: Int) -> sql.Rows<Document> {
+  Documents.readable().where("font_id = {font_id}")
+}
+
+pub fn documents_to_change(maintainer: Maintainer) -> sql.Writable<Documents, sql.Everyone> {
+  Documents.whole().for_staff(maintainer.staff)
 }
 
 pub type Proposals {}

@@ -91,5 +91,18 @@ pub Migrations is db.Schema {
       "proposal",
       "new.font_id = old.font_id and new.edits = old.edits",
     ),
+    db.step(
+      "create_document",
+      """
+        create table document (
+          id bigserial primary key,
+          font_id bigint not null references font,
+          title text not null,
+          measure bigint not null,
+          paragraphs text[] not null,
+          is_sealed boolean not null default false);
+        create index document_by_font on document (font_id, id)
+        """,
+    ),
   ]
 }

@@ -13,6 +13,7 @@ import ./access { Login, Role }
 import ./accounts
 import ./database
 import ./decisions
+import ./documents
 import ./fonts
 import ./proposals
 import ./refusals
@@ -28,6 +29,7 @@ fn add_routes(edit router: http.Router<Login>) {
   accounts.add_routes(edit router)
   fonts.add_routes(edit router)
   samples.add_routes(edit router)
+  documents.add_routes(edit router)
   proposals.add_routes(edit router)
   reviews.add_routes(edit router)
   decisions.add_routes(edit router)

@@ -18,6 +18,8 @@ import ./core/editing { Change, Edit }
 import ./core/geometry { Bounds, Point, Units }
 import ./core/impact { CharacterChange, LineChange }
 import ./core/latin
+import ./core/plain_text { line, soften }
+import ./core/typesetting { Line }
 import ./history
 
 with scenarios
@@ -188,6 +190,7 @@ fn all_but_account_2() -> Text {
     test_db.rows("select font::text from font order by id"),
     test_db.rows("select font_character::text from font_character order by font_id, name"),
     test_db.rows("select sample::text from sample order by id"),
+    test_db.rows("select document::text from document order by id"),
     test_db.rows("select proposal::text from proposal order by id"),
   ]
     .map(rows => "{rows}")
@@ -207,20 +210,22 @@ test "no route saves anything for a token that has been replaced" {
     ("POST", "/accounts", `{"name":"mo again","role":"contributor"}`),
     ("POST", "/accounts/3/token", "\{}"),
     ("POST", "/fonts", `{"name":"Italic"}`),
-    ("POST", "/fonts/1/freeze", `{"revision":3,"characters":["A"]}`),
+    ("POST", "/fonts/1/freeze", `{"revision":5,"characters":["A"]}`),
     ("POST", "/fonts/1/samples", `{"text":"A"}`),
     ("DELETE", "/fonts/1/samples/1", "\{}"),
+    ("POST", "/fonts/1/documents", `{"title":"No","measure":1,"paragraphs":["A"]}`),
+    ("DELETE", "/fonts/1/documents/1", "\{}"),
     (
       "POST",
       "/fonts/1/proposals",
       `{"title":"No","edits":[{"character":"space","change":"remove"}]}`,
     ),
     ("DELETE", "/proposals/2", "\{}"),
-    ("POST", "/proposals/2/accept", `{"revision":3}`),
+    ("POST", "/proposals/2/accept", `{"revision":5}`),
     ("POST", "/proposals/2/reject", "\{}"),
   )
 
-  with_samples(() => {
+  with_texts(() => {
     mo = add_account("mo", :maintainer)
     _ = add_contributor("ann")
     expect propose(mo, [set_width("A", :units(610))]).int_at("id") == 2
@@ -890,9 +895,11 @@ test "two fonts agree with a plain model through a random history" (seed: u64) {
   with_server(() => history.play(admin(), seed))
 }
 
-fn with_samples(scene: fn()) {
+// Runs a scene in which the Latin font has two samples and two documents, at revision 5.
+fn with_texts(scene: fn()) {
   with_latin(() => {
     for text in ["A", "AA"] { expect add_sample(text, admin()).status() == 201 }
+    for text in ["A A", "A A A"] { expect post_document([text], 1450, admin()).status() == 201 }
     scene()
   })
 }
@@ -907,7 +914,8 @@ fn set_up_contributor(name: Str) -> Customer {
   }
 
   _ = contributor.get("/fonts/1/characters/A")
-  for list in ["/fonts/1/proposals", "/fonts/1/samples", "/fonts/1/characters"] {
+  for kind in ["proposals", "samples", "characters", "documents"] {
+    list = "/fonts/1/{kind}"
     _ = contributor.get("{list}?after={contributor.get("{list}?limit=1").text_at("next")}")
   }
 
@@ -920,6 +928,7 @@ fn set_up_contributor(name: Str) -> Customer {
   expect accept_at(propose(admin(), [letter], font_id).int_at("id"), 0, admin()).status() == 200
   expect add_sample("A", admin(), font_id).status() == 201
   expect freeze_at(["A"], 2, admin(), font_id).status() == 200
+  expect post_document(["A"], 600, admin(), font_id).status() == 201
 
   Customer {
     people: [contributor],
@@ -932,6 +941,7 @@ fn set_up_contributor(name: Str) -> Customer {
       "POST /fonts",
       "/fonts/:font_id/freeze",
       "POST DELETE /fonts/:font_id/samples/*",
+      "POST DELETE /fonts/:font_id/documents/*",
       "/proposals/:id/accept",
       "/proposals/:id/reject",
     ],
@@ -943,13 +953,14 @@ fn set_up_contributor(name: Str) -> Customer {
 test "each route keeps contributors apart" {
   set_time_limit(10m)
   access_test.run(
-    with_samples,
+    with_texts,
     set_up_contributor,
     [
       :shared("GET /fonts"),
       :shared("GET /fonts/:font_id"),
       :shared("GET /fonts/:font_id/characters/*"),
       :shared("GET /fonts/:font_id/samples"),
+      :shared("GET /fonts/:font_id/documents/*"),
       :shared_input("/fonts/:font_id/proposals", "font_id"),
       :shared_input("POST /fonts/:font_id/proposals", "typed_as"),  // A digit here is no id.
     ],
@@ -960,7 +971,7 @@ test "each route keeps contributors apart" {
 // Proposals are numbered in order, so Bo can tell that there is one.
 test "a contributor can't tell what another has proposed" {
   set_time_limit(10m)
-  two_worlds.run(with_samples, worlds => {
+  two_worlds.run(with_texts, worlds => {
     (ann, bo) = (add_contributor("ann"), add_contributor("bo"))
     _ = worlds.secretly_either(
       owner: ann,
@@ -977,7 +988,7 @@ test "a contributor can't tell what another has proposed" {
 
 test "a contributor can't tell that another's proposal was rejected" {
   set_time_limit(10m)
-  two_worlds.run(with_samples, worlds => {
+  two_worlds.run(with_texts, worlds => {
     (ann, bo) = (add_contributor("ann"), add_contributor("bo"))
     id = propose(ann, [set_width("A", :units(610))]).int_at("id")
     _ = worlds.secretly(
@@ -985,5 +996,158 @@ test "a contributor can't tell that another's proposal was rejected" {
       outsiders: [bo, anonymous()],
       () => admin().post("/proposals/{id}/reject", ""),
     )
+  })
+}
+
+// ## Documents
+
+// Runs a scene in which font 1 is the small one for plain text, at revision 1.
+fn with_small_font(scene: fn()) {
+  with_server(() => {
+    edits = plain_text.small_font()
+      .map((character, design) => { Edit { character, change: :add(design) } })
+
+    expect add_font("Roman") == 1 and accept(proposed(edits)).int_at("revision") == 1
+    scene()
+  })
+}
+
+fn post_document(
+  paragraphs: [Text],
+  measure: Int,
+  client: TestClient,
+  font_id: Int = 1,
+  title: Str = "Old",
+) -> Reply {
+  body = json.object()
+    .put("title", title)
+    .put("measure", measure)
+    .put("paragraphs", paragraphs.map(text => soften(text)))
+  client.post("/fonts/{font_id}/documents", body.finish())
+}
+
+fn add_document(paragraphs: [Text], measure: Int) -> Int {
+  added = post_document(paragraphs, measure, admin())
+  expect added.status() == 201
+  added.int_at("id")
+}
+
+fn document(id: Int) -> Reply { admin().get("/fonts/1/documents/{id}") }
+
+fn lines_at(reply: Reply, path: Str) -> List<Line>? {
+  json.decode<List<Line>?>(reply.json_at(path))
+}
+
+fn remove(character: Name) -> Edit { Edit { character, change: :remove } }
+
+fn expect_conflict(reply: Reply, code: Str) {
+  expect reply.status() == 409 and reply.text_at("code") == code
+}
+
+test "maintainers keep documents, which anyone can read with their lines" {
+  with_small_font(() => {
+    ann = add_contributor("ann")
+    expect post_document(["aa"], 450, ann).status() == 403
+    expect post_document(["aa", "aa~aaa"], 450, admin()).body == `{"id":1}` and revision() == 2
+    expect ann.get("/fonts/1/documents/1").body == soften(
+      `{"id":1,"title":"Old","measure":450,"is_sealed":false,"paragraphs":[`
+        + `{"text":"aa","lines":[{"start":0,"text":"aa","length":200,"is_overfull":false}]},`
+        + `{"text":"aa~aaa","lines":[{"start":0,"text":"aa-","length":260,"is_overfull":false},`
+        + `{"start":3,"text":"aaa","length":300,"is_overfull":false}]}]}`
+    )
+
+    expect ann.delete("/fonts/1/documents/1").status() == 403
+    expect admin().delete("/fonts/1/documents/1").status() == 204 and revision() == 3
+    expect document(1).status() == 404 and admin().delete("/fonts/1/documents/1").status() == 404
+  })
+}
+
+test "documents are listed in pages, and only under their own font" {
+  with_small_font(() => {
+    for measure in 1..=3 { expect add_document(["a"], measure) == measure }
+    all = List.filled_by(3, at => {
+      "\{\"id\":{at + 1},\"title\":\"Old\",\"measure\":{at + 1},\"is_sealed\":false}"
+    })
+
+    first = admin().get("/fonts/1/documents?limit=2")
+    second = admin().get("/fonts/1/documents?after={first.text_at("next")}")
+    expect first.json_at("items") == "[{all[..2].join(",")}]"
+    expect second.json_at("items") == "[{all[2]}]"
+
+    expect admin().get("/fonts/2/documents").status() == 404
+    expect post_document(["a"], 1, admin(), 2).status() == 404
+    expect admin().get("/fonts/{add_font("Italic")}/documents").json_at("items") == "[]"
+    expect admin().get("/fonts/2/documents/1").status() == 404
+    expect admin().delete("/fonts/2/documents/1").status() == 404
+    expect document(1).status() == 200 and revision(2) == 0
+  })
+}
+
+test "a document is refused just past each of its limits" {
+  with_small_font(() => {
+    half = "à".repeat(25_000)
+    refused: List<List<Text>> = [
+      [],
+      [""],
+      [" a"],
+      ["a", "a "],
+      List.filled(1_001, "a"),
+      [half, half + "a"],
+    ]
+    for paragraphs in refused {
+      expect post_document(paragraphs, 450, admin()).status() == 400
+    }
+
+    for measure in [0, 1_000_000_001] {
+      expect post_document(["a"], measure, admin()).status() == 400
+    }
+
+    for title in ["", "à".repeat(201), "\u{0}"] {
+      expect post_document(["a"], 450, admin(), title: title).status() == 400
+    }
+
+    expect revision() == 1
+    expect post_document([half, half], 1, admin(), title: "à".repeat(200)).status() == 201
+    expect document(add_document(List.filled(1_000, "a"), 1_000_000_000)).int_at("paragraphs.size")
+      == 1_000
+  })
+}
+
+test "a font has at most 100 documents, even if several are added at once" {
+  with_small_font(() => {
+    run_sql("""
+      insert into document (font_id, title, measure, paragraphs)
+      select 1, 'Old', 1, array['a'] from generate_series(1, 98)
+      """)
+    replies = tasks.map_index(4, _ => post_document(["a"], 450, admin()))
+    expect replies.map(reply => reply.status()).sorted() == [201, 201, 409, 409]
+    expect_conflict(post_document(["a"], 450, admin()), "too_many_documents")
+    expect revision() == 3
+  })
+}
+
+test "a paragraph has no lines while the font lacks one of its characters" {
+  with_small_font(() => {
+    expect_conflict(post_document(["i", "ab"], 450, admin()), "not_in_font")
+    id = add_document(["aa", "i"], 450)
+    expect accept(proposed([remove("a"), remove("aacute"), remove("agrave")])).status() == 200
+    expect document(id).json_at("paragraphs.0") == `{"text":"aa","lines":null}`
+    expect lines_at(document(id), "paragraphs.1.lines") == [line(0, "i", 40)]
+    expect admin().delete("/fonts/1/documents/{id}").status() == 204
+  })
+}
+
+test "a paragraph is stored as it was sent, whatever it means to the database" {
+  with_small_font(() => {
+    paragraphs: List<Text> = ["NULL", `{"a",\}`, "\ta\n", "\u{A0}𠀀'"]
+    letters = Set.of(paragraphs.join("").char_list()).keys().filter(letter => letter != 'a')
+    edits = letters.map(letter => Edit {
+      character: Name("u{Int(letter)}"),
+      change: :add(Design { typed_as: letter, width: :units(1) }),
+    })
+
+    expect accept(proposed(edits)).status() == 200
+    shown = document(add_document(paragraphs, 450))
+    for at, text in paragraphs { expect shown.text_at("paragraphs.{at}.text") == text }
   })
 }

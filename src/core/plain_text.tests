@@ -48,7 +48,10 @@ pub fn set(paragraph: Str, measure: Int, widths: Map<Char, Int>) -> List<Line>? 
 fn break_at(letters: [Char], end: Size) -> (Text, Size)? {
   if end == letters.size { return ("", end) }
   if letters[end - 1] == ' ' { return none }
-  if letters[end] == ' ' { return ("", end + try letters[end..].find_where(each => each != ' ')) }
+  if letters[end] == ' ' {
+    return ("", end + try letters[end..].find_where(each => each != ' '))
+  }
+
   if [try letters.get(end - 2), letters[end]].any(each => each is ' ' | '-' | '~') { return none }
   match letters[end - 1] {
     '-' => ("", end)

@@ -1,5 +1,6 @@
 // Breaks a paragraph into lines. Each is filled in turn, and spaces aren't stretched.
 import json { Json }
+import sql { Row }
 import ./expansion { Font }
 import ./geometry { Width }
 
@@ -7,6 +8,15 @@ const soft_hyphen = '\u{AD}'
 
 // The room on a line.
 pub type Measure = Int where 1 <= it <= 1_000_000_000
+
+pub data Document is Row {
+  id: Int,
+  font_id: Int,
+  title: Text,
+  measure: Measure,
+  paragraphs: List<Text>,
+  is_sealed: Bool,
+}
 
 // The code points that a line takes from its paragraph. The spaces at a break are in no line.
 pub data Span { start: Size, end: Size, length: Int, is_overfull: Bool }
