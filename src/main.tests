@@ -908,7 +908,8 @@ fn set_up_contributor(name: Str) -> Customer {
   contributor = add_contributor(name)
 
   // The names make each contributor's reviews differ, which is how a leak is recognized.
-  edits = every_kind_of_edit("{name}1") + every_kind_of_edit("{name}2")
+  wider = set_width("A", :units(600 + name.size))
+  edits = every_kind_of_edit("{name}1") + every_kind_of_edit("{name}2") + [wider]
   for _ in 0..2 {
     expect propose(contributor, edits, title: name).status() == 201
   }
@@ -962,6 +963,7 @@ test "each route keeps contributors apart" {
       :shared("GET /fonts/:font_id/samples"),
       :shared("GET /fonts/:font_id/documents/*"),
       :shared_input("/fonts/:font_id/proposals", "font_id"),
+      :shared_input("GET /proposals/:id/review/documents/:document_id", "document_id"),
       :shared_input("POST /fonts/:font_id/proposals", "typed_as"),  // A digit here is no id.
     ],
     read_rows: test_db.rows,
@@ -1149,5 +1151,57 @@ test "a paragraph is stored as it was sent, whatever it means to the database" {
     expect accept(proposed(edits)).status() == 200
     shown = document(add_document(paragraphs, 450))
     for at, text in paragraphs { expect shown.text_at("paragraphs.{at}.text") == text }
+  })
+}
+
+fn review_of(document_id: Int, id: Int, client: TestClient) -> Reply {
+  client.get("/proposals/{id}/review/documents/{document_id}")
+}
+
+test "a review shows just the paragraphs that would reflow, and accepting gives those lines" {
+  with_small_font(() => {
+    id = add_document(["i", "aa aà aa"], 450)
+    expect revision() == 2
+    (wider, narrower) =
+      (proposed([set_width("a", :units(101))]), proposed([set_width("a", :units(99))]))
+
+    for page in [review(wider, "?limit=1"), review(wider, "?after=aacute")] {
+      expect page.json_at("documents")
+        == `[{"id":1,"title":"Old","is_sealed":false,"paragraphs":[1],`
+          + `"lines_before":3,"lines_after":4}]`
+    }
+
+    shown = review_of(id, wider, admin())
+    after = [line(0, "aa", 202), line(3, "aà", 202), line(6, "aa", 202)]
+    expect shown.int_at("revision") == 2 and shown.int_at("paragraphs.size") == 1
+    expect shown.int_at("paragraphs.0.position") == 1
+    expect lines_at(shown, "paragraphs.0.before") == [line(0, "aa aà", 450), line(6, "aa", 200)]
+    expect lines_at(shown, "paragraphs.0.after") == after
+
+    expect review(narrower).json_at("documents") == "[]"
+    expect review_of(id, narrower, admin()).body == `{"revision":2,"paragraphs":[]}`
+
+    expect accept(wider).status() == 200
+    expect lines_at(document(id), "paragraphs.1.lines") == after
+  })
+}
+
+test "a document's review has the review's readers and refusals" {
+  with_small_font(() => {
+    (ann, bo) = (add_contributor("ann"), add_contributor("bo"))
+    id = add_document(["aa"], 450)
+    wider = propose(ann, [set_width("a", :units(300))]).int_at("id")
+    expect [ann, admin(), bo, anonymous()].map(reader => review_of(id, wider, reader).status())
+      == [200, 200, 404, 401]
+
+    elsewhere = propose(ann, latin_edits(), add_font("Italic")).int_at("id")
+    expect review_of(id, elsewhere, ann).status() == 404
+    expect review(elsewhere).json_at("documents") == "[]"
+
+    expect freeze_at(["agrave"], 2, admin()).status() == 200
+    expect_conflict(review_of(id, wider, ann), "frozen_width")
+    expect review_of(id + 1, wider, ann).status() == 404
+    expect admin().post("/proposals/{wider}/reject", "").status() == 204
+    expect_conflict(review_of(id, wider, ann), "not_open")
   })
 }

@@ -7,13 +7,19 @@ import ./access { Login, SampleRow }
 import ./core/designs { Name }
 import ./core/expansion { Font }
 import ./core/impact { CharacterChange, Line, LineChange }
+import ./core/reflow { DocumentChange, ParagraphChange }
 import ./core/rules
+import ./core/typesetting { Document }
+import ./documents
 import ./proposals
 import ./stored
 import ./turns
 
 pub fn add_routes(edit router: http.Router<Login>) {
-  router.with(stored.route_options, group => group.read("GET /proposals/:id/review", show_review))
+  router.with(stored.route_options, group => {
+    group.read("GET /proposals/:id/review", show_review)
+    group.read("GET /proposals/:id/review/documents/:document_id", show_document_review)
+  })
 }
 
 // Only `details` comes in pages, so a problem can't hide on a page that nobody opens.
@@ -24,6 +30,7 @@ data Review {
   with_new_collisions: List<Name>,
   with_missing_anchors: List<Name>,
   samples: List<LineChange>,
+  documents: List<DocumentChange>,
   details: List<CharacterChange>,
   next: Name?,
 }
@@ -39,13 +46,14 @@ fn show_review(user: MaybeStaff<Login>, id: Int, paging: Paging) -> Review {
 
 fn review(user: MaybeStaff<Login>, edit tx: Tx, id: Int, paging: Paging) -> Review {
   // The reply compares the proposal's font with what all of its edits would leave, on every sample
-  // that the database returned.
+  // and document that the database returned.
   claim if succeeds {
     last proposals.find_open(_, _, asked) returned proposal
       and asked == id
       and last stored.load(_, font_id) returned current
       and font_id == proposal.summary.font_id
       and last db.Tx.all<SampleRow> returned samples
+      and last db.Tx.all<Document> returned texts
       and current.preview(proposal.edits.value) returns after
       and identical(
         result,
@@ -54,6 +62,7 @@ fn review(user: MaybeStaff<Login>, edit tx: Tx, id: Int, paging: Paging) -> Revi
           current.font,
           after,
           samples.map(row => Line { id: row.id, text: row.text }),
+          texts,
           paging,
         ),
       )
@@ -63,10 +72,19 @@ fn review(user: MaybeStaff<Login>, edit tx: Tx, id: Int, paging: Paging) -> Revi
   current = stored.load(edit tx, proposal.summary.font_id)
   samples = tx.all<SampleRow>("select * from {access.samples(current.id)} order by id")
   lines = samples.map(sample => Line { id: sample.id, text: sample.text })
-  compare(current.revision, current.font, current.preview(proposal.edits.value), lines, paging)
+  texts = tx.all<Document>("select * from {access.documents(current.id)} order by id")
+  after = current.preview(proposal.edits.value)
+  compare(current.revision, current.font, after, lines, texts, paging)
 }
 
-fn compare(revision: Int, before: Font, after: Font, lines: [Line], paging: Paging) -> Review {
+fn compare(
+  revision: Int,
+  before: Font,
+  after: Font,
+  lines: [Line],
+  texts: [Document],
+  paging: Paging,
+) -> Review {
   claim result.revision == revision
   claim every name: Name {
     result.changed.has(name) == rules.is_changed(name, before, after)
@@ -109,6 +127,7 @@ fn compare(revision: Int, before: Font, after: Font, lines: [Line], paging: Pagi
       .filter(name => not impact.missing_anchors(name, after).is_empty())
       .sorted(),
     samples: impact.changed_lines(lines, before, after),
+    documents: reflow.changed_documents(texts, before, after),
     details: page.map(name => impact.change_to(name, before, after)),
     next,
     changed,
@@ -128,4 +147,26 @@ fn Paging.cut(self, names: [Name]) -> (List<Name>, Name?) {
   prove remaining.is_sorted()
   if remaining.size <= @limit { return (remaining, none) }
   (copy remaining[..@limit], remaining[@limit - 1])
+}
+
+data DocumentReview is Json { revision: Int, paragraphs: List<ParagraphChange> }
+
+fn show_document_review(user: MaybeStaff<Login>, id: Int, document_id: Int) -> DocumentReview {
+  turns.read(tx => review_document(user, edit tx, id, document_id))
+}
+
+fn review_document(
+  user: MaybeStaff<Login>,
+  edit tx: Tx,
+  id: Int,
+  document_id: Int,
+) -> DocumentReview {
+  proposal = proposals.find_open(edit tx, access.visible_proposals(user), id)
+  document = documents.find(edit tx, proposal.summary.font_id, document_id)
+  current = stored.load(edit tx, proposal.summary.font_id)
+  after = current.preview(proposal.edits.value)
+  DocumentReview {
+    revision: current.revision,
+    paragraphs: reflow.changed_paragraphs(document, current.font, after),
+  }
 }
