@@ -104,5 +104,16 @@ pub Migrations is db.Schema {
         create index document_by_font on document (font_id, id)
         """,
     ),
+    db_rules.on_update(
+      "sealed_is_final",
+      "document",
+      """
+        not old.is_sealed or (new.is_sealed and new.font_id = old.font_id
+          and new.measure = old.measure and new.paragraphs = old.paragraphs)
+        """,
+    ),
+
+    // An older build would accept a change that reflows a sealed document, so it mustn't start.
+    db_rules.on_delete("sealed_is_kept", "document", "not old.is_sealed").block_rollback(),
   ]
 }

@@ -11,7 +11,7 @@ import server/verbs { Verbs }
 import ./access { Login, Maintainer }
 import ./core/expansion { Font }
 import ./core/typesetting { Document, Line, Measure }
-import ./stored
+import ./stored { Revision }
 import ./turns
 
 const max_per_font = 100
@@ -24,6 +24,7 @@ pub fn add_routes(edit router: http.Router<Login>) {
 
   router.with(stored.route_options, group => {
     group.read("GET /fonts/:font_id/documents/:document_id", show_document)
+    group.change("POST /fonts/:font_id/documents/:document_id/seal", seal)
   })
 
   router.query("GET /fonts/:font_id/documents", list_documents)
@@ -112,6 +113,28 @@ fn show_document(_: SignedIn<Login>, font_id: Int, document_id: Int) -> Document
 
 fn remove_document(maintainer: Maintainer, edit tx: Tx, font_id: Int, document_id: Int) {
   document = find(edit tx, font_id, document_id)
+  if document.is_sealed {
+    fail error.conflict("A sealed document has to stay.", code: "sealed_document")
+  }
+
   tx.must_change("delete from {access.documents_to_change(maintainer)} where id = {document.id}")
   _ = stored.next_revision(edit tx, maintainer, font_id)
+}
+
+// This can't be undone, so it's refused if the lines may have changed since they were looked at.
+fn seal(
+  maintainer: Maintainer,
+  edit tx: Tx,
+  font_id: Int,
+  document_id: Int,
+  seen: Revision,
+) -> Revision {
+  document = find(edit tx, font_id, document_id)
+  current = stored.load(edit tx, font_id)
+  stored.check_revision(current.revision, seen.revision)
+  check_in_font(document.paragraphs, document.measure, current.font)
+  tx.must_change(
+    "update {access.documents_to_change(maintainer)} set is_sealed = true where id = {document.id}"
+  )
+  Revision { revision: stored.next_revision(edit tx, maintainer, font_id) }
 }

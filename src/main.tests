@@ -215,6 +215,7 @@ test "no route saves anything for a token that has been replaced" {
     ("DELETE", "/fonts/1/samples/1", "\{}"),
     ("POST", "/fonts/1/documents", `{"title":"No","measure":1,"paragraphs":["A"]}`),
     ("DELETE", "/fonts/1/documents/1", "\{}"),
+    ("POST", "/fonts/1/documents/1/seal", `{"revision":5}`),
     (
       "POST",
       "/fonts/1/proposals",
@@ -929,7 +930,8 @@ fn set_up_contributor(name: Str) -> Customer {
   expect accept_at(propose(admin(), [letter], font_id).int_at("id"), 0, admin()).status() == 200
   expect add_sample("A", admin(), font_id).status() == 201
   expect freeze_at(["A"], 2, admin(), font_id).status() == 200
-  expect post_document(["A"], 600, admin(), font_id).status() == 201
+  document_id = post_document(["A"], 600, admin(), font_id).int_at("id")
+  expect seal_at(document_id, 4, admin(), font_id).status() == 200
 
   Customer {
     people: [contributor],
@@ -1046,6 +1048,16 @@ fn expect_conflict(reply: Reply, code: Str) {
   expect reply.status() == 409 and reply.text_at("code") == code
 }
 
+fn seal_at(id: Int, seen: Int, client: TestClient, font_id: Int = 1) -> Reply {
+  client.post("/fonts/{font_id}/documents/{id}/seal", json.object().put("revision", seen).finish())
+}
+
+fn add_sealed(paragraphs: [Text], measure: Int) -> Int {
+  id = add_document(paragraphs, measure)
+  expect seal_at(id, revision(), admin()).status() == 200
+  id
+}
+
 test "maintainers keep documents, which anyone can read with their lines" {
   with_small_font(() => {
     ann = add_contributor("ann")
@@ -1081,6 +1093,7 @@ test "documents are listed in pages, and only under their own font" {
     expect admin().get("/fonts/{add_font("Italic")}/documents").json_at("items") == "[]"
     expect admin().get("/fonts/2/documents/1").status() == 404
     expect admin().delete("/fonts/2/documents/1").status() == 404
+    for seen in [0, 4] { expect seal_at(1, seen, admin(), 2).status() == 404 }
     expect document(1).status() == 200 and revision(2) == 0
   })
 }
@@ -1135,6 +1148,7 @@ test "a paragraph has no lines while the font lacks one of its characters" {
     expect accept(proposed([remove("a"), remove("aacute"), remove("agrave")])).status() == 200
     expect document(id).json_at("paragraphs.0") == `{"text":"aa","lines":null}`
     expect lines_at(document(id), "paragraphs.1.lines") == [line(0, "i", 40)]
+    expect_conflict(seal_at(id, revision(), admin()), "not_in_font")
     expect admin().delete("/fonts/1/documents/{id}").status() == 204
   })
 }
@@ -1203,5 +1217,117 @@ test "a document's review has the review's readers and refusals" {
     expect review_of(id + 1, wider, ann).status() == 404
     expect admin().post("/proposals/{wider}/reject", "").status() == 204
     expect_conflict(review_of(id, wider, ann), "not_open")
+  })
+}
+
+test "a sealed document stops just the changes that would reflow it, and can't be deleted" {
+  with_small_font(() => {
+    id = add_document(["i", "aa aà aa"], 450)
+    expect seal_at(id, 2, add_contributor("ann")).status() == 403
+    expect_conflict(seal_at(id, 1, admin()), "stale_revision")
+    expect seal_at(id, 2, admin()).body == `{"revision":3}`
+    expect admin().get("/fonts/1/documents").json_at("items.0.is_sealed") == "true"
+
+    wider = proposed([set_width("a", :units(101))])
+    expect review(wider).json_at("documents.0.is_sealed") == "true"
+    refusal = accept(wider)
+    expect_conflict(refusal, "sealed_document")
+    expect refusal.json_at("documents") == "[{id}]"
+    expect admin().get("/proposals/{wider}").text_at("status") == "open"
+    expect revision() == 3 and width_of("a") == 100
+
+    balanced = [set_width("a", :units(101)), set_width("space", :units(46))]
+    expect accept(proposed(balanced)).status() == 200
+    expect lines_at(document(id), "paragraphs.1.lines")
+      == [line(0, "aa aà", 450), line(6, "aa", 202)]
+    expect_conflict(admin().delete("/fonts/1/documents/{id}"), "sealed_document")
+    expect seal_at(id, 4, admin()).int_at("revision") == 5
+  })
+}
+
+test "the hyphen can't be removed or made too wide for a sealed document's soft hyphen" {
+  with_small_font(() => {
+    id = add_sealed(["aa~a~i a"], 339)
+    (removed, too_wide) =
+      (proposed([remove("hyphen")]), proposed([set_width("hyphen", :units(140))]))
+    listed = `[{"id":1,"title":"Old","is_sealed":true,"paragraphs":[0],"lines_before":2,`
+    expect review(removed).json_at("documents") == listed + `"lines_after":null}]`
+    expect review(too_wide).json_at("documents") == listed + `"lines_after":2}]`
+    expect review_of(id, removed, admin()).json_at("paragraphs.0.after") == "null"
+    for each in [removed, too_wide] { expect_conflict(accept(each), "sealed_document") }
+
+    widest = proposed([set_width("hyphen", :units(139))])
+    expect review(widest).json_at("documents") == "[]" and accept(widest).status() == 200
+  })
+}
+
+test "of two changes that reflow a sealed document only together, the second is refused" {
+  with_small_font(() => {
+    _ = add_sealed(["aa aà aa"], 460)
+    ids = [proposed([set_width("a", :units(102))]), proposed([set_width("space", :units(55))])]
+    for id in ids { expect review(id).json_at("documents") == "[]" }
+
+    expect accept(ids[0]).status() == 200
+    shown = review(ids[1])
+    expect shown.int_at("documents.0.lines_before") == 2
+    expect shown.int_at("documents.0.lines_after") == 3
+    expect_conflict(accept(ids[1]), "sealed_document")
+  })
+}
+
+test "a refusal names every sealed document that would reflow, unless another comes first" {
+  with_small_font(() => {
+    for measure in [200, 200, 900, 200] { _ = add_document(["aa"], measure) }
+    for id in [4, 3, 1] { expect seal_at(id, revision(), admin()).status() == 200 }
+
+    wider = [set_width("a", :units(101))]
+    id = proposed(wider)
+    expect accept(id).json_at("documents") == "[1,4]"
+    expect_conflict(accept_at(id, 1, admin()), "stale_revision")
+
+    loose = Part { character: "i", place: :attach(Attachment { anchor: "no", to_anchor: "no" }) }
+    unattached = wider[..] + [Edit { character: "aacute", change: :set_parts([loose]) }]
+    expect_conflict(accept(proposed(unattached)), "missing_anchor")
+
+    expect freeze_at(["agrave"], revision(), admin()).status() == 200
+    expect_conflict(accept(id), "frozen_width")
+  })
+}
+
+test "when a seal races a reflow or a deletion, only one gets in" {
+  set_time_limit(5m)
+  (is_deletion, sealer) = (each(false, true), each(0, 1))
+  with_small_font(() => {
+    id = add_document(["aa aà aa"], 450)
+    wider = proposed([set_width("a", :units(101))])
+    replies = tasks.map_index(2, i => {
+      if i == sealer { return seal_at(id, 2, admin()) }
+      if is_deletion {
+        admin().delete("/fonts/1/documents/{id}")
+      } else {
+        accept_at(wider, 2, admin())
+      }
+    })
+
+    expect replies.count(reply => reply.status() < 300) == 1 and revision() == 3
+    shown = document(id)
+    if replies[sealer].status() == 200 {
+      expect shown.json_at("is_sealed") == "true" and shown.int_at("paragraphs.0.lines.size") == 2
+    } else if is_deletion {
+      expect shown.status() == 404
+    } else {
+      expect shown.json_at("is_sealed") == "false" and shown.int_at("paragraphs.0.lines.size") == 3
+    }
+  })
+}
+
+test "the database refuses to unseal, rewrite, move or delete a sealed document" {
+  with_small_font(() => {
+    expect add_sealed(["aa"], 450) == 1 and add_font("Italic") == 2
+    expect_broken("sealed_is_final", "update document set is_sealed = false")
+    expect_broken("sealed_is_final", "update document set measure = 1")
+    expect_broken("sealed_is_final", "update document set paragraphs = array['a']")
+    expect_broken("sealed_is_final", "update document set font_id = 2")
+    expect_broken("sealed_is_kept", "delete from document")
   })
 }

@@ -1,4 +1,4 @@
-// Turns a refused change into a 409 that names the characters at fault.
+// Turns a refused change into a 409 that names the characters or documents at fault.
 import error { Error, Sentence }
 import json { Json }
 import server/http
@@ -50,7 +50,17 @@ fn flaw_to_error(flaw: Flaw) -> Error {
   }
 }
 
-data Body is Json { error: Text, code: Text, characters: List<Name>, anchor: Name? }
+pub fn would_reflow(documents: List<Int>) -> Error {
+  conflict("sealed_document", "These sealed documents would reflow.", [], documents: documents)
+}
+
+data Body is Json {
+  error: Text,
+  code: Text,
+  characters: List<Name>,
+  anchor: Name?,
+  documents: List<Int>?,
+}
 
 const body_attachment: Str = "refusal"
 
@@ -60,8 +70,9 @@ fn conflict(
   message: Sentence,
   characters: List<Name>,
   anchor: Name? = none,
+  documents: List<Int>? = none,
 ) -> Error {
-  body = json.encode(Body { error: "{message}", code: "{code}", characters, anchor })
+  body = json.encode(Body { error: "{message}", code: "{code}", characters, anchor, documents })
   error.with_attachment(error.conflict(message, code), body_attachment, body.into_bytes())
 }
 

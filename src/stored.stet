@@ -7,7 +7,9 @@ import ./access { CharacterRow, FontRow, Maintainer }
 import ./core/designs { Name }
 import ./core/editing { Edit }
 import ./core/expansion { Font }
+import ./core/reflow
 import ./core/rules
+import ./core/typesetting { Document }
 import ./refusals
 
 // For the routes that load a font, which may be as large as the limits allow.
@@ -81,6 +83,13 @@ pub fn change(edit tx: Tx, maintainer: Maintainer, current: StoredFont, edits: [
 
   edited = editing.accept(current.font, current.frozen, edits) catch refusal {
     fail refusals.to_error(refusal)
+  }
+
+  sealed =
+    tx.all<Document>("select * from {access.documents(current.id)} where is_sealed order by id")
+  reflowed = reflow.changed_documents(sealed, current.font, edited)
+  if not reflowed.is_empty() {
+    fail refusals.would_reflow(reflowed.map(document => document.id))
   }
 
   save_designs(edit tx, maintainer, current, edited)
