@@ -7,13 +7,24 @@ import server/scenarios { Reply, TestClient }
 import ./core/designs { Design, Name, WidthSource }
 import ./core/editing { Edit }
 import ./core/impact { LineChange }
+import ./core/plain_text { soften }
+import ./core/reflow { DocumentChange, ParagraphChange }
+import ./core/typesetting { Line }
 
-const names: List<Name> = ["a", "b", "c", "d"]
-const letters: List<Char> = ['a', 'b', 'c', 'd', 'e']
+// Only the histories of documents use the last two names, and the last two letters.
+const names: List<Name> = ["a", "b", "c", "d", "hyphen", "space"]
+const letters: List<Char> = ['a', 'b', 'c', 'd', 'e', '-', ' ']
 
 // ## The model
 
 type Designs = Map<Name, Design>
+
+data ModelDocument {
+  id: Int,
+  measure: Int,
+  paragraphs: List<Text>,
+  sealed_starts: List<List<Size>?>? = none,  // Where its lines started when it was sealed.
+}
 
 data ModelFont {
   id: Int,
@@ -21,11 +32,12 @@ data ModelFont {
   designs: Designs = Map(),
   frozen: Map<Name, Int> = Map(),  // Each one's width when it was frozen.
   samples: List<(Int, Text)> = [],
+  documents: List<ModelDocument> = [],
   open: List<(Int, List<Edit>)> = [],
 }
 
 // Returns none if the chain of lenders is broken, or never ends.
-fn width(all: Designs, name: Name, levels: Int = 4) -> Int? {
+fn width(all: Designs, name: Name, levels: Int = 6) -> Int? {
   match (try all.get(name)).width {
     :units(units) => units
     :from(lender) => if levels > 0 { width(all, lender, levels - 1) } else { none }
@@ -43,6 +55,33 @@ fn length(all: Designs, text: Str) -> Int? {
   }
 
   total
+}
+
+fn layout(all: Designs, document: ModelDocument) -> List<List<Line>?> {
+  widths = Map.of_pairs(letters.filter_map(letter => some((letter, try length(all, "{letter}")))))
+  document.paragraphs.map(text => plain_text.set(text, document.measure, widths))
+}
+
+fn starts(lines: List<Line>?) -> List<Size>? { (try lines).map(line => line.start) }
+
+fn overfull_starts(lines: List<Line>?) -> Set<Size> {
+  Set.of((lines else return Set()).filter(line => line.is_overfull).map(line => line.start))
+}
+
+fn reflowed(document: ModelDocument, before: Designs, after: Designs) -> List<ParagraphChange> {
+  (was, now) = (layout(before, document), layout(after, document))
+  List
+    .filled_by(was.size, at => ParagraphChange { position: at, before: was[at], after: now[at] })
+    .filter(change => {
+      starts(change.before) != starts(change.after)
+        or not overfull_starts(change.before).has_all(overfull_starts(change.after))
+    })
+}
+
+fn line_count(all: Designs, document: ModelDocument) -> Int? {
+  var count = 0
+  for lines in layout(all, document) { count += (try lines).size }
+  count
 }
 
 // If edits would harm several frozen characters, the server may name any one of them.
@@ -109,16 +148,34 @@ fn decide(client: TestClient, edit font: ModelFont) {
 
   (id, edits) = font.open.remove(0)
   review = client.get("/proposals/{id}/review")
+  shown = font.documents.map(each => client.get("/proposals/{id}/review/documents/{each.id}"))
   body = json.object().put("revision", font.revision).finish()
   reply = client.post("/proposals/{id}/accept", body)
   match judge(font, edits) {
     :refused(codes) => {
-      expect_refused(review, codes)
-      expect_refused(reply, codes)
+      for refusal in shown + [review, reply] { expect_refused(refusal, codes) }
       expect client.post("/proposals/{id}/reject", "").status() == 204
     }
     :allowed(after) => {
       expect_review(review, font, after)
+      for at, document in font.documents {
+        expect shown[at].int_at("revision") == font.revision
+        expect shown[at].json_at("paragraphs")
+          == json.encode(reflowed(document, font.designs, after))
+      }
+
+      harmed = font.documents.filter(document => {
+        document.sealed_starts is not none
+          and not reflowed(document, font.designs, after).is_empty()
+      })
+
+      if not harmed.is_empty() {
+        expect_refused(reply, ["sealed_document"])
+        expect reply.json_at("documents") == json.encode(harmed.map(document => document.id))
+        expect client.post("/proposals/{id}/reject", "").status() == 204
+        return
+      }
+
       font.designs = after
       font.revision += 1
       expect reply.int_at("revision") == font.revision
@@ -138,9 +195,20 @@ fn expect_review(review: Reply, font: ModelFont, after: Designs) {
     LineChange { id, text, before: length(before, text), after: length(after, text) }
   })
 
+  documents = font.documents.map(document => DocumentChange {
+    id: document.id,
+    title: "Old",
+    is_sealed: document.sealed_starts is not none,
+    paragraphs: reflowed(document, before, after).map(change => change.position),
+    lines_before: line_count(before, document),
+    lines_after: line_count(after, document),
+  })
+
   expect review.int_at("revision") == font.revision
   expect review.json_at("changed") == json.encode(changed)
   expect review.json_at("samples") == json.encode(lines.filter(line => line.before != line.after))
+  expect review.json_at("documents")
+    == json.encode(documents.filter(document => not document.paragraphs.is_empty()))
 }
 
 fn freeze(client: TestClient, edit font: ModelFont, name: Name) {
@@ -166,6 +234,35 @@ fn remove_sample(client: TestClient, edit font: ModelFont) {
   font.revision += 1
 }
 
+fn add_document(client: TestClient, edit font: ModelFont, paragraphs: List<Text>, measure: Int) {
+  body = json.object().put("title", "Old").put("measure", measure).put("paragraphs", paragraphs)
+  reply = client.post("/fonts/{font.id}/documents", body.finish())
+  wanted = ModelDocument { id: 0, measure, paragraphs }
+  if layout(font.designs, wanted).has(none) { return expect_refused(reply, ["not_in_font"]) }
+  font.documents.push(ModelDocument { ..wanted, id: reply.int_at("id") })
+  font.revision += 1
+}
+
+fn seal(client: TestClient, edit font: ModelFont, at: Int) {
+  edit document = font.documents.get(at) else return
+  body = json.object().put("revision", font.revision).finish()
+  reply = client.post("/fonts/{font.id}/documents/{document.id}/seal", body)
+  promised = layout(font.designs, document).map(lines => starts(lines))
+  if promised.has(none) { return expect_refused(reply, ["not_in_font"]) }
+  if document.sealed_starts is none { document.sealed_starts = promised }
+  font.revision += 1
+  expect reply.int_at("revision") == font.revision
+}
+
+fn remove_document(client: TestClient, edit font: ModelFont, at: Int) {
+  document = font.documents.get(at) else return
+  reply = client.delete("/fonts/{font.id}/documents/{document.id}")
+  if document.sealed_starts is not none { return expect_refused(reply, ["sealed_document"]) }
+  expect reply.status() == 204
+  _ = font.documents.remove(at)
+  font.revision += 1
+}
+
 fn listed(client: TestClient, path: Str, fields: [Str]) -> List<Text> {
   reply = client.get(path)
   List.filled_by(reply.int_at("items.size"), index => {
@@ -187,6 +284,24 @@ fn expect_stored(client: TestClient, font: ModelFont) {
   expect listed(client, "{path}/samples", ["id", "length"]) == samples
   expect listed(client, "{path}/proposals?status=open", ["id"])
     == font.open.map(((id, _)) => "{id}")
+}
+
+fn expect_documents(client: TestClient, font: ModelFont) {
+  path = "/fonts/{font.id}/documents"
+  expect listed(client, path, ["id", "is_sealed"])
+    == font.documents.map(document => "{document.id} {document.sealed_starts is not none}")
+
+  for document in font.documents {
+    reply = client.get("{path}/{document.id}")
+    shown = List.filled_by(reply.int_at("paragraphs.size"), at => {
+      json.decode<List<Line>?>(reply.json_at("paragraphs.{at}.lines"))
+    })
+
+    expect shown == layout(font.designs, document)
+    if document.sealed_starts is some(promised) {
+      expect shown.map(lines => starts(lines)) == promised
+    }
+  }
 }
 
 // ## Histories
@@ -242,5 +357,67 @@ pub fn play(maintainer: TestClient, seed: u64) {
     }
 
     for each in fonts { expect_stored(maintainer, each) }
+  }
+}
+
+fn random_paragraph(edit rng: Rng) -> Text {
+  joints: List<Text> = ["", " ", " ", "  ", "-", "~", "~", "-~"]
+  var text = "{letters[rng.below(4)]}"
+  for _ in 0..rng.below(6) {
+    text += "{joints[rng.below(joints.size)]}{letters[rng.below(4)]}"
+  }
+
+  soften(text)
+}
+
+fn add_typed(at: Int, width: WidthSource) -> Edit {
+  letter = letters[if at < 4 { at } else { at + 1 }]
+  Edit { character: names[at], change: :add(Design { typed_as: letter, width }) }
+}
+
+// A character that's missing comes back, so that a paragraph can lose its lines and get them again.
+fn random_width_edit(edit rng: Rng, font: ModelFont) -> Edit {
+  at = names.find_where(name => not font.designs.has(name)) else rng.below(names.size)
+  source: WidthSource = if rng.below(3) == 0 {
+    :from(names[rng.below(names.size)])
+  } else {
+    :units(rng.below(5))
+  }
+
+  if not font.designs.has(names[at]) { return add_typed(at, source) }
+  Edit {
+    character: names[at],
+    change: if rng.below(6) == 0 { :remove } else { :set_width(source) },
+  }
+}
+
+pub fn play_documents(maintainer: TestClient, seed: u64) {
+  var rng = random.new(seed)
+  var fonts = [add_font(maintainer, "Roman"), add_font(maintainer, "Italic")]
+  for edit font in fonts {
+    propose(maintainer, edit font, [add_typed(4, :units(2)), add_typed(5, :from("c"))])
+    decide(maintainer, edit font)
+  }
+
+  for step in 0..50 {
+    edit font = fonts[rng.below(2)]
+    match if step < 4 { 0 } else { rng.below(12) } {
+      0 => {
+        paragraphs = List.filled_by(1 + rng.below(3), _ => random_paragraph(edit rng))
+        add_document(maintainer, edit font, paragraphs, 1 + rng.below(9))
+      }
+      1 => seal(maintainer, edit font, rng.below(3))
+      2 => remove_document(maintainer, edit font, rng.below(4))
+      3..=7 => propose(maintainer, edit font, [random_width_edit(edit rng, font)])
+      else => decide(maintainer, edit font)
+    }
+
+    expect maintainer.get("/fonts/{font.id}").int_at("revision") == font.revision
+    expect_documents(maintainer, font)
+  }
+
+  for font in fonts {
+    expect_stored(maintainer, font)
+    expect_documents(maintainer, font)
   }
 }

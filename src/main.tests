@@ -1331,3 +1331,8 @@ test "the database refuses to unseal, rewrite, move or delete a sealed document"
     expect_broken("sealed_is_kept", "delete from document")
   })
 }
+
+test "two fonts' documents agree with a plain model through a random history" (seed: u64) {
+  set_time_limit(10m)
+  with_server(() => history.play_documents(admin(), seed))
+}
