@@ -12,6 +12,7 @@ import urllib.request
 
 TOKEN = "a-token-for-the-largest-font"
 CHARACTERS, SAMPLES, LINE, BATCH = 10_000, 2_000, 500, 280
+DOCUMENTS, CODE_POINTS = 100, 50_000
 WIDEST = 1_000_000_000
 slowest = {}
 
@@ -55,10 +56,14 @@ def accept(proposal):
     return call("POST", f"/proposals/{proposal['id']}/accept", {"revision": revision})
 
 
+def letter(number):
+    return {1: " ", 2: "-"}.get(number, chr(0x20000 + number))
+
+
 def design(number):
     """0 to 15 have one outline, 16 to 31 have two, and the rest have 32, which all collide."""
     made = {
-        "typed_as": chr(0x20000 + number),
+        "typed_as": letter(number),
         "width": {"from": name(number - 1)} if number else {"units": WIDEST},
         "anchors": {name(anchor): {"x": anchor, "y": anchor} for anchor in range(32)},
     }
@@ -75,6 +80,18 @@ def add(numbers):
     accept(propose([(number, {"add": design(number)}) for number in numbers]))
 
 
+def document(number):
+    """The first has the most bytes. The rest have the most lines, in one paragraph or in 1,000."""
+    words = [letter(3 + word % 270) for word in range(CODE_POINTS // 2)]
+    if number == 0:
+        paragraphs = ["".join(words * 2)]
+    elif number % 2:
+        paragraphs = ["\u00ad".join(words) + words[0]]
+    else:
+        paragraphs = [" ".join(words[:25]) + words[0]] * 1_000
+    return {"title": words[0] * 200, "measure": WIDEST, "paragraphs": paragraphs}
+
+
 def run():
     call("POST", "/fonts", {"name": "Largest"}, 201)
     add([0])
@@ -87,8 +104,17 @@ def run():
     for proposal in spare:
         call("DELETE", f"/proposals/{proposal['id']}", status=204)
 
-    for first in range(1, CHARACTERS, BATCH):
+    add(range(1, 1 + BATCH))
+    for number in range(DOCUMENTS - 1):
+        call("POST", "/fonts/1/documents", document(number), 201)
+
+    for first in range(1 + BATCH, CHARACTERS, BATCH):
         add(range(first, min(first + BATCH, CHARACTERS)))
+
+    call("POST", "/fonts/1/documents", document(DOCUMENTS - 1), 201)
+    assert call("POST", "/fonts/1/documents", document(0), 409)["code"] == "too_many_documents"
+    assert len(call("GET", "/fonts/1/documents")["items"]) == DOCUMENTS
+    assert len(call("GET", "/fonts/1/documents/2")["paragraphs"][0]["lines"]) == CODE_POINTS // 2
 
     last = CHARACTERS - 1
     assert call("POST", "/fonts/1/samples", line, 409)["code"] == "too_many_samples"
@@ -110,9 +136,20 @@ def run():
     assert len(review["changed"]) == CHARACTERS
     assert len(review["with_moves"]) == len(review["with_new_collisions"]) == CHARACTERS - 32
     assert [sample["after"] for sample in review["samples"]] == [LINE] * SAMPLES
+    assert [each["lines_before"] for each in review["documents"]] == [25_000] * (DOCUMENTS - 1)
+    shown = call("GET", f"/proposals/{proposal['id']}/review/documents/3")["paragraphs"]
+    assert [(len(each["before"]), len(each["after"])) for each in shown] == [(25, 1)] * 1_000
 
     everything = [name(number) for number in range(CHARACTERS)]
-    call("POST", "/fonts/1/freeze", {**accept(proposal), "characters": everything})
+    seen = accept(proposal)
+    for number in range(1, DOCUMENTS + 1):
+        seen = call("POST", f"/fonts/1/documents/{number}/seal", seen)
+
+    widest = propose([(0, {"set_width": {"units": WIDEST}})])
+    refusal = call("POST", f"/proposals/{widest['id']}/accept", seen, 409)
+    assert refusal["documents"] == list(range(1, DOCUMENTS + 1))
+
+    call("POST", "/fonts/1/freeze", {**accept(redrawn), "characters": everything})
     assert propose([(0, {"set_width": {"units": 2}})], 409)["code"] == "frozen_width"
     assert call("GET", f"/fonts/1/characters/{name(last)}")["shape"]["width"] == 1
 

@@ -63,6 +63,7 @@ def costly_designs():
     designs = {name: {"outline": box} for name in long}
     for outer, inner in zip(long[16:], long):
         designs[outer]["parts"] = [{"character": inner}]
+    designs |= {"a": {"typed_as": "a"}, "space": {"typed_as": " "}}
     designs["heap"] = {
         "anchors": {name: {"x": 0, "y": 0} for name in long},
         "parts": [{"character": name} for name in long[16:]],
@@ -103,11 +104,16 @@ def run():
     token = ask(f"/accounts/{account}/token", {})["token"]
     moved = proposal([("heap", {"set_anchors": {f"{0:063}": {"x": 1, "y": 1}}})])
     review = f"/proposals/{ask(f'{font}/proposals', moved, token)['id']}/review?limit=1"
+    text = {"title": "Long", "measure": 1, "paragraphs": ["a" + " a" * 24_999]}
+    document = f"documents/{ask(f'{font}/documents', text)['id']}"
+    wider = proposal([("a", {"set_width": {"units": 2}})])
+    reflow = f"/proposals/{ask(f'{font}/proposals', wider, token)['id']}/review/{document}"
     long = proposal([("c0", {"set_parts": [{"character": "c1"}]})] * 28_000)
     shown = f"/proposals/{ask(f'{font}/proposals', long, token)['id']}"
 
     # This is every route on which a contributor can cause much more work than they send.
-    for path in [review, shown, f"{font}/characters", f"{font}/characters/c0", f"{font}/samples"]:
+    reads = [f"{font}/{part}" for part in ["characters", "characters/c0", "samples", document]]
+    for path in [review, reflow, shown, *reads]:
         flood(path, None, token, small_font)
     flood(f"{font}/proposals", moved, token, small_font)
 
