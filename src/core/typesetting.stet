@@ -3,6 +3,7 @@ import json { Json }
 import sql { Row }
 import ./expansion { Font }
 import ./geometry { Width }
+import ./line_rules
 
 const soft_hyphen = '\u{AD}'
 
@@ -25,11 +26,22 @@ pub data Line is Json { start: Size, text: Text, length: Int, is_overfull: Bool 
 
 // Returns a paragraph's lines as they're printed, or none if the font lacks a character of it.
 pub fn set(paragraph: Str, measure: Measure, font: Font) -> List<Line>? {
+  claim (result is none) == (break_lines(paragraph.char_list(), measure, font) is none)
+  claim if result is some(lines) {
+    break_lines(paragraph.char_list(), measure, font) is some(spans)
+      and lines.size == spans.size
+      and every at, line in lines {
+        line_rules.is_printed(line, spans[at], paragraph.char_list())
+      }
+  }
+
   letters = paragraph.char_list()
   (try break_lines(letters, measure, font)).map(span => print(span, letters))
 }
 
 fn print(span: Span, letters: [Char]) -> Line {
+  claim line_rules.is_printed(result, span, letters)
+
   var printed = letters[span.start..span.end].filter(letter => letter != soft_hyphen)
   if adds_hyphen(letters, span.end) { printed.push('-') }
   Line {
@@ -42,25 +54,114 @@ fn print(span: Span, letters: [Char]) -> Line {
 
 // Like `set`, without making each line's text. Its time is in proportion to the paragraph's size.
 pub fn break_lines(letters: [Char], measure: Measure, font: Font) -> List<Span>? {
+  claim (result is not none) == every letter in letters { line_rules.is_in_font(letter, font) }
+  claim if result is some(lines) { line_rules.run_up_to(lines, letters.size, letters) }
+  claim if result is some(lines) {
+    every line in lines { line_rules.is_filled(line, letters, measure, font) }
+  }
+
   offsets = try offsets_of(letters, font)
   least = least_reaches(letters, offsets, font)
   var spans = List<Span>(), start: Size = 0
   while start < letters.size {
-    // The line ends at the first place after which none fits.
-    limit = offsets[start] + measure
-    var end: Size = start + 1
-    while end < letters.size and (not may_end(letters, end) or least[end + 1] <= limit) { end += 1 }
+    invariant line_rules.run_up_to(spans, start, letters)
+    invariant every line in spans { line_rules.is_filled(line, letters, measure, font) }
 
-    length = reach(letters, offsets, end, font) - offsets[start]
-    spans.push(Span { start, end, length, is_overfull: length > measure })
-    start = after_spaces(letters, end)
+    span = fill_line(letters, offsets, least, start, measure, font)
+    spans.push(span)
+    start = after_spaces(letters, span.end)
   }
 
   spans
 }
 
+// The line ends at the first place after which none fits.
+fn fill_line(
+  letters: [Char],
+  offsets: [Int],
+  least: [Int],
+  start: Size,
+  measure: Measure,
+  font: Font,
+) -> Span {
+  proved require start < letters.size
+  proved require are_offsets(offsets, letters, font) and are_least(least, 0, letters, offsets, font)
+
+  claim result.start == start and start < result.end <= letters.size
+  claim line_rules.is_filled(result, letters, measure, font)
+
+  limit = offsets[start] + measure
+  var end: Size = start + 1
+  while end < letters.size and (not may_end(letters, end) or least[end + 1] <= limit) {
+    invariant start < end <= letters.size
+    invariant least[end] <= limit
+      or every earlier in start + 1..end { not line_rules.is_place(letters, earlier) }
+
+    end += 1
+  }
+
+  prove every later in start..letters.size + 1 {
+    line_rules.length_of(letters, start, later, font)
+      == offsets[later] + line_rules.added_at(letters, later, font) - offsets[start]
+  } by {
+    sum_join(letters[..start], letters[start..later], letter => line_rules.room_of(letter, font))
+  }
+
+  prove every later in end + 1..letters.size + 1 {
+    if line_rules.is_place(letters, later) {
+      line_rules.length_of(letters, start, later, font) > measure
+    }
+  } by {
+    is_no_more(least, end + 1, later, letters, offsets, font)
+  }
+
+  length = reach(letters, offsets, end, font) - offsets[start]
+  Span { start, end, length, is_overfull: length > measure }
+}
+
+spec fn are_offsets(offsets: [Int], letters: [Char], font: Font) -> Bool {
+  offsets.size == letters.size + 1 and every at, offset in offsets {
+    offset == letters[..at].sum(letter => line_rules.room_of(letter, font))
+  }
+}
+
+spec fn are_least(least: [Int], from: Int, letters: [Char], offsets: [Int], font: Font) -> Bool {
+  least.size == letters.size + 1
+    and offsets.size == least.size
+    and 0 <= from
+    and least[letters.size] == offsets[letters.size]
+    and every end in from..letters.size {
+      least[end]
+        == if line_rules.is_place(letters, end) {
+          min(offsets[end] + line_rules.added_at(letters, end, font), least[end + 1])
+        } else {
+          least[end + 1]
+        }
+    }
+}
+
+proof fn is_no_more(
+  least: [Int],
+  from: Int,
+  end: Int,
+  letters: [Char],
+  offsets: [Int],
+  font: Font,
+) {
+  require are_least(least, 0, letters, offsets, font)
+  require 0 <= from <= end <= letters.size and line_rules.is_place(letters, end)
+  decreases end - from
+
+  claim least[from] <= offsets[end] + line_rules.added_at(letters, end, font)
+
+  if from < end { is_no_more(least, from + 1, end, letters, offsets, font) }
+}
+
 // Returns the room that's taken before each code point, and then that of the whole paragraph.
 fn offsets_of(letters: [Char], font: Font) -> List<Int>? {
+  claim (result is not none) == every letter in letters { line_rules.is_in_font(letter, font) }
+  claim if result is some(offsets) { are_offsets(offsets, letters, font) }
+
   var offsets: List<Int> = [0]
   for at, letter in letters { offsets.push(offsets[at] + try room_for(letter, font)) }
   offsets
@@ -80,8 +181,14 @@ fn reach(letters: [Char], offsets: [Int], end: Size, font: Font) -> Int {
 // For each position, the least reach of a line that ends there or later. A printed soft hyphen can
 // reach past a later place, so without this, each line might search the rest of the paragraph.
 fn least_reaches(letters: [Char], offsets: [Int], font: Font) -> List<Int> {
+  proved require offsets.size == letters.size + 1
+
+  claim are_least(result, 0, letters, offsets, font)
+
   var least = copy offsets
   for end in reverse 0..letters.size {
+    invariant are_least(least, end, letters, offsets, font)
+
     later = least[end + 1]
     least[end] = if may_end(letters, end) {
       min(reach(letters, offsets, end, font), later)
