@@ -103,6 +103,7 @@ fn compare(
   }
 
   claim result.samples == impact.changed_lines(lines, before, after)
+  claim result.documents == reflow.changed_documents(texts, before, after)
   claim every detail in result.details {
     identical(detail, impact.change_to(detail.name, before, after))
   }
@@ -161,6 +162,19 @@ fn review_document(
   id: Int,
   document_id: Int,
 ) -> DocumentReview {
+  claim if succeeds {
+    last proposals.find_open(_, _, asked) returned proposal
+      and asked == id
+      and last documents.find(_, owner, wanted) returned document
+      and owner == proposal.summary.font_id
+      and wanted == document_id
+      and last stored.load(_, font_id) returned current
+      and font_id == proposal.summary.font_id
+      and current.preview(proposal.edits.value) returns after
+      and result.revision == current.revision
+      and result.paragraphs == reflow.changed_paragraphs(document, current.font, after)
+  }
+
   proposal = proposals.find_open(edit tx, access.visible_proposals(user), id)
   document = documents.find(edit tx, proposal.summary.font_id, document_id)
   current = stored.load(edit tx, proposal.summary.font_id)

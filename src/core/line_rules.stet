@@ -1,7 +1,7 @@
 // What it means for a paragraph's lines to be right. Only proofs use these. Of the code that they
 // judge, they call only `Font.width_of` and `break_lines`, whose own claims are exact.
 import ./expansion { Font }
-import ./typesetting { Line, Span }
+import ./typesetting { Document, Line, Span }
 
 spec fn is_soft(letter: Char) -> Bool { letter == '\u{AD}' }
 
@@ -103,4 +103,28 @@ pub spec fn is_printed(line: Line, span: Span, letters: [Char]) -> Bool {
     and line.start == span.start
     and line.length == span.length
     and line.is_overfull == span.is_overfull
+}
+
+pub spec fn have_same_starts(was: [Span], now: [Span]) -> Bool {
+  was.size == now.size and every at, line in now { line.start == was[at].start }
+}
+
+pub spec fn is_reflow(before: List<Span>?, after: List<Span>?) -> Bool {
+  was = before else return after is not none
+  now = after else return true
+  not have_same_starts(was, now)
+    or any at, line in now { line.is_overfull and not was[at].is_overfull }
+}
+
+pub spec fn lines_of(document: Document, position: Int, font: Font) -> List<Span>? {
+  text = try document.paragraphs.get(position)
+  typesetting.break_lines(text.char_list(), document.measure, font)
+}
+
+pub spec fn reflows(document: Document, position: Int, before: Font, after: Font) -> Bool {
+  is_reflow(lines_of(document, position, before), lines_of(document, position, after))
+}
+
+pub spec fn has_reflow(document: Document, before: Font, after: Font) -> Bool {
+  any position in 0..document.paragraphs.size { reflows(document, position, before, after) }
 }
