@@ -7,6 +7,7 @@ import ./access { CharacterRow, FontRow, Maintainer }
 import ./core/designs { Name }
 import ./core/editing { Edit }
 import ./core/expansion { Font }
+import ./core/line_rules
 import ./core/reflow
 import ./core/rules
 import ./core/typesetting { Document }
@@ -75,6 +76,11 @@ pub fn check_revision(current: Int, seen: Int) {
 pub fn change(edit tx: Tx, maintainer: Maintainer, current: StoredFont, edits: [Edit]) -> Int {
   claim before save_designs(_, _, base, saved) {
     identical(base, current) and identical(saved, current.preview(edits))
+  }
+
+  claim before save_designs(_, _, _, saved) {
+    last db.Tx.all<Document> returned sealed
+      and every document in sealed { line_rules.keeps_breaks(document, current.font, saved) }
   }
 
   claim if succeeds {

@@ -128,3 +128,17 @@ pub spec fn reflows(document: Document, position: Int, before: Font, after: Font
 pub spec fn has_reflow(document: Document, before: Font, after: Font) -> Bool {
   any position in 0..document.paragraphs.size { reflows(document, position, before, after) }
 }
+
+// This is the promise to a sealed document: each paragraph that could be set still can, with the
+// same breaks, and no line that fitted sticks out.
+pub spec fn keeps_breaks(document: Document, before: Font, after: Font) -> Bool {
+  every position in 0..document.paragraphs.size {
+    if lines_of(document, position, before) is some(was) {
+      lines_of(document, position, after) is some(now)
+        and now.map(line => line.start) == was.map(line => line.start)
+        and every at, line in was {
+          line.length > document.measure or now[at].length <= document.measure
+        }
+    }
+  }
+}
