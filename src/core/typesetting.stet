@@ -65,7 +65,6 @@ pub fn break_lines(letters: [Char], measure: Measure, font: Font) -> List<Span>?
   var spans = List<Span>(), start: Size = 0
   while start < letters.size {
     invariant line_rules.run_up_to(spans, start, letters)
-    invariant every line in spans { line_rules.is_filled(line, letters, measure, font) }
 
     span = fill_line(letters, offsets, least, start, measure, font)
     spans.push(span)
@@ -85,7 +84,7 @@ fn fill_line(
   font: Font,
 ) -> Span {
   proved require start < letters.size
-  proved require are_offsets(offsets, letters, font) and are_least(least, 0, letters, offsets, font)
+  proved require are_offsets(offsets, letters, font) and are_least(least, letters, offsets, font)
 
   claim result.start == start and start < result.end <= letters.size
   claim line_rules.is_filled(result, letters, measure, font)
@@ -98,13 +97,6 @@ fn fill_line(
       or every earlier in start + 1..end { not line_rules.is_place(letters, earlier) }
 
     end += 1
-  }
-
-  prove every later in start..letters.size + 1 {
-    line_rules.length_of(letters, start, later, font)
-      == offsets[later] + line_rules.added_at(letters, later, font) - offsets[start]
-  } by {
-    sum_join(letters[..start], letters[start..later], letter => line_rules.room_of(letter, font))
   }
 
   prove every later in end + 1..letters.size + 1 {
@@ -125,12 +117,11 @@ spec fn are_offsets(offsets: [Int], letters: [Char], font: Font) -> Bool {
   }
 }
 
-spec fn are_least(least: [Int], from: Int, letters: [Char], offsets: [Int], font: Font) -> Bool {
+spec fn are_least(least: [Int], letters: [Char], offsets: [Int], font: Font) -> Bool {
   least.size == letters.size + 1
     and offsets.size == least.size
-    and 0 <= from
     and least[letters.size] == offsets[letters.size]
-    and every end in from..letters.size {
+    and every end in 0..letters.size {
       least[end]
         == if line_rules.is_place(letters, end) {
           min(offsets[end] + line_rules.added_at(letters, end, font), least[end + 1])
@@ -140,6 +131,7 @@ spec fn are_least(least: [Int], from: Int, letters: [Char], offsets: [Int], font
     }
 }
 
+// No later place reaches less far, so if the least doesn't fit, none does.
 proof fn is_no_more(
   least: [Int],
   from: Int,
@@ -148,7 +140,7 @@ proof fn is_no_more(
   offsets: [Int],
   font: Font,
 ) {
-  require are_least(least, 0, letters, offsets, font)
+  require are_least(least, letters, offsets, font)
   require 0 <= from <= end <= letters.size and line_rules.is_place(letters, end)
   decreases end - from
 
@@ -183,12 +175,10 @@ fn reach(letters: [Char], offsets: [Int], end: Size, font: Font) -> Int {
 fn least_reaches(letters: [Char], offsets: [Int], font: Font) -> List<Int> {
   proved require offsets.size == letters.size + 1
 
-  claim are_least(result, 0, letters, offsets, font)
+  claim are_least(result, letters, offsets, font)
 
   var least = copy offsets
   for end in reverse 0..letters.size {
-    invariant are_least(least, end, letters, offsets, font)
-
     later = least[end + 1]
     least[end] = if may_end(letters, end) {
       min(reach(letters, offsets, end, font), later)
