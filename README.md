@@ -2,7 +2,8 @@
 
 An HTTP service on Postgres for maintaining fonts whose characters are built from other characters.
 Contributors propose edits, and the service works out every dependent character again. Maintainers
-see the moved accents, collisions, missing anchors and changed sample lines, and then decide.
+see the moved accents, collisions, missing anchors, changed sample lines and reflowed paragraphs,
+and then decide.
 
 ## Running it
 Build it with `stet build`. With `DATABASE_URL` naming an empty database on Postgres 14 or later:
@@ -48,10 +49,14 @@ Every route but `/healthz` needs a bearer token. Lists and reviews take `limit` 
 | `POST /fonts/:id/freeze` | maintainer | Freezes `{revision, characters}`, for good |
 | `GET /fonts/:id/samples` | anyone | Shows sample lines and their lengths |
 | `POST /fonts/:id/samples`, `DELETE …/:id` | maintainer | Adds `{text}`, or removes a line |
+| `GET /fonts/:id/documents`, `…/:document` | anyone | Lists documents, or shows one's paragraphs and their lines |
+| `POST /fonts/:id/documents`, `DELETE …/:document` | maintainer | Adds `{title, measure, paragraphs}`, or removes one that isn't sealed |
+| `POST /fonts/:id/documents/:document/seal` | maintainer | Seals it at `{revision}`, for good |
 | `POST /fonts/:id/proposals` | anyone | Proposes `{title, edits}` |
 | `GET /fonts/:id/proposals?status=`, `/proposals/:id` | author, maintainer | Shows `open`, `accepted` and `rejected` proposals |
 | `DELETE /proposals/:id` | author | Withdraws an open proposal |
 | `GET /proposals/:id/review` | author, maintainer | Shows what it would do to the font as it is now |
+| `GET /proposals/:id/review/documents/:document` | author, maintainer | Shows each paragraph that would reflow: its `position`, and its lines `before` and `after` |
 | `POST /proposals/:id/accept` | maintainer | Applies it, if the font is still at the review's `{revision}` |
 | `POST /proposals/:id/reject` | maintainer | Closes it |
 
@@ -81,24 +86,52 @@ as moved. A character that's only added or only removed has no moves, but keeps 
 Each of a character's `moves` has the outline's `character`, its copies' offsets `before` and
 `after`, and their `boxes_before` and `boxes_after`, in the same order.
 
+**A document's lines are filled one at a time, without stretching spaces,** so they may differ from
+those of a typesetter that weighs the whole paragraph. Widths are as for samples, but a soft hyphen
+(U+00AD) takes no room and isn't printed. A line may end:
+- before a run of spaces (U+0020), which then belongs to neither line;
+- after a hyphen (U+002D) or soft hyphen that's between two characters, neither of them a space,
+  hyphen or soft hyphen. A soft hyphen there is printed and measured as a hyphen;
+- at the paragraph's end.
+
+Each line runs to the last such place where its length is at most the `measure`. If there's none, it
+ends at the first, and is overfull. It has its `start` (in code points, from 0), printed `text`,
+`length` and `is_overfull`. While the font lacks one of a paragraph's characters, or the hyphen for
+a soft one, its `lines` is null, and adding or sealing its document gets 409 `not_in_font`.
+
+**A paragraph reflows** if its lines' starts would differ, a line would become overfull, or its
+`lines` would become null or stop being null. A review's `documents` has each document with such a
+paragraph: its `id`, `title`, `is_sealed`, the positions of those `paragraphs`, and its counts
+`lines_before` and `lines_after`, which are null if any paragraph's `lines` is.
+
+**A sealed document** can't be deleted, and a change that would reflow it can be proposed and
+reviewed, but not accepted. Both get 409 `sealed_document`, and accepting names all such `documents`
+if nothing else refuses the change. Sealing freezes no character. A build from before documents
+would ignore seals, so it won't start on a database that this one has opened. Stop any that's still
+running before you seal.
+
 **A refused change** gets 409, with a `code` and the `characters` at fault, when it's proposed,
 reviewed or accepted: `cycle`, `frozen_width`, `frozen_removed`, `frozen_retyped`, `already_exists`,
 `unknown_character`, `unknown_anchor`, `unknown_source`, `typed_alike`, `out_of_range` or
 `too_large`. Only accepting gives `missing_anchor`.
 
-**Limits.** A font has up to 10,000 characters, and 2,000 samples of 500 characters. A character has
-16 parts, and 32 outlines and 32 anchors once expanded. Positions are within a billion units. An
-author has 100 open proposals of 2 MiB. A request works out the whole font, so with every limit
-reached at once a review takes about 3 s and 500 MB. So proposing, and reading characters, samples,
-a proposal or a review, take turns: each server runs four at once, and one for each account. One
-that has waited 15 s gets 429 `busy`. Accepting and adding a sample don't wait for a turn, and on
-such a font they hold up other requests on their core for about a second.
+**Limits.** A font has up to 10,000 characters, 2,000 samples of 500 characters, and 100 documents.
+A document has a title of 200 characters, a measure of 1 to a billion units, and 1 to 1,000
+paragraphs with 50,000 code points in all, in a request of 1 MiB. No paragraph is empty, or begins
+or ends with a space. A character has 16 parts, and 32 outlines and 32 anchors once expanded.
+Positions are within a billion units. An author has 100 open proposals of 2 MiB.
+
+A request works out the whole font, so with every limit reached at once a review takes about 4 s and
+500 MB. So proposing, and reading characters, samples, a document, a proposal or a review, take
+turns: each server runs four at once, and one for each account. One that has waited 15 s gets 429
+`busy`. Accepting, sealing, and adding a sample or a document don't wait for a turn, and on such a
+font they hold up other requests on their core for a second or two.
 
 Writes have no rate limit, and each that has an `idempotency-key` keeps a row for a day. So lock out
 anyone who floods the service.
 
 ## What's proved, and what isn't
-src/core/rules.stet has the definitions that the claims use.
+src/core/rules.stet and src/core/line_rules.stet have the definitions that the claims use.
 
 **Proved, for every font that the service works out:**
 - An attached part's anchor lands exactly on its target. It's left unplaced just when that anchor or
@@ -110,6 +143,13 @@ src/core/rules.stet has the definitions that the claims use.
 - A width is the character's own or exactly its lender's. A box is the smallest around its outlines.
   A line's length is the sum of its widths.
 
+**Proved of setting a paragraph:**
+- It has lines just when the font has the characters that it needs.
+- Each line ends where the rule above says, has the length of what it prints, and is overfull just
+  when that's over the measure.
+- The lines go through the paragraph in order, and leave out only the spaces at breaks. Each prints
+  just its own characters, without soft hyphens, and adds a hyphen if it breaks at one.
+
 **Proved of a review's reply,** on every page:
 - It names exactly the characters whose design or shape would change, and exactly those with a move,
   a new collision or a missing anchor. Their details have just those findings, and following `next`
@@ -117,11 +157,15 @@ src/core/rules.stet has the definitions that the claims use.
 - In a kept character with no move, no outline comes to a box or leaves one. A character that draws
   the same outlines in the same boxes has no move.
 - Of the samples that were read, it has just those whose length would change, with both lengths.
+- Of the documents that were read, it has just those with a paragraph that would reflow, and exactly
+  those paragraphs. A document's own review has the same ones, each with its lines in both fonts.
 
 **Proved of accepting:**
 - A loaded font has just the designs and frozen characters of the rows that were read.
 - The font that's passed to be saved keeps each of those frozen characters, its width and how it's
   typed. So a line of frozen characters keeps its length.
+- In that font, the lines of each sealed document that was read start where they did, and none that
+  fitted is overfull. A paragraph that had lines still has them.
 - An acceptance that succeeds does pass a font to be saved. It's worked out as a review's is,
   from the proposal's own edits and font, and the revision that was read is the one that was named.
   A design that no edit names stays as it was.
@@ -132,22 +176,26 @@ src/core/rules.stet has the definitions that the claims use.
   role that was read is a contributor's.
 
 **Where the proofs stop.** They can't see what a SQL statement does, so reading the right rows, and
-saving and freezing them, are only tested. They end at the reply's record, before it's handed back
-from its turn and written as JSON. They say which outlines and findings a list has, but not how many
-times or in what order. They cover the calls that return, and would allow a sound edit to be
-refused, or to do something else to the character that it names.
+saving, freezing and sealing them, are only tested. They end at the reply's record, before it's
+handed back from its turn and written as JSON. They say which outlines, findings, documents and
+paragraphs a list has, but not how many times or in what order. They cover the calls that return,
+and would allow a sound edit to be refused, or to do something else to the character that it names.
 
 **Checked as it runs:** that characters are worked out once each, after their sources. The database
-refuses to thaw, rename, move or delete a frozen character, to rewrite a proposal's edits, and to
-update a proposal that has been decided.
+refuses to thaw, rename, move or delete a frozen character, to unseal, move or delete a sealed
+document or change its measure or paragraphs, to rewrite a proposal's edits, and to update a
+proposal that has been decided.
 
 **Only tested:**
 - Against a plain model, on random fonts (src/core/model.tests): the order and number of outlines
   and collisions, and that a sound font isn't refused.
 - Against a plain model, on random histories of two fonts in the server (src/history.tests): widths,
   freezing, samples, revisions, which edits are refused, and that neither font affects the other.
+  For documents: the lines that are shown, a review's counts of lines, which documents a refusal
+  names, and that a sealed one keeps its first breaks through the whole history.
 - By examples: that an edit does what it says, a review of 2,000 samples, 1,200 frozen characters,
-  who may use each route, the list of accounts, replaced tokens, races, crashes and retries.
+  a document's limits, the order of refusals, who may use each route, the list of accounts, replaced
+  tokens, races, crashes and retries.
 - By random requests and a race: that a maintainer who is locked out has no token that can freeze a
   character. By trying each route: that only the admin adds or changes another maintainer's account.
 - By playing a scene with and without a secret: that no reply tells a contributor what another has
