@@ -1,5 +1,10 @@
 # Notes
 
+## Open questions
+- Should rejecting name a proposal's `version`, as accepting does? It doesn't, since it takes no body
+  and changes no font. So a maintainer may reject an amendment that they haven't seen, and its author
+  then has to propose it again.
+
 ## Rules that must always hold
 1. An attached accent's anchor lands exactly on the anchor that it's attached to, in whole units.
 2. No character is built from itself, at any depth.
@@ -8,6 +13,7 @@
 5. A review misses nothing: no character whose design or shape would change, and no move, new
    collision, missing anchor or sample line whose length would change.
 6. Only a maintainer changes a font, and an accepted change does just what its review showed, once.
+   So a review from before an amendment can't be used to accept it.
 7. A contributor can't tell what another has proposed, or how it was decided, until it changes a
    font.
 8. An account has one token at a time. A replaced one begins no more changes, even by a request
@@ -22,6 +28,8 @@
 13. A review lists exactly the paragraphs that would reflow.
 14. A paragraph's lines lose and repeat nothing, apart from the spaces at breaks and unprinted soft
     hyphens.
+15. After an amendment, the proposal and its reviews show just the new edits.
+16. Nobody but its author can amend a proposal, and a refused amendment changes nothing.
 
 ## Other rules
 - A missing anchor blocks acceptance, though it can be proposed and reviewed. A collision doesn't,
@@ -42,7 +50,9 @@
 - Freezing doesn't fix a character's outline, anchors or parts. Its lenders may change too, if its
   own width comes out the same.
 - A proposal's edits apply in order, and are judged by the font that they leave. One that has come
-  to be refused stays open until it's rejected or withdrawn.
+  to be refused stays open, and can be amended, rejected or withdrawn.
+- Every amendment raises the proposal's version, even if its edits are the same as before.
+- An amendment gets 404 or 409 `not_open` before its title and edits are judged, even for a 400.
 - Accepting, freezing, sealing, and adding or removing a sample or a document each raise the font's
   revision.
 - Sealing a document again succeeds and raises the revision, as freezing a character again does.
