@@ -84,8 +84,6 @@ pub Migrations is db.Schema {
       "not old.is_frozen or (new.font_id = old.font_id and new.name = old.name)",
     ),
     db_rules.on_update("decision_is_final", "proposal", "old.status = 'open'"),
-
-    // Accepting only names the font's revision, so the rest of what was reviewed mustn't change.
     db_rules.on_update(
       "edits_are_final",
       "proposal",
@@ -115,5 +113,20 @@ pub Migrations is db.Schema {
 
     // An older build would accept a change that reflows a sealed document, so it mustn't start.
     db_rules.on_delete("sealed_is_kept", "document", "not old.is_sealed").block_rollback(),
+
+    // An older build would accept an amendment that nobody had reviewed, so it mustn't start.
+    db.step("add_version", "alter table proposal add column version bigint not null default 0")
+      .block_rollback(),
+
+    // Accepting names the version that was reviewed, so that mustn't ever stand for other edits.
+    db_rules.on_update(
+      "edits_are_versioned",
+      "proposal",
+      """
+        new.font_id = old.font_id
+          and (new.version > old.version or (new.version = old.version and new.edits = old.edits))
+        """,
+    ),
+    db_rules.drop("edits_are_final"),
   ]
 }

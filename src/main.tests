@@ -650,8 +650,14 @@ test "the database refuses to rename a frozen character, or to rewrite or reopen
     expect_broken("frozen_stays_put", "update font_character set name = 'gap' where is_frozen")
     expect_broken("frozen_stays_put", "update font_character set font_id = 2 where is_frozen")
     expect_broken("decision_is_final", "update proposal set status = 'open' where id = 1")
-    expect_broken("edits_are_final", "update proposal set edits = '[]' where id = 2")
-    expect_broken("edits_are_final", "update proposal set font_id = 2 where id = 2")
+    expect_broken("edits_are_versioned", "update proposal set edits = '[]' where id = 2")
+    expect_broken("edits_are_versioned", "update proposal set font_id = 2 where id = 2")
+    expect_broken(
+      "edits_are_versioned",
+      "update proposal set font_id = 2, version = 1 where id = 2",
+    )
+    expect_broken("edits_are_versioned", "update proposal set version = -1 where id = 2")
+    expect_broken("decision_is_final", "update proposal set edits = '[]', version = 1 where id = 1")
   })
 }
 
@@ -1193,7 +1199,7 @@ test "a review shows just the paragraphs that would reflow, and accepting gives 
     expect lines_at(shown, "paragraphs.0.after") == after
 
     expect review(narrower).json_at("documents") == "[]"
-    expect review_of(id, narrower, admin()).body == `{"revision":2,"paragraphs":[]}`
+    expect review_of(id, narrower, admin()).body == `{"revision":2,"version":0,"paragraphs":[]}`
 
     expect accept(wider).status() == 200
     expect lines_at(document(id), "paragraphs.1.lines") == after
@@ -1335,4 +1341,29 @@ test "the database refuses to unseal, rewrite, move or delete a sealed document"
 test "two fonts' documents agree with a plain model through a random history" (seed: u64) {
   set_time_limit(10m)
   with_server(() => history.play_documents(admin(), seed))
+}
+
+// ## Amendments
+
+fn accept_as_reviewed(id: Int, shown: Reply) -> Reply {
+  body =
+    json.object().put("revision", shown.int_at("revision")).put("version", shown.int_at("version"))
+  admin().post("/proposals/{id}/accept", body.finish())
+}
+
+test "accepting has to name the proposal's version, unless that's 0" {
+  with_small_font(() => {
+    (first, second) =
+      (proposed([set_width("a", :units(101))]), proposed([set_width("i", :units(41))]))
+    expect review(first).int_at("version") == 0 and accept(first).status() == 200
+
+    run_sql("update proposal set version = 2 where id = {second}")
+    for body in [`{"revision":2}`, `{"revision":2,"version":1}`, `{"revision":2,"version":3}`] {
+      expect_conflict(admin().post("/proposals/{second}/accept", body), "stale_version")
+    }
+
+    expect_conflict(accept_at(second, 1, admin()), "stale_revision")
+    expect admin().get("/proposals/{second}").int_at("version") == 2 and width_of("i") == 40
+    expect accept_as_reviewed(second, review(second)).body == `{"revision":3}`
+  })
 }

@@ -35,6 +35,7 @@ pub data Summary is Json, Row {
   author_id: Int,
   title: Text,
   status: Status,
+  version: Int,  // How many times it has been amended.
   created_at: Moment,
 }
 

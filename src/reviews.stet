@@ -25,6 +25,7 @@ pub fn add_routes(edit router: http.Router<Login>) {
 // Only `details` comes in pages, so a problem can't hide on a page that nobody opens.
 data Review {
   revision: Int,
+  version: Int,
   changed: List<Name>,
   with_moves: List<Name>,
   with_new_collisions: List<Name>,
@@ -59,6 +60,7 @@ fn review(user: MaybeStaff<Login>, edit tx: Tx, id: Int, paging: Paging) -> Revi
         result,
         compare(
           current.revision,
+          proposal.summary.version,
           current.font,
           after,
           samples.map(row => Line { id: row.id, text: row.text }),
@@ -74,18 +76,19 @@ fn review(user: MaybeStaff<Login>, edit tx: Tx, id: Int, paging: Paging) -> Revi
   lines = samples.map(sample => Line { id: sample.id, text: sample.text })
   texts = tx.all<Document>("select * from {access.documents(current.id)} order by id")
   after = current.preview(proposal.edits.value)
-  compare(current.revision, current.font, after, lines, texts, paging)
+  compare(current.revision, proposal.summary.version, current.font, after, lines, texts, paging)
 }
 
 fn compare(
   revision: Int,
+  version: Int,
   before: Font,
   after: Font,
   lines: [Line],
   texts: [Document],
   paging: Paging,
 ) -> Review {
-  claim result.revision == revision
+  claim result.revision == revision and result.version == version
   claim every name: Name {
     result.changed.has(name) == rules.is_changed(name, before, after)
   }
@@ -120,6 +123,7 @@ fn compare(
   (page, next) = paging.cut(changed)
   Review {
     revision,
+    version,
     with_moves: changed.filter(name => not impact.moved_outlines(name, before, after).is_empty()),
     with_new_collisions: changed.filter(
       name => not impact.new_collisions(name, before, after).is_empty()
@@ -150,7 +154,7 @@ fn Paging.cut(self, names: [Name]) -> (List<Name>, Name?) {
   (copy remaining[..@limit], remaining[@limit - 1])
 }
 
-data DocumentReview is Json { revision: Int, paragraphs: List<ParagraphChange> }
+data DocumentReview is Json { revision: Int, version: Int, paragraphs: List<ParagraphChange> }
 
 fn show_document_review(user: MaybeStaff<Login>, id: Int, document_id: Int) -> DocumentReview {
   turns.read(tx => review_document(user, edit tx, id, document_id))
@@ -172,6 +176,7 @@ fn review_document(
       and font_id == proposal.summary.font_id
       and current.preview(proposal.edits.value) returns after
       and result.revision == current.revision
+      and result.version == proposal.summary.version
       and result.paragraphs == reflow.changed_paragraphs(document, current.font, after)
   }
 
@@ -181,6 +186,7 @@ fn review_document(
   after = current.preview(proposal.edits.value)
   DocumentReview {
     revision: current.revision,
+    version: proposal.summary.version,
     paragraphs: reflow.changed_paragraphs(document, current.font, after),
   }
 }
