@@ -219,6 +219,11 @@ Proposals is tables.OfMember {
   member_column = "author_id"
 }
 
+pub Proposals is row_ids.Table {
+  Key = Int
+  fn column() -> row_ids.Column { Proposals.whole().ids_in("id") }
+}
+
 pub fn own_proposals(author: Author) -> sql.Writable<Proposals> {
   Proposals.writable(author.caller.owner())
 }

@@ -1,4 +1,5 @@
 // These tests run the real server beside an empty database, on a simulated network and clock.
+import arrays
 import error
 import json
 import keys { FakeKeys }
@@ -221,6 +222,7 @@ test "no route saves anything for a token that has been replaced" {
       "/fonts/1/proposals",
       `{"title":"No","edits":[{"character":"space","change":"remove"}]}`,
     ),
+    ("PUT", "/proposals/2", `{"title":"No","edits":[{"character":"space","change":"remove"}]}`),
     ("DELETE", "/proposals/2", "\{}"),
     ("POST", "/proposals/2/accept", `{"revision":5}`),
     ("POST", "/proposals/2/reject", "\{}"),
@@ -1365,5 +1367,171 @@ test "accepting has to name the proposal's version, unless that's 0" {
     expect_conflict(accept_at(second, 1, admin()), "stale_revision")
     expect admin().get("/proposals/{second}").int_at("version") == 2 and width_of("i") == 40
     expect accept_as_reviewed(second, review(second)).body == `{"revision":3}`
+  })
+}
+
+fn amend(author: TestClient, id: Int, edits: [Edit], title: Str = "Amended") -> Reply {
+  author.put("/proposals/{id}", json.object().put("title", title).put("edits", edits).finish())
+}
+
+fn proposal(id: Int) -> Reply { admin().get("/proposals/{id}") }
+
+fn edits_of(reply: Reply) -> List<Edit> { json.decode<List<Edit>>(reply.json_at("edits")) }
+
+fn add_letter(character: Name, typed_as: Char, width: WidthSource) -> Edit {
+  Edit { character, change: :add(Design { typed_as, width }) }
+}
+
+const wider_a: List<Edit> = [set_width("a", :units(101))]
+const wider_i: List<Edit> = [set_width("i", :units(41))]
+
+// Runs a scene for a contributor, in which font 1 has four characters, and is at revision 1.
+fn with_author(scene: fn(TestClient)) {
+  letters = [
+    add_letter("space", ' ', :units(50)),
+    add_letter("a", 'a', :units(100)),
+    add_letter("i", 'i', :units(40)),
+    add_letter("aacute", 'á', :from("a")),
+  ]
+  with_server(() => {
+    expect add_font("Roman") == 1 and accept(proposed(letters)).int_at("revision") == 1
+    scene(add_contributor("ann"))
+  })
+}
+
+test "an amendment replaces the title and the edits, and the proposal keeps its place" {
+  with_author(ann => {
+    (id, second) = (propose(ann, wider_a).int_at("id"), propose(ann, wider_a).int_at("id"))
+    (was, other) = (proposal(id), proposal(second).body)
+    wait(1s)
+
+    reply = amend(ann, id, wider_i, "Wider i")
+    expect reply.status() == 200 and reply.body == ann.get("/proposals/{id}").body
+    expect reply.text_at("title") == "Wider i" and edits_of(reply) == wider_i
+    expect (was.int_at("version"), reply.int_at("version")) == (0, 1)
+    for field in ["id", "font_id", "author_id", "created_at", "status"] {
+      expect reply.json_at(field) == was.json_at(field)
+    }
+
+    expect ann.get("/fonts/1/proposals").int_at("items.0.id") == id
+    expect names_at(review(id), "changed") == ["i"]
+    expect proposal(second).body == other and revision() == 1 and width_of("i") == 40
+  })
+}
+
+test "an amendment's reply is what GET shows, for every kind of edit" {
+  with_latin(() => {
+    id = proposed([set_width("A", :units(610))])
+    reply = amend(admin(), id, every_kind_of_edit("new"))
+    expect reply.body == proposal(id).body and edits_of(reply) == every_kind_of_edit("new")
+  })
+}
+
+test "a proposal that's amended to spare a sealed document can be accepted" {
+  with_author(ann => {
+    sealed = add_sealed(["aa aá aa"], 450)
+    id = propose(ann, wider_a).int_at("id")
+    expect review(id).int_at("documents.size") == 1
+
+    expect amend(ann, id, wider_a + [set_width("space", :units(46))]).status() == 200
+    shown = review(id)
+    expect shown.json_at("documents") == "[]"
+    expect review_of(sealed, id, admin()).body == `{"revision":3,"version":1,"paragraphs":[]}`
+    expect accept_as_reviewed(id, shown).status() == 200
+    expect lines_at(document(sealed), "paragraphs.0.lines")
+      == [line(0, "aa aá", 450), line(6, "aa", 202)]
+  })
+}
+
+test "a review from before an amendment can't be used to accept it" {
+  with_author(ann => {
+    id = propose(ann, wider_a).int_at("id")
+    var earlier = List<Reply>()
+    for edits in [wider_i, wider_a, wider_a, wider_i] {
+      earlier.push(review(id))
+      expect amend(ann, id, edits).int_at("version") == earlier.size
+      expect_conflict(accept(id), "stale_version")
+      for shown in earlier {
+        expect_conflict(accept_as_reviewed(id, shown), "stale_version")
+      }
+    }
+
+    expect accept_as_reviewed(id, review(id)).int_at("revision") == 2
+    expect (width_of("a"), width_of("i")) == (100, 41)
+  })
+}
+
+test "an amendment has a new proposal's refusals, and one that's refused changes nothing" {
+  with_author(ann => {
+    expect freeze_at(["aacute"], 1, admin()).status() == 200
+    id = propose(ann, wider_i).int_at("id")
+    was = proposal(id).body
+    refused: List<(List<Edit>, Text)> = [
+      (wider_a, "frozen_width"),
+      ([set_width("i", :from("i"))], "cycle"),
+    ]
+    for (edits, code) in refused {
+      reply = amend(ann, id, edits)
+      expect_conflict(reply, code)
+      expect reply.body == propose(ann, edits).body and proposal(id).body == was
+    }
+
+    sound = [remove("space")]
+    for body in [
+      `{"title":"None","edits":[]}`,
+      `{"title":"None"}`,
+      json.object().put("edits", sound).finish(),
+      json.object().put("title", "").put("edits", sound).finish(),
+      json.object().put("title", "\u{0}").put("edits", sound).finish(),
+      json.object().put("title", "á".repeat(201)).put("edits", sound).finish(),
+    ] {
+      expect ann.put("/proposals/{id}", body).status() == 400 and proposal(id).body == was
+    }
+
+    expect amend(ann, id, sound, "á".repeat(200)).status() == 200
+  })
+}
+
+test "a proposal that has come to be refused can be repaired" {
+  with_author(ann => {
+    add_b = [add_letter("b", 'b', :units(90))]
+    id = propose(ann, add_b).int_at("id")
+    expect accept(proposed(add_b)).status() == 200
+    expect_conflict(review(id), "already_exists")
+    expect amend(ann, id, wider_i).status() == 200 and review(id).status() == 200
+  })
+}
+
+test "only its author amends a proposal, and only while it's open, whatever the new edits are" {
+  with_author(ann => {
+    (bo, mo) = (add_contributor("bo"), add_account("mo", :maintainer))
+    [open, accepted, rejected, withdrawn] =
+      arrays.map([0; 4], _ => propose(ann, wider_a).int_at("id"))
+    expect accept(accepted).status() == 200
+    expect admin().post("/proposals/{rejected}/reject", "").status() == 204
+    expect ann.delete("/proposals/{withdrawn}").status() == 204
+
+    was = all_but_account_2()
+    tried: List<List<Edit>> = [wider_i, [remove("b")], []]
+    for edits in tried {
+      expect [bo, mo, admin(), anonymous()].map(other => amend(other, open, edits).status())
+        == [404, 404, 404, 401]
+      for id in [accepted, rejected] {
+        expect_conflict(amend(ann, id, edits), "not_open")
+        expect amend(bo, id, edits).status() == 404 and amend(mo, id, edits).status() == 404
+      }
+
+      expect amend(ann, withdrawn, edits).status() == 404
+    }
+
+    expect all_but_account_2() == was
+  })
+}
+
+test "an author with 100 open proposals can go on amending them" {
+  with_author(ann => {
+    ids = List.filled_by(100, _ => propose(ann, wider_a).int_at("id"))
+    for edits in [wider_i, wider_a] { expect amend(ann, ids[0], edits).status() == 200 }
+    expect_conflict(propose(ann, wider_a), "too_many_proposals")
   })
 }

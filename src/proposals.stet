@@ -7,6 +7,7 @@ import server/db { Page, Tx }
 import server/http { Created, MaybeStaff }
 import server/owned
 import server/row
+import server/row_ids { Id }
 import server/verbs { Verbs }
 import ./access { Author, Login }
 import ./core/editing { Edit }
@@ -18,6 +19,7 @@ const max_open_per_author = 100
 pub fn add_routes(edit router: http.Router<Login>) {
   router.with(http.Options { ..stored.route_options, max_body: 2 << 20 }, group => {
     group.change_after("POST /fonts/:font_id/proposals", check_edits, propose)
+    group.change_after("PUT /proposals/:id", check_amendment, amend)
   })
 
   router.query("GET /fonts/:font_id/proposals", list_proposals)
@@ -30,7 +32,7 @@ pub Status is Json
 pub Status is Row
 
 pub data Summary is Json, Row {
-  id: Int,
+  id: Id<access.Proposals>,
   font_id: Int,
   author_id: Int,
   title: Text,
@@ -96,15 +98,53 @@ fn list_proposals(
 }
 
 data ProposalView is Json { summary: format.Flat<Summary>, edits: List<Edit> }
+ProposalView is row_ids.Searchable { skip edits }  // They're part of the summary's row.
+
+fn Proposal.view(take self) -> ProposalView {
+  ProposalView { summary: format.Flat(@summary), edits: @edits.value }
+}
 
 fn show_proposal(user: MaybeStaff<Login>, id: Int) -> ProposalView {
-  proposal = turns.read(tx => error.found(tx.find<Proposal>(access.visible_proposals(user), id)))
-  ProposalView { summary: format.Flat(proposal.summary), edits: proposal.edits.value }
+  turns.read(tx => error.found(tx.find<Proposal>(access.visible_proposals(user), id))).view()
+}
+
+fn find_own_open(author: Author, edit tx: Tx, id: Int) -> Summary {
+  summary = error.found(tx.find<Summary>(access.own_proposals(author), id))
+  summary.check_open()
+  summary
+}
+
+data Amendment { id: Int, title: Title, edits: List<Edit> }
+
+fn check_amendment(
+  author: Author,
+  take _key: http.CallKey,
+  id: Int,
+  body: http.Later<NewProposal>,
+) -> Amendment {
+  turns.read(tx => {
+    font_id = find_own_open(author, edit tx, id).font_id
+    new = body.read()
+    _ = stored.load(edit tx, font_id).preview(new.edits)
+    Amendment { id, title: new.title, edits: new.edits }
+  })
+}
+
+fn amend(author: Author, edit tx: Tx, new: Amendment) -> ProposalView {
+  // It may have been decided or withdrawn while the new edits were being checked.
+  _ = find_own_open(author, edit tx, new.id)
+
+  edits = json.AsText<List<Edit>>(new.edits)
+  amended = tx.execute_one<Proposal>("""
+    update {access.own_proposals(author)}
+    set title = {new.title}, edits = {edits}, version = version + 1
+    where id = {new.id} returning *
+    """)
+  row.required(amended).view()
 }
 
 // A proposal that has been decided stays, as a record of the decision.
 fn withdraw(author: Author, edit tx: Tx, id: Int) {
-  own = access.own_proposals(author)
-  error.found(tx.find<Summary>(own, id)).check_open()
-  tx.must_change("delete from {own} where id = {id}")
+  _ = find_own_open(author, edit tx, id)
+  tx.must_change("delete from {access.own_proposals(author)} where id = {id}")
 }
