@@ -919,8 +919,12 @@ fn set_up_contributor(name: Str) -> Customer {
   // The names make each contributor's reviews differ, which is how a leak is recognized.
   wider = set_width("A", :units(600 + name.size))
   edits = every_kind_of_edit("{name}1") + every_kind_of_edit("{name}2") + [wider]
-  for _ in 0..2 {
-    expect propose(contributor, edits, title: name).status() == 201
+  for is_amended in [false, true] {
+    added = propose(contributor, edits, title: name)
+    expect added.status() == 201
+    if is_amended {
+      expect amend(contributor, added.int_at("id"), edits, name).status() == 200
+    }
   }
 
   _ = contributor.get("/fonts/1/characters/A")
@@ -1533,5 +1537,89 @@ test "an author with 100 open proposals can go on amending them" {
     ids = List.filled_by(100, _ => propose(ann, wider_a).int_at("id"))
     for edits in [wider_i, wider_a] { expect amend(ann, ids[0], edits).status() == 200 }
     expect_conflict(propose(ann, wider_a), "too_many_proposals")
+  })
+}
+
+test "an amendment that races a decision or a withdrawal comes wholly before or after it" {
+  set_time_limit(5m)
+  rival = each("accept", "reject", "withdraw")
+  with_author(ann => {
+    var outcomes = Set<Bool>()
+    for head_start in 0..20 {
+      reviewed: List<Edit> = [set_width("a", :units(200 + head_start))]
+      id = propose(ann, reviewed).int_at("id")
+      shown = review(id)
+      replies = tasks.map_index(2, i => {
+        if i == 0 { return amend(ann, id, wider_i) }
+        wait(8ms * head_start)
+        match rival {
+          "accept" => accept_as_reviewed(id, shown)
+          "reject" => admin().post("/proposals/{id}/reject", "")
+          else => ann.delete("/proposals/{id}")
+        }
+      })
+
+      is_amended = replies[0].status() == 200
+      outcomes.add(is_amended)
+      if rival == "accept" and is_amended {
+        expect_conflict(replies[1], "stale_version")
+      } else {
+        expect replies[1].status() == if rival == "accept" { 200 } else { 204 }
+      }
+
+      if rival == "withdraw" {
+        expect proposal(id).status() == 404 and (is_amended or replies[0].status() == 404)
+      } else {
+        expect edits_of(proposal(id)) == if is_amended { wider_i } else { reviewed }
+        if not is_amended { expect_conflict(replies[0], "not_open") }
+      }
+
+      expect width_of("i") == 40  // Nobody reviewed the amendment.
+    }
+
+    expect outcomes.size == 2  // Each of them was sometimes first.
+  })
+}
+
+test "amendments that are sent at once each get a version of their own" {
+  with_author(ann => {
+    id = propose(ann, wider_a).int_at("id")
+    tried = List.filled_by(4, units => set_width("i", :units(units)))
+    replies = tasks.map_index(4, i => amend(ann, id, [tried[i]], "Try {i}"))
+    expect replies.map(reply => reply.int_at("version")).sorted() == [1, 2, 3, 4]
+    for i, reply in replies {
+      expect reply.text_at("title") == "Try {i}" and edits_of(reply) == [tried[i]]
+      if reply.int_at("version") == 4 { expect proposal(id).body == reply.body }
+    }
+  })
+}
+
+test "a retry doesn't amend twice or undo a later amendment, whatever fails" {
+  set_time_limit(5m)
+  with_author(ann => {
+    id = propose(ann, wider_a).int_at("id")
+    keyed = ann.with_header("idempotency-key", "k")
+    _ = simulate(() => amend(keyed, id, wider_i))
+    expect becomes_true(5m, () => amend(keyed, id, wider_i).end is :status(200))
+    expect proposal(id).int_at("version") == 1 and edits_of(proposal(id)) == wider_i
+
+    later = amend(ann, id, wider_a)
+    expect amend(keyed, id, wider_i).int_at("version") == 1 and proposal(id).body == later.body
+  })
+}
+
+test "proposals from before there were versions can be accepted as before, or amended" {
+  rows: List<Sql> = [
+    "insert into font (name) values ('Roman')",
+    """
+      insert into proposal (font_id, author_id, title, edits)
+      select 1, 1, 'Old', '[\{"character":"a","change":\{"add":\{"width":\{"units":100}}}}]'
+      from generate_series(1, 2)
+      """,
+  ]
+  test_db.run(main, database.Migrations.steps[..16], inserts: rows, () => {
+    expect accept(1).status() == 200 and width_of("a") == 100
+    expect amend(admin(), 2, wider_a).int_at("version") == 1
+    expect accept_as_reviewed(2, review(2)).status() == 200 and width_of("a") == 101
   })
 }
