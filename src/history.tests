@@ -26,6 +26,8 @@ data ModelDocument {
   sealed_starts: List<List<Size>?>? = none,  // Where its lines started when it was sealed.
 }
 
+data ModelProposal { id: Int, edits: List<Edit>, version: Int = 0 }
+
 data ModelFont {
   id: Int,
   revision: Int = 0,
@@ -33,7 +35,7 @@ data ModelFont {
   frozen: Map<Name, Int> = Map(),  // Each one's width when it was frozen.
   samples: List<(Int, Text)> = [],
   documents: List<ModelDocument> = [],
-  open: List<(Int, List<Edit>)> = [],
+  open: List<ModelProposal> = [],
 }
 
 // Returns none if the chain of lenders is broken, or never ends.
@@ -133,12 +135,28 @@ fn propose(client: TestClient, edit font: ModelFont, edits: List<Edit>) {
   reply = client.post("/fonts/{font.id}/proposals", body)
   match judge(font, edits) {
     :refused(codes) => expect_refused(reply, codes)
-    :allowed(_) => font.open.push((reply.int_at("id"), edits))
+    :allowed(_) => font.open.push(ModelProposal { id: reply.int_at("id"), edits })
   }
 }
 
+fn amend(client: TestClient, edit font: ModelFont, at: Int, edits: List<Edit>) {
+  id = font.open.get(at)?.id else return
+  body = json.object().put("title", "Amended").put("edits", edits).finish()
+  reply = client.put("/proposals/{id}", body)
+  match judge(font, edits) {
+    :refused(codes) => expect_refused(reply, codes)
+    :allowed(_) => {
+      expect reply.status() == 200
+      font.open[at].edits = edits
+      font.open[at].version += 1
+    }
+  }
+
+  expect client.get("/proposals/{id}").json_at("edits") == json.encode(font.open[at].edits)
+}
+
 fn withdraw(client: TestClient, edit font: ModelFont) {
-  (id, _) = font.open.pop() else return
+  id = font.open.pop()?.id else return
   expect client.delete("/proposals/{id}").status() == 204
 }
 
@@ -146,10 +164,10 @@ fn withdraw(client: TestClient, edit font: ModelFont) {
 fn decide(client: TestClient, edit font: ModelFont) {
   if font.open.is_empty() { return }
 
-  (id, edits) = font.open.remove(0)
+  ModelProposal { id, edits, version } = font.open.remove(0)
   review = client.get("/proposals/{id}/review")
   shown = font.documents.map(each => client.get("/proposals/{id}/review/documents/{each.id}"))
-  body = json.object().put("revision", font.revision).finish()
+  body = json.object().put("revision", font.revision).put("version", version).finish()
   reply = client.post("/proposals/{id}/accept", body)
   match judge(font, edits) {
     :refused(codes) => {
@@ -158,6 +176,7 @@ fn decide(client: TestClient, edit font: ModelFont) {
     }
     :allowed(after) => {
       expect_review(review, font, after)
+      for each in shown[..] + [review] { expect each.int_at("version") == version }
       for at, document in font.documents {
         expect shown[at].int_at("revision") == font.revision
         expect shown[at].json_at("paragraphs")
@@ -282,8 +301,8 @@ fn expect_stored(client: TestClient, font: ModelFont) {
   expect listed(client, "{path}/characters", ["name", "is_frozen", "design", "shape.width"])
     == characters
   expect listed(client, "{path}/samples", ["id", "length"]) == samples
-  expect listed(client, "{path}/proposals?status=open", ["id"])
-    == font.open.map(((id, _)) => "{id}")
+  expect listed(client, "{path}/proposals?status=open", ["id", "version"])
+    == font.open.map(proposal => "{proposal.id} {proposal.version}")
 }
 
 fn expect_documents(client: TestClient, font: ModelFont) {
@@ -345,14 +364,15 @@ fn add_font(client: TestClient, name: Str) -> ModelFont {
 pub fn play(maintainer: TestClient, seed: u64) {
   var rng = random.new(seed)
   var fonts = [add_font(maintainer, "Roman"), add_font(maintainer, "Italic")]
-  for _ in 0..40 {
+  for _ in 0..50 {
     edit font = fonts[rng.below(2)]
-    match rng.below(13) {
+    match rng.below(16) {
       0..=4 => propose(maintainer, edit font, random_edits(edit rng))
       5..=7 => decide(maintainer, edit font)
       8 => freeze(maintainer, edit font, names[rng.below(4)])
       9 => remove_sample(maintainer, edit font)
       10 => withdraw(maintainer, edit font)
+      11..=13 => amend(maintainer, edit font, rng.below(2), random_edits(edit rng))
       else => add_sample(maintainer, edit font, "{letters[rng.below(5)]}{letters[rng.below(4)]}")
     }
 
@@ -399,9 +419,9 @@ pub fn play_documents(maintainer: TestClient, seed: u64) {
     decide(maintainer, edit font)
   }
 
-  for step in 0..50 {
+  for step in 0..58 {
     edit font = fonts[rng.below(2)]
-    match if step < 4 { 0 } else { rng.below(12) } {
+    match if step < 4 { 0 } else { rng.below(14) } {
       0 => {
         paragraphs = List.filled_by(1 + rng.below(3), _ => random_paragraph(edit rng))
         add_document(maintainer, edit font, paragraphs, 1 + rng.below(9))
@@ -409,6 +429,7 @@ pub fn play_documents(maintainer: TestClient, seed: u64) {
       1 => seal(maintainer, edit font, rng.below(3))
       2 => remove_document(maintainer, edit font, rng.below(4))
       3..=7 => propose(maintainer, edit font, [random_width_edit(edit rng, font)])
+      8..=9 => amend(maintainer, edit font, rng.below(2), [random_width_edit(edit rng, font)])
       else => decide(maintainer, edit font)
     }
 
