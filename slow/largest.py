@@ -14,6 +14,7 @@ TOKEN = "a-token-for-the-largest-font"
 CHARACTERS, SAMPLES, LINE, BATCH = 10_000, 2_000, 500, 280
 DOCUMENTS, CODE_POINTS = 100, 50_000
 WIDEST = 1_000_000_000
+MOST_REDRAWS = 14_073  # This many fit in a request of 2 MiB.
 slowest = {}
 
 
@@ -46,14 +47,22 @@ def name(number):
     return f"{number:063}"
 
 
-def propose(edits, status=201):
+def titled(edits):
     edits = [{"character": name(number), "change": change} for number, change in edits]
-    return call("POST", "/fonts/1/proposals", {"title": "t" * 200, "edits": edits}, status)
+    return {"title": "t" * 200, "edits": edits}
+
+
+def propose(edits, status=201):
+    return call("POST", "/fonts/1/proposals", titled(edits), status)
+
+
+def amend(proposal, edits, status=200):
+    return call("PUT", f"/proposals/{proposal['id']}", titled(edits), status)
 
 
 def accept(proposal):
-    revision = call("GET", "/fonts/1")["revision"]
-    return call("POST", f"/proposals/{proposal['id']}/accept", {"revision": revision})
+    seen = {"revision": call("GET", "/fonts/1")["revision"], "version": proposal.get("version", 0)}
+    return call("POST", f"/proposals/{proposal['id']}/accept", seen)
 
 
 def letter(number):
@@ -124,7 +133,11 @@ def run():
     assert name(0) in cycle and name(last) in cycle
 
     shifted = {"set_outline": {"left": 1, "bottom": 0, "right": 901, "top": 900}}
-    redrawn = propose([(number, shifted) for number in range(32)])
+    redraws = [(number % 32, shifted) for number in range(MOST_REDRAWS + 1)]
+    redrawn = propose(redraws[1:])
+    amend(redrawn, redraws, 413)
+    redrawn = amend(redrawn, redraws[:-1])
+    assert redrawn == call("GET", f"/proposals/{redrawn['id']}")
     review = call("GET", f"/proposals/{redrawn['id']}/review")
     assert len(review["with_moves"]) == CHARACTERS and len(review["details"][-1]["moves"]) == 32
 
