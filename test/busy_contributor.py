@@ -1,107 +1,9 @@
 #!/usr/bin/env python3
-"""Has one contributor flood the built program with costly requests, while a maintainer works."""
-import json
-import os
-import subprocess
-import threading
-import time
-import urllib.error
-import urllib.request
-from concurrent.futures import ThreadPoolExecutor
-
-TOKEN = "a-token-for-the-busy-server"
-AT_ONCE = 32  # This is twice as many as the server has connections to its database.
+"""Has one contributor flood the built program with costly reads, while a maintainer works."""
+from flooding import ask, flood, proposal, with_server
 
 
-def call(path, body=None, token=TOKEN):
-    data = json.dumps(body).encode() if body is not None else None
-    headers = {"authorization": f"Bearer {token}", "content-type": "application/json"}
-    request = urllib.request.Request(os.environ["URL"] + path, data, headers)
-    try:
-        reply = urllib.request.urlopen(request, timeout=120)
-    except urllib.error.HTTPError as refusal:
-        reply = refusal
-    return reply.status, reply.read()
-
-
-def ask(path, body=None, token=TOKEN):
-    status, text = call(path, body, token)
-    assert status < 300, (path, status, text[:300])
-    return json.loads(text)
-
-
-def wait_until_ready():
-    for _ in range(600):
-        try:
-            return call("/fonts")
-        except urllib.error.URLError:
-            time.sleep(0.1)
-    raise TimeoutError("the server didn't start")
-
-
-def seconds(work):
-    started = time.monotonic()
-    work()
-    return time.monotonic() - started
-
-
-def proposal(changes):
-    return {"title": "A change", "edits": [{"character": c, "change": e} for c, e in changes]}
-
-
-def add_font(name, designs):
-    font = f"/fonts/{ask('/fonts', {'name': name})['id']}"
-    added = proposal((name, {"add": {"width": {"units": 1}, **d}}) for name, d in designs.items())
-    ask(f"/proposals/{ask(f'{font}/proposals', added)['id']}/accept", {"revision": 0})
-    return font
-
-
-def costly_designs():
-    """Nearly 10,000 characters, each with 32 anchors and 32 outlines that all collide."""
-    long = [f"{number:063}" for number in range(32)]
-    box = {"left": 0, "bottom": 0, "right": 9, "top": 9}
-    designs = {name: {"outline": box} for name in long}
-    for outer, inner in zip(long[16:], long):
-        designs[outer]["parts"] = [{"character": inner}]
-    designs |= {"a": {"typed_as": "a"}, "space": {"typed_as": " "}}
-    designs["heap"] = {
-        "anchors": {name: {"x": 0, "y": 0} for name in long},
-        "parts": [{"character": name} for name in long[16:]],
-    }
-    return designs | {f"c{number}": {"parts": [{"character": "heap"}]} for number in range(9900)}
-
-
-def flood(path, body, token, small_font):
-    """A maintainer's requests to another font have to take less time than one costly request."""
-    alone = seconds(lambda: ask(path, body, token))
-    is_over = threading.Event()
-
-    def pester():
-        while not is_over.wait(0.05):
-            status, text = call(path, body, token)
-            assert status in (200, 201, 429) or b"too_many_proposals" in text, (path, status, text)
-
-    with ThreadPoolExecutor(AT_ONCE) as pool:
-        pests = [pool.submit(pester) for _ in range(AT_ONCE)]
-        try:
-            waits = []
-            for _ in range(9):
-                time.sleep(0.2)
-                assert call("/healthz")[0] == 200, path
-                waits.append(seconds(lambda: ask(f"{small_font}/characters")))
-        finally:
-            is_over.set()
-        for pest in pests:
-            pest.result()
-
-    usual = sorted(waits)[len(waits) // 2]
-    assert usual < alone / 2, f"{path} takes {alone:.2f} s, and kept others waiting {usual:.2f} s"
-
-
-def run():
-    small_font, font = add_font("Small", {"A": {}}), add_font("Costly", costly_designs())
-    account = ask("/accounts", {"name": "pest", "role": "contributor"})["id"]
-    token = ask(f"/accounts/{account}/token", {})["token"]
+def run(small_font, font, token):
     moved = proposal([("heap", {"set_anchors": {f"{0:063}": {"x": 1, "y": 1}}})])
     review = f"/proposals/{ask(f'{font}/proposals', moved, token)['id']}/review?limit=1"
     text = {"title": "Long", "measure": 1, "paragraphs": ["a" + " a" * 24_999]}
@@ -111,19 +13,10 @@ def run():
     long = proposal([("c0", {"set_parts": [{"character": "c1"}]})] * 28_000)
     shown = f"/proposals/{ask(f'{font}/proposals', long, token)['id']}"
 
-    # This is every route on which a contributor can cause much more work than they send.
+    # This is every read on which a contributor can cause much more work than they send.
     reads = [f"{font}/{part}" for part in ["characters", "characters/c0", "samples", document]]
     for path in [review, reflow, shown, *reads]:
         flood(path, None, token, small_font)
-    flood(f"{font}/proposals", moved, token, small_font)
 
 
-with open("server.log", "w") as log:
-    settings = {**os.environ, "ADMIN_TOKEN": TOKEN}
-    server = subprocess.Popen([os.environ["PROGRAM"]], env=settings, stderr=log)
-try:
-    wait_until_ready()
-    run()
-finally:
-    server.terminate()
-    server.wait()
+with_server(run)
