@@ -122,15 +122,35 @@ fn check_amendment(
   id: Int,
   body: http.Later<NewProposal>,
 ) -> Amendment {
-  turns.read(tx => {
-    font_id = find_own_open(author, edit tx, id).font_id
-    new = body.read()
-    _ = stored.load(edit tx, font_id).preview(new.edits)
-    Amendment { id, title: new.title, edits: new.edits }
-  })
+  turns.read(tx => judge_amendment(author, edit tx, id, body))
+}
+
+fn judge_amendment(
+  author: Author,
+  edit tx: Tx,
+  id: Int,
+  body: http.Later<NewProposal>,
+) -> Amendment {
+  // It passes on only edits that the proposal's own font would take.
+  claim if succeeds {
+    result.id == id
+      and last find_own_open(id: id) returned summary
+      and last stored.load(_, font_id) returned current
+      and font_id == summary.font_id
+      and current.preview(result.edits) returns _
+  }
+
+  summary = find_own_open(author, edit tx, id)
+  new = body.read()
+  _ = stored.load(edit tx, summary.font_id).preview(new.edits)
+  Amendment { id, title: new.title, edits: new.edits }
 }
 
 fn amend(author: Author, edit tx: Tx, new: Amendment) -> ProposalView {
+  claim before db.Tx.execute_one<Proposal> {
+    last find_own_open(id: new.id) returned summary and summary.status == :open
+  }
+
   // It may have been decided or withdrawn while the new edits were being checked.
   _ = find_own_open(author, edit tx, new.id)
 
