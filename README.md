@@ -54,10 +54,11 @@ Every route but `/healthz` needs a bearer token. Lists and reviews take `limit` 
 | `POST /fonts/:id/documents/:document/seal` | maintainer | Seals it at `{revision}`, for good |
 | `POST /fonts/:id/proposals` | anyone | Proposes `{title, edits}` |
 | `GET /fonts/:id/proposals?status=`, `/proposals/:id` | author, maintainer | Shows `open`, `accepted` and `rejected` proposals |
+| `PUT /proposals/:id` | author | Replaces an open proposal's `{title, edits}`, and shows it as `GET` does |
 | `DELETE /proposals/:id` | author | Withdraws an open proposal |
 | `GET /proposals/:id/review` | author, maintainer | Shows what it would do to the font as it is now |
 | `GET /proposals/:id/review/documents/:document` | author, maintainer | Shows each paragraph that would reflow: its `position`, and its lines `before` and `after` |
-| `POST /proposals/:id/accept` | maintainer | Applies it, if the font is still at the review's `{revision}` |
+| `POST /proposals/:id/accept` | maintainer | Applies it, if the font and the proposal are still at the review's `{revision, version}` |
 | `POST /proposals/:id/reject` | maintainer | Closes it |
 
 **Only the admin,** account 1, may add a maintainer or issue another maintainer's token. Any other
@@ -67,6 +68,17 @@ maintainer gets 403 `admin_only`, but may replace their own token, and any contr
 contributors' tokens that they issued, but those can't change a font. Earlier builds let any
 maintainer add maintainers and take their tokens, which still work. So on a database from one of
 those, look through `GET /accounts`, and replace each maintainer's token that you can't vouch for.
+
+**An amendment** is judged as a new proposal would be, whatever the old edits were, and isn't
+counted toward its author's 100. The proposal keeps its id and its place, and the font its revision.
+Anyone but the author gets 404, and a proposal that has been decided gets 409 `not_open`.
+
+**A proposal's `version`** starts at 0, and each amendment raises it by one. The proposal, each page
+of its review and its reviews of documents all show it. To accept, send the review's `revision` and
+`version`. If the proposal has been amended since, that gets 409 `stale_version`, so an author can't
+swap the edits under a maintainer. A `version` of 0 may be left out. A build from before amendments
+would ignore versions, so it won't start on a database that this one has opened. Stop any that's
+still running before you start this one.
 
 **An edit's `change`** is `"remove"`, or an object with one of `add` (a design), `set_width`,
 `set_outline` (a box or null), `set_anchors`, `remove_anchor` (a name) or `set_parts`.
@@ -111,9 +123,9 @@ would ignore seals, so it won't start on a database that this one has opened. St
 running before you seal.
 
 **A refused change** gets 409, with a `code` and the `characters` at fault, when it's proposed,
-reviewed or accepted: `cycle`, `frozen_width`, `frozen_removed`, `frozen_retyped`, `already_exists`,
-`unknown_character`, `unknown_anchor`, `unknown_source`, `typed_alike`, `out_of_range` or
-`too_large`. Only accepting gives `missing_anchor`.
+amended, reviewed or accepted: `cycle`, `frozen_width`, `frozen_removed`, `frozen_retyped`,
+`already_exists`, `unknown_character`, `unknown_anchor`, `unknown_source`, `typed_alike`,
+`out_of_range` or `too_large`. Only accepting gives `missing_anchor`.
 
 **Limits.** A font has up to 10,000 characters, 2,000 samples of 500 characters, and 100 documents.
 A document has a title of 200 characters, a measure of 1 to a billion units, and 1 to 1,000
@@ -122,10 +134,10 @@ or ends with a space. A character has 16 parts, and 32 outlines and 32 anchors o
 Positions are within a billion units. An author has 100 open proposals of 2 MiB.
 
 A request works out the whole font, so with every limit reached at once a review takes about 4 s and
-500 MB. So proposing, and reading characters, samples, a document, a proposal or a review, take
-turns: each server runs four at once, and one for each account. One that has waited 15 s gets 429
-`busy`. Accepting, sealing, and adding a sample or a document don't wait for a turn, and on such a
-font they hold up other requests on their core for a second or two.
+500 MB. So proposing, amending, and reading characters, samples, a document, a proposal or a review,
+take turns: each server runs four at once, and one for each account. One that has waited 15 s gets
+429 `busy`. Accepting, sealing, and adding a sample or a document don't wait for a turn, and on such
+a font they hold up other requests on their core for a second or two.
 
 Writes have no rate limit, and each that has an `idempotency-key` keeps a row for a day. So lock out
 anyone who floods the service.
@@ -151,6 +163,8 @@ src/core/rules.stet and src/core/line_rules.stet have the definitions that the c
   just its own characters, without soft hyphens, and adds a hyphen if it breaks at one.
 
 **Proved of a review's reply,** on every page:
+- It's worked out from just the edits in the proposal's row that was read, and has that row's
+  version. The same goes for a document's own review.
 - It names exactly the characters whose design or shape would change, and exactly those with a move,
   a new collision or a missing anchor. Their details have just those findings, and following `next`
   skips no changed character.
@@ -167,8 +181,12 @@ src/core/rules.stet and src/core/line_rules.stet have the definitions that the c
 - In that font, the lines of each sealed document that was read start where they did, and none that
   fitted is overfull. A paragraph that had lines still has them.
 - An acceptance that succeeds does pass a font to be saved. It's worked out as a review's is,
-  from the proposal's own edits and font, and the revision that was read is the one that was named.
-  A design that no edit names stays as it was.
+  from the proposal's own edits and font, and the revision and version that were read are the ones
+  that were named. A design that no edit names stays as it was.
+
+**Proved of amending:**
+- Its check passes only edits that aren't refused by the proposal's own font, as that was read.
+- Its update is only sent once the proposal has been read again, and found to be open.
 
 **Proved of the checks on accounts:**
 - The check for adding one passes just if it's a contributor's, or the caller is the admin.
@@ -183,22 +201,24 @@ and would allow a sound edit to be refused, or to do something else to the chara
 
 **Checked as it runs:** that characters are worked out once each, after their sources. The database
 refuses to thaw, rename, move or delete a frozen character, to unseal, move or delete a sealed
-document or change its measure or paragraphs, to rewrite a proposal's edits, and to update a
-proposal that has been decided.
+document or change its measure or paragraphs, to move a proposal, lower its version or change its
+edits without raising that, and to update a proposal that has been decided.
 
 **Only tested:**
 - Against a plain model, on random fonts (src/core/model.tests): the order and number of outlines
   and collisions, and that a sound font isn't refused.
 - Against a plain model, on random histories of two fonts in the server (src/history.tests): widths,
   freezing, samples, revisions, which edits are refused, and that neither font affects the other.
+  For amendments: that a proposal and its reviews then have just the new edits, and a new version.
   For documents: the lines that are shown, a review's counts of lines, which documents a refusal
   names, and that a sealed one keeps its first breaks through the whole history.
 - By examples: that an edit does what it says, a review of 2,000 samples, 1,200 frozen characters,
   a document's limits, the order of refusals, who may use each route, the list of accounts, replaced
-  tokens, races, crashes and retries.
+  tokens, races, crashes and retries. Also that only its author amends a proposal, that a refused
+  amendment changes nothing, and that an older database's proposals can be amended.
 - By random requests and a race: that a maintainer who is locked out has no token that can freeze a
   character. By trying each route: that only the admin adds or changes another maintainer's account.
 - By playing a scene with and without a secret: that no reply tells a contributor what another has
   proposed, or that it was rejected.
-- In the built program: test/two_servers.py races two copies, test/busy_contributor.py floods one
-  with costly requests, and slow/largest.py fills every limit.
+- In the built program: test/two_servers.py races two copies, test/busy_contributor.py and
+  test/busy_author.py flood one with costly requests, and slow/largest.py fills every limit.
