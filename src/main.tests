@@ -1,5 +1,4 @@
 // These tests run the real server beside an empty database, on a simulated network and clock.
-import arrays
 import error
 import json
 import keys { FakeKeys }
@@ -1509,8 +1508,8 @@ test "a proposal that has come to be refused can be repaired" {
 test "only its author amends a proposal, and only while it's open, whatever the new edits are" {
   with_author(ann => {
     (bo, mo) = (add_contributor("bo"), add_account("mo", :maintainer))
-    [open, accepted, rejected, withdrawn] =
-      arrays.map([0; 4], _ => propose(ann, wider_a).int_at("id"))
+    ids = List.filled_by(4, _ => propose(ann, wider_a).int_at("id"))
+    (open, accepted, rejected, withdrawn) = (ids[0], ids[1], ids[2], ids[3])
     expect accept(accepted).status() == 200
     expect admin().post("/proposals/{rejected}/reject", "").status() == 204
     expect ann.delete("/proposals/{withdrawn}").status() == 204
