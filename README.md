@@ -144,6 +144,8 @@ anyone who floods the service.
 
 ## What's proved, and what isn't
 src/core/rules.stet and src/core/line_rules.stet have the definitions that the claims use.
+Each rule below is about the fonts, proposals, samples, documents and accounts as they were read
+from the database. Reading and saving the right ones is only tested.
 
 **Proved, for every font that the service works out:**
 - An attached part's anchor lands exactly on its target. It's left unplaced just when that anchor or
@@ -163,41 +165,48 @@ src/core/rules.stet and src/core/line_rules.stet have the definitions that the c
   just its own characters, without soft hyphens, and adds a hyphen if it breaks at one.
 
 **Proved of a review's reply,** on every page:
-- It's worked out from just the edits in the proposal's row that was read, and has that row's
-  version. The same goes for a document's own review.
+- It's worked out from just the proposal's edits, and shows the proposal's version. The same goes
+  for a document's own review.
 - It names exactly the characters whose design or shape would change, and exactly those with a move,
   a new collision or a missing anchor. Their details have just those findings, and following `next`
   skips no changed character.
 - In a kept character with no move, no outline comes to a box or leaves one. A character that draws
   the same outlines in the same boxes has no move.
-- Of the samples that were read, it has just those whose length would change, with both lengths.
-- Of the documents that were read, it has just those with a paragraph that would reflow, and exactly
-  those paragraphs. A document's own review has the same ones, each with its lines in both fonts.
+- It has just the samples whose length would change, with both lengths.
+- It has just the documents with a paragraph that would reflow, and exactly those paragraphs. A
+  document's own review has the same ones, each with its lines before and after.
 
 **Proved of accepting:**
-- A loaded font has just the designs and frozen characters of the rows that were read.
-- The font that's passed to be saved keeps each of those frozen characters, its width and how it's
-  typed. So a line of frozen characters keeps its length.
-- In that font, the lines of each sealed document that was read start where they did, and none that
-  fitted is overfull. A paragraph that had lines still has them.
-- An acceptance that succeeds does pass a font to be saved. It's worked out as a review's is,
-  from the proposal's own edits and font, and the revision and version that were read are the ones
-  that were named. A design that no edit names stays as it was.
+- It succeeds only if the request names the font's revision and the proposal's version. That every
+  change raises one of those, so that an old review can't be used, is only tested.
+- It works out the new font as a review does, from the proposal's own edits and font, and hands that
+  on to be saved. A design that no edit names stays as it was.
+- The new font keeps every frozen character, its width and how it's typed. So a line of frozen
+  characters keeps its length. That proposing, amending and reviewing also refuse a change to those
+  is only tested.
+- In the new font, each sealed document's lines start where they did, and none that fitted is
+  overfull. A paragraph that had lines still has them.
 
 **Proved of amending:**
-- Its check passes only edits that aren't refused by the proposal's own font, as that was read.
-- Its update is only sent once the proposal has been read again, and found to be open.
+- Its check passes edits only if a review of them, on the proposal's own font, wouldn't be refused.
+- Just before saving, it looks again that the proposal is open.
+
+That only the author can amend, that what's saved is what they sent, and that a refused amendment
+changes nothing are only tested.
 
 **Proved of the checks on accounts:**
 - The check for adding one passes just if it's a contributor's, or the caller is the admin.
-- The check for issuing a token passes only for the admin, for the caller's own account, or if the
-  role that was read is a contributor's.
+- The check for issuing a token passes only for the admin, for the caller's own account, or for a
+  contributor's.
 
-**Where the proofs stop.** They can't see what a SQL statement does, so reading the right rows, and
-saving, freezing and sealing them, are only tested. They end at the reply's record, before it's
-handed back from its turn and written as JSON. They say which outlines, findings, documents and
-paragraphs a list has, but not how many times or in what order. They cover the calls that return,
-and would allow a sound edit to be refused, or to do something else to the character that it names.
+**Where the proofs stop.**
+- They don't cover SQL, so freezing and sealing are only tested, like all other saving.
+- They don't cover reading a request or sending a reply. Only a review's reply has its contents
+  proved, so the routes that show characters, samples, documents and proposals are only tested.
+- They say which outlines, findings, documents and paragraphs a list has, but not how many times or
+  in what order.
+- They don't say that a request succeeds, so they'd allow a sound edit to be refused.
+- They say that an edit changes no other character's design, but not what it does to its own.
 
 **Checked as it runs:** that characters are worked out once each, after their sources. The database
 refuses to thaw, rename, move or delete a frozen character, to unseal, move or delete a sealed
@@ -214,8 +223,8 @@ edits without raising that, and to update a proposal that has been decided.
   names, and that a sealed one keeps its first breaks through the whole history.
 - By examples: that an edit does what it says, a review of 2,000 samples, 1,200 frozen characters,
   a document's limits, the order of refusals, who may use each route, the list of accounts, replaced
-  tokens, races, crashes and retries. Also that only its author amends a proposal, that a refused
-  amendment changes nothing, and that an older database's proposals can be amended.
+  tokens, races, crashes and retries. Also who may amend, what a refused amendment leaves, and that
+  an older database's proposals can be amended.
 - By random requests and a race: that a maintainer who is locked out has no token that can freeze a
   character. By trying each route: that only the admin adds or changes another maintainer's account.
 - By playing a scene with and without a secret: that no reply tells a contributor what another has
