@@ -1,92 +1,13 @@
 #!/usr/bin/env python3
-"""Fills a font to every limit at once, and runs each of its routes in the built program.
+"""Fills a font to every limit at once, and runs each of its routes in the built program."""
+from large_font import (
+    BATCH, CHARACTERS, CODE_POINTS, DOCUMENTS, accept, add, amend, call, letter, name, propose,
+    server,
+)
 
-It takes over a minute. Set PROGRAM, PORT and URL, and DATABASE_URL to an empty database.
-"""
-import json
-import os
-import subprocess
-import time
-import urllib.error
-import urllib.request
-
-TOKEN = "a-token-for-the-largest-font"
-CHARACTERS, SAMPLES, LINE, BATCH = 10_000, 2_000, 500, 280
-DOCUMENTS, CODE_POINTS = 100, 50_000
+SAMPLES, LINE = 2_000, 500
 WIDEST = 1_000_000_000
 MOST_REDRAWS = 14_073  # This many fit in a request of 2 MiB.
-slowest = {}
-
-
-def call(method, path, body=None, status=200):
-    data = json.dumps(body, separators=(",", ":")).encode() if body is not None else None
-    headers = {"authorization": f"Bearer {TOKEN}", "content-type": "application/json"}
-    request = urllib.request.Request(os.environ["URL"] + path, data, headers, method=method)
-    started = time.monotonic()
-    try:
-        reply = urllib.request.urlopen(request, timeout=120)
-    except urllib.error.HTTPError as refusal:
-        reply = refusal
-    text = reply.read()
-    route = " ".join([method] + [word for word in path.split("/") if word.isalpha()])
-    slowest[route] = max(slowest.get(route, 0), time.monotonic() - started)
-    assert reply.status == status, (method, path, reply.status, text[:300])
-    return json.loads(text) if text else None
-
-
-def wait_until_ready():
-    for _ in range(600):
-        try:
-            return call("GET", "/fonts")
-        except urllib.error.URLError:
-            time.sleep(0.1)
-    raise TimeoutError("the server didn't start")
-
-
-def name(number):
-    return f"{number:063}"
-
-
-def titled(edits):
-    edits = [{"character": name(number), "change": change} for number, change in edits]
-    return {"title": "t" * 200, "edits": edits}
-
-
-def propose(edits, status=201):
-    return call("POST", "/fonts/1/proposals", titled(edits), status)
-
-
-def amend(proposal, edits, status=200):
-    return call("PUT", f"/proposals/{proposal['id']}", titled(edits), status)
-
-
-def accept(proposal):
-    seen = {"revision": call("GET", "/fonts/1")["revision"], "version": proposal.get("version", 0)}
-    return call("POST", f"/proposals/{proposal['id']}/accept", seen)
-
-
-def letter(number):
-    return {1: " ", 2: "-"}.get(number, chr(0x20000 + number))
-
-
-def design(number):
-    """0 to 15 have one outline, 16 to 31 have two, and the rest have 32, which all collide."""
-    made = {
-        "typed_as": letter(number),
-        "width": {"from": name(number - 1)} if number else {"units": WIDEST},
-        "anchors": {name(anchor): {"x": anchor, "y": anchor} for anchor in range(32)},
-    }
-    if number < 32:
-        made["outline"] = {"left": 0, "bottom": 0, "right": 900, "top": 900}
-        made["parts"] = [{"character": name(number - 16)}] if number >= 16 else []
-    else:
-        place = {"attach": {"anchor": name(0), "to_anchor": name(1)}}
-        made["parts"] = [{"character": name(part), "place": place} for part in range(16, 32)]
-    return made
-
-
-def add(numbers):
-    accept(propose([(number, {"add": design(number)}) for number in numbers]))
 
 
 def document(number):
@@ -103,7 +24,7 @@ def document(number):
 
 def run():
     call("POST", "/fonts", {"name": "Largest"}, 201)
-    add([0])
+    add([0], WIDEST)
     line = {"text": chr(0x20000) * LINE}
     for _ in range(SAMPLES):
         assert call("POST", "/fonts/1/samples", line, 201)["length"] == LINE * WIDEST
@@ -113,12 +34,12 @@ def run():
     for proposal in spare:
         call("DELETE", f"/proposals/{proposal['id']}", status=204)
 
-    add(range(1, 1 + BATCH))
+    add(range(1, 1 + BATCH), WIDEST)
     for number in range(DOCUMENTS - 1):
         call("POST", "/fonts/1/documents", document(number), 201)
 
     for first in range(1 + BATCH, CHARACTERS, BATCH):
-        add(range(first, min(first + BATCH, CHARACTERS)))
+        add(range(first, min(first + BATCH, CHARACTERS)), WIDEST)
 
     call("POST", "/fonts/1/documents", document(DOCUMENTS - 1), 201)
     assert call("POST", "/fonts/1/documents", document(0), 409)["code"] == "too_many_documents"
@@ -167,14 +88,5 @@ def run():
     assert call("GET", f"/fonts/1/characters/{name(last)}")["shape"]["width"] == 1
 
 
-with open("server.log", "w") as log:
-    settings = {**os.environ, "ADMIN_TOKEN": TOKEN}
-    server = subprocess.Popen([os.environ["PROGRAM"]], env=settings, stderr=log)
-try:
-    wait_until_ready()
+with server():
     run()
-finally:
-    server.terminate()
-    server.wait()
-    for route, seconds in slowest.items():
-        print(f"{seconds:6.2f} s  {route}")
