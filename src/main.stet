@@ -11,6 +11,7 @@ import server/http
 import server/slots { SlotTable, Slots }
 import ./access { Login, Role }
 import ./accounts
+import ./core/reflow
 import ./database
 import ./decisions
 import ./documents
@@ -24,6 +25,11 @@ import ./stored
 // Designs only change when a proposal is accepted.
 claim never uses stored.save_designs except [stored.change]
 claim never uses stored.change except [decisions.accept]
+
+// These take seconds on a large font. The database ends any other kind of transaction after 3 s
+// with no statement, and so would end those of the requests that they held up.
+claim before stored.load inside db.long_snapshot { true }
+claim before reflow.changed_documents inside db.long_snapshot { true }
 
 fn add_routes(edit router: http.Router<Login>) {
   accounts.add_routes(edit router)
