@@ -13,7 +13,8 @@
 5. A review misses nothing: no character whose design or shape would change, and no move, new
    collision, missing anchor or sample line whose length would change.
 6. Only a maintainer changes a font, and an accepted change does just what its review showed, once.
-   So a review from before an amendment can't be used to accept it.
+   That holds whatever happens while it's being worked out, as do rules 3 and 12. So a review from
+   before an amendment can't be used to accept it.
 7. A contributor can't tell what another has proposed, or how it was decided, until it changes a
    font.
 8. An account has one token at a time. A replaced one begins no more changes, even by a request
@@ -30,6 +31,8 @@
     hyphens.
 15. After an amendment, the proposal and its reviews show just the new edits.
 16. Nobody but its author can amend a proposal, and a refused amendment changes nothing.
+17. Within the limits, no contributor's requests make another account's review or acceptance fail
+    with a server error, and neither does the font's size.
 
 ## Other rules
 - A missing anchor blocks acceptance, though it can be proposed and reviewed. A collision doesn't,

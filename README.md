@@ -136,8 +136,10 @@ Positions are within a billion units. An author has 100 open proposals of 2 MiB.
 A request works out the whole font, so with every limit reached at once a review takes about 4 s and
 500 MB. So proposing, amending, and reading characters, samples, a document, a proposal or a review,
 take turns: each server runs four at once, and one for each account. One that has waited 15 s gets
-429 `busy`. Accepting, sealing, and adding a sample or a document don't wait for a turn, and on such
-a font they hold up other requests on their core for a second or two.
+429 `busy`. Accepting works out the font too, but goes ahead of those that are waiting, and never
+gets `busy`. It then saves the result in a transaction of its own, if the font's revision and the
+proposal's version are still the same. Sealing, and adding a sample or a document, need only the
+font's widths, and don't wait. A request that works out a font is given up to 5 minutes.
 
 Writes have no rate limit, and each that has an `idempotency-key` keeps a row for a day. So lock out
 anyone who floods the service.
@@ -177,8 +179,9 @@ from the database. Reading and saving the right ones is only tested.
   document's own review has the same ones, each with its lines before and after.
 
 **Proved of accepting:**
-- It succeeds only if the request names the font's revision and the proposal's version. That every
-  change raises one of those, so that an old review can't be used, is only tested.
+- It works out the new font only if the request names the font's revision and the proposal's
+  version, and looks at both again just before saving. That every change raises one of those, so
+  that an old review can't be used, is only tested.
 - It works out the new font as a review does, from the proposal's own edits and font, and hands that
   on to be saved. A design that no edit names stays as it was.
 - The new font keeps every frozen character, its width and how it's typed. So a line of frozen
@@ -198,6 +201,9 @@ changes nothing are only tested.
 - The check for adding one passes just if it's a contributor's, or the caller is the admin.
 - The check for issuing a token passes only for the admin, for the caller's own account, or for a
   contributor's.
+
+**Proved of every route:** a whole font is loaded, and all of its documents compared, only in the
+kind of transaction that the database lets sit idle. That what's left is quick is only tested.
 
 **Where the proofs stop.**
 - They don't cover SQL, so freezing and sealing are only tested, like all other saving.

@@ -9,3 +9,6 @@ limits src/main.stet
   only src/access may use server/tables
   only src/stored, src/fonts may use src/access.characters_to_change
   nobody may use db.unchecked
+
+  // Nothing that a contributor can ask for goes out of turn.
+  only src/decisions may use src/turns.read_next

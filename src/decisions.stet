@@ -5,34 +5,79 @@ import server/db { Tx }
 import server/http
 import server/verbs { Verbs }
 import ./access { Login, Maintainer }
-import ./proposals { Proposal, Status }
-import ./stored { Revision }
+import ./proposals { Status, Summary }
+import ./stored { Prepared, Revision }
+import ./turns
 
 pub fn add_routes(edit router: http.Router<Login>) {
-  router.with(stored.route_options, group => group.change("POST /proposals/:id/accept", accept))
+  router.with(stored.route_options, group => {
+    group.change_after("POST /proposals/:id/accept", check_acceptance, accept)
+  })
+
   router.change("POST /proposals/:id/reject", reject)
 }
 
 // The font's revision and the proposal's version, as a review gave them.
 data Reviewed is Json { revision: Int, version: Int = 0 }
 
-fn accept(maintainer: Maintainer, edit tx: Tx, id: Int, reviewed: Reviewed) -> Revision {
-  // It applies this proposal's edits once, to its own font, and both are as they were reviewed.
-  claim stored.change.calls.size <= 1
-  claim if succeeds { stored.change returned _ }
-  claim before stored.change(_, _, base, edits) {
-    last close(id: id, status: :accepted) returned closed
-      and identical(edits, closed.edits.value[..])
-      and base.id == closed.summary.font_id
+fn Reviewed.check_current(self, revision: Int, version: Int) {
+  stored.check_revision(revision, @revision)
+  check_version(version, @version)
+}
+
+data Acceptance { id: Int, reviewed: Reviewed, prepared: Prepared }
+
+fn check_acceptance(
+  maintainer: Maintainer,
+  take _key: http.CallKey,
+  id: Int,
+  reviewed: Reviewed,
+) -> Acceptance {
+  turns.read_next(tx => judge_acceptance(maintainer, edit tx, id, reviewed))
+}
+
+fn judge_acceptance(
+  maintainer: Maintainer,
+  edit tx: Tx,
+  id: Int,
+  reviewed: Reviewed,
+) -> Acceptance {
+  // It applies this proposal's edits to its own font, and both are as they were reviewed.
+  claim before stored.prepare(_, base, edits) {
+    last proposals.find_open(id: id) returned proposal
+      and identical(edits, proposal.edits.value[..])
+      and base.id == proposal.summary.font_id
       and base.revision == reviewed.revision
-      and closed.summary.version == reviewed.version
+      and proposal.summary.version == reviewed.version
   }
 
-  proposal = close(edit tx, maintainer, id, :accepted)
+  claim if succeeds {
+    last stored.prepare returned prepared
+      and identical(result, Acceptance { id, reviewed, prepared })
+  }
+
+  proposal = proposals.find_open(edit tx, access.all_proposals(maintainer).read_only(), id)
   current = stored.load(edit tx, proposal.summary.font_id)
-  stored.check_revision(current.revision, reviewed.revision)
-  check_version(proposal.summary.version, reviewed.version)
-  Revision { revision: stored.change(edit tx, maintainer, current, proposal.edits.value) }
+  reviewed.check_current(current.revision, proposal.summary.version)
+  Acceptance { id, reviewed, prepared: stored.prepare(edit tx, current, proposal.edits.value) }
+}
+
+fn accept(maintainer: Maintainer, edit tx: Tx, judged: Acceptance) -> Revision {
+  // It saves that once, and only if neither the font nor the proposal has changed meanwhile.
+  claim stored.change.calls.size <= 1
+  claim if succeeds { stored.change returned _ }
+  claim before stored.change(_, _, saved) {
+    identical(saved, judged.prepared)
+      and last close(id: judged.id, status: :accepted) returned closed
+      and closed.version == judged.reviewed.version
+      and last stored.find(font_id: saved.font_id) returned font
+      and font.revision == judged.reviewed.revision
+  }
+
+  font = stored.find(edit tx, judged.prepared.font_id)
+  closed = close(edit tx, maintainer, judged.id, :accepted)
+  judged.reviewed.check_current(font.revision, closed.version)
+  Revision { revision: stored.change(edit tx, maintainer, judged.prepared) }
 }
 
 // An amendment leaves the font's revision alone, so that can't tell that a review is out of date.
@@ -50,9 +95,10 @@ fn reject(maintainer: Maintainer, edit tx: Tx, id: Int) {
 }
 
 // If the request fails later, this is rolled back, and the proposal stays open.
-fn close(edit tx: Tx, maintainer: Maintainer, id: Int, status: Status) -> Proposal {
+fn close(edit tx: Tx, maintainer: Maintainer, id: Int, status: Status) -> Summary {
   all = access.all_proposals(maintainer)
-  proposal = proposals.find_open(edit tx, all.read_only(), id)
+  summary = error.found(tx.find<Summary>(all, id))
+  summary.check_open()
   tx.must_change("update {all} set status = {status} where id = {id}")
-  proposal
+  summary
 }

@@ -55,7 +55,7 @@ fn add_document(
   font_id: Int,
   new: NewDocument,
 ) -> Created<Added> {
-  check_in_font(new.paragraphs, new.measure, stored.load(edit tx, font_id).font)
+  check_in_font(new.paragraphs, new.measure, stored.load_widths(edit tx, font_id))
   count = row.required(tx.one<Int>("select count(*) from {access.documents(font_id)}"))
   if count >= max_per_font {
     fail error.conflict("The font already has {count} documents.", code: "too_many_documents")
@@ -130,9 +130,8 @@ fn seal(
   seen: Revision,
 ) -> Revision {
   document = find(edit tx, font_id, document_id)
-  current = stored.load(edit tx, font_id)
-  stored.check_revision(current.revision, seen.revision)
-  check_in_font(document.paragraphs, document.measure, current.font)
+  stored.check_revision(stored.find(edit tx, font_id).revision, seen.revision)
+  check_in_font(document.paragraphs, document.measure, stored.load_widths(edit tx, font_id))
   tx.must_change(
     "update {access.documents_to_change(maintainer)} set is_sealed = true where id = {document.id}"
   )

@@ -23,7 +23,7 @@ import ./samples
 import ./stored
 
 // Designs only change when a proposal is accepted.
-claim never uses stored.save_designs except [stored.change]
+claim never uses stored.difference except [stored.prepare]
 claim never uses stored.change except [decisions.accept]
 
 // These take seconds on a large font. The database ends any other kind of transaction after 3 s

@@ -1307,12 +1307,16 @@ test "a refusal names every sealed document that would reflow, unless another co
 
 test "when a seal races a reflow or a deletion, only one gets in" {
   set_time_limit(5m)
-  (is_deletion, sealer) = (each(false, true), each(0, 1))
+  (is_deletion, sealer, delay) = (each(false, true), each(0, 1), each(0ms, 100ms))
   with_small_font(() => {
     id = add_document(["aa aà aa"], 450)
     wider = proposed([set_width("a", :units(101))])
     replies = tasks.map_index(2, i => {
-      if i == sealer { return seal_at(id, 2, admin()) }
+      if i == sealer {
+        wait(delay)
+        return seal_at(id, 2, admin())
+      }
+
       if is_deletion {
         admin().delete("/fonts/1/documents/{id}")
       } else {
@@ -1574,6 +1578,53 @@ test "an amendment that races a decision or a withdrawal comes wholly before or 
       }
 
       expect width_of("i") == 40  // Nobody reviewed the amendment.
+    }
+
+    expect outcomes.size == 2  // Each of them was sometimes first.
+  })
+}
+
+test "what happens while an acceptance is being worked out comes wholly before or after it" {
+  set_time_limit(5m)
+  (rival, if_first, if_second) = each(
+    ("amend", "stale_version", "not_open"),
+    ("reject", "not_open", "not_open"),
+    ("freeze", "stale_revision", "stale_revision"),
+    ("seal", "stale_revision", "stale_revision"),
+  )
+
+  with_server(() => {
+    ann = add_contributor("ann")
+    var outcomes = Set<Bool>()
+    for round in 0..16 {
+      font_id = add_font("Font {round}")
+      first = propose(ann, [add_letter("a", 'a', :units(100))], font_id).int_at("id")
+      expect accept_at(first, 0, admin()).status() == 200
+      document_id = post_document(["aa"], 200, admin(), font_id).int_at("id")
+      id = propose(ann, wider_a, font_id).int_at("id")
+      replies = tasks.map_index(2, i => {
+        wait(if i == 0 { 120ms } else { 16ms * round })
+        if i == 0 { return accept_at(id, 2, admin()) }
+        match rival {
+          "amend" => amend(ann, id, [set_width("a", :units(102))])
+          "reject" => admin().post("/proposals/{id}/reject", "")
+          "freeze" => freeze_at(["a"], 2, admin(), font_id)
+          else => seal_at(document_id, 2, admin(), font_id)
+        }
+      })
+
+      is_accepted = replies[0].status() == 200
+      outcomes.add(is_accepted)
+      if is_accepted {
+        expect_conflict(replies[1], if_second)
+      } else {
+        expect_conflict(replies[0], if_first)
+        expect replies[1].status() == if rival == "reject" { 204 } else { 200 }
+      }
+
+      expect (proposal(id).text_at("status") == "accepted") == is_accepted
+      expect admin().get("/fonts/{font_id}/characters/a").int_at("shape.width")
+        == if is_accepted { 101 } else { 100 }
     }
 
     expect outcomes.size == 2  // Each of them was sometimes first.

@@ -49,7 +49,7 @@ pub fn find_open(edit tx: Tx, among: sql.Rows<access.Proposals>, id: Int) -> Pro
   proposal
 }
 
-fn Summary.check_open(self) {
+pub fn Summary.check_open(self) {
   if @status != :open {
     fail error.conflict("It has already been {@status}.", code: "not_open")
   }

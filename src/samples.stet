@@ -26,7 +26,7 @@ data NewSample is Json { text: LineText }
 data Added is Json { id: Int, length: Int }
 
 fn add_sample(maintainer: Maintainer, edit tx: Tx, font_id: Int, new: NewSample) -> Created<Added> {
-  font = stored.load(edit tx, font_id).font
+  font = stored.load_widths(edit tx, font_id)
   letters = new.text.char_list()
   if letters.find_where(letter => font.width_of(letter) is none) is some(index) {
     fail error.conflict("The font lacks character {index + 1} of the line.", code: "not_in_font")

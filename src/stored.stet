@@ -13,8 +13,9 @@ import ./core/rules
 import ./core/typesetting { Document }
 import ./refusals
 
-// For the routes that load a font, which may be as large as the limits allow.
-pub const route_options = http.Options { cpu: 20s, memory: 1 << 30 }
+// For the routes that load a font, which may be as large as the limits allow. The time allows for a
+// slow machine, on which four such requests share a core.
+pub const route_options = http.Options { cpu: 20s, memory: 1 << 30, time_limit: 5m }
 
 // Only `load` makes one, so no other module can leave a character out of `frozen`.
 pub type StoredFont {
@@ -49,12 +50,26 @@ pub fn load(edit tx: Tx, font_id: Int) -> StoredFont {
 
   revision = find(edit tx, font_id).revision
   rows = tx.all<CharacterRow>("select * from {access.characters(font_id)} order by name")
-  font = expansion.expand(Map.of(rows, row => (copy row.name, copy row.design.value))) catch _ {
-    fail error.other("the stored designs of font {font_id} don't make a font")
-  }
-
+  font = expand(rows, font_id)
   frozen = rows.filter_map(row => if row.is_frozen { some(copy row.name) } else { none })
   StoredFont { id: font_id, revision, font, frozen }
+}
+
+// Returns the font without its outlines, anchors or parts. That's enough to measure text, and quick
+// enough for a change's own transaction.
+pub fn load_widths(edit tx: Tx, font_id: Int) -> Font {
+  _ = find(edit tx, font_id)
+  rows = tx.all<CharacterRow>("""
+    select font_id, name, design - 'outline' - 'anchors' - 'parts' as design, is_frozen
+    from {access.characters(font_id)}
+    """)
+  expand(rows, font_id)
+}
+
+fn expand(rows: [CharacterRow], font_id: Int) -> Font {
+  expansion.expand(Map.of(rows, row => (copy row.name, copy row.design.value))) catch _ {
+    fail error.other("the stored designs of font {font_id} don't make a font")
+  }
 }
 
 // Returns the font as the edits would leave it, or fails with 409 if they're refused.
@@ -72,20 +87,22 @@ pub fn check_revision(current: Int, seen: Int) {
   }
 }
 
-// This is the only way that designs change. It returns the font's new revision.
-pub fn change(edit tx: Tx, maintainer: Maintainer, current: StoredFont, edits: [Edit]) -> Int {
-  claim before save_designs(_, _, base, saved) {
+// What some edits would write to a font, as it was loaded. Only `prepare` makes one.
+pub type Prepared { pub readonly font_id: Int, removed: List<Name>, rows: List<CharacterRow> }
+
+// Works out what accepting the edits would save, or fails with 409 if they're refused.
+pub fn prepare(edit tx: Tx, current: StoredFont, edits: [Edit]) -> Prepared {
+  claim before difference(base, saved) {
     identical(base, current) and identical(saved, current.preview(edits))
   }
 
-  claim before save_designs(_, _, _, saved) {
+  claim before difference(_, saved) {
     last db.Tx.all<Document> returned sealed
       and every document in sealed { line_rules.keeps_breaks(document, current.font, saved) }
   }
 
-  claim if succeeds {
-    save_designs returned _ and next_revision(font_id: current.id) returned _
-  }
+  claim if succeeds { last difference returned made and identical(result, made) }
+  claim if succeeds { result.font_id == current.id }
 
   edited = editing.accept(current.font, current.frozen, edits) catch refusal {
     fail refusals.to_error(refusal)
@@ -98,22 +115,29 @@ pub fn change(edit tx: Tx, maintainer: Maintainer, current: StoredFont, edits: [
     fail refusals.would_reflow(reflowed.map(document => document.id))
   }
 
-  save_designs(edit tx, maintainer, current, edited)
-  next_revision(edit tx, maintainer, current.id)
+  difference(current, edited)
 }
 
-fn save_designs(edit tx: Tx, maintainer: Maintainer, current: StoredFont, edited: Font) {
+fn difference(current: StoredFont, edited: Font) -> Prepared {
   proved require rules.keeps_frozen(current.frozen, current.font, edited)
   proved require rules.are_all_whole(edited)
 
-  characters = access.characters_to_change(maintainer)
   removed = current.font.designs.keys().filter(name => not edited.designs.has(name))
-  tx.execute("delete from {characters} where font_id = {current.id} and name = any({removed})")
-
   rows = edited.designs
     .filter((name, design) => current.font.designs.get(name) != design)
     .map((name, design) => CharacterRow { font_id: current.id, name, design: json.AsText(design) })
+  Prepared { font_id: current.id, removed, rows }
+}
+
+// This is the only way that designs change. It returns the font's new revision.
+pub fn change(edit tx: Tx, maintainer: Maintainer, prepared: Prepared) -> Int {
+  claim if succeeds { next_revision(font_id: prepared.font_id) returned _ }
+
+  Prepared { font_id, removed, rows, .. } = prepared
+  characters = access.characters_to_change(maintainer)
+  tx.execute("delete from {characters} where font_id = {font_id} and name = any({removed})")
   _ = tx.insert_all(characters, rows, "(font_id, name) do update set design = excluded.design")
+  next_revision(edit tx, maintainer, font_id)
 }
 
 // Call this in each transaction that changes what a review of the font would show.
