@@ -1,0 +1,55 @@
+#!/usr/bin/env python3
+"""Reviews and accepts changes to a large font, while contributors keep the server busy."""
+import time
+from concurrent.futures import ThreadPoolExecutor
+
+from large_font import (
+    accept, add_contributor, add_sealed_font, call, encode, name, propose, redraw, repeating,
+    revision, send, server, titled,
+)
+
+ADD_B = {"title": "t", "edits": [{"character": "b", "change": {"add": {"width": {"units": 1}}}}]}
+
+
+def accept_beside_proposals():
+    for left in range(1, 6):
+        token = add_contributor()
+        with repeating(lambda: call("POST", "/fonts/2/proposals", ADD_B, 201, token), pause=0.5):
+            accept(propose([redraw(left)]))
+
+
+def left_edge():
+    return call("GET", f"/fonts/1/characters/{name(0)}")["design"]["outline"]["left"]
+
+
+def race(proposal, delay, *rival):
+    """Sends the rival while the proposal is being accepted, and returns how each ended."""
+    with ThreadPoolExecutor(1) as pool:
+        seen = encode({"revision": revision()})
+        accepting = pool.submit(send, "POST", f"/proposals/{proposal['id']}/accept", seen)
+        time.sleep(delay)
+        second = send(*rival)
+        return [(status, reply.get("code")) for status, reply in (accepting.result(), second)]
+
+
+def race_acceptances():
+    token, won = add_contributor(), (200, None)
+    for left, delay in [(10, 0), (20, 1), (30, 3)]:
+        was, proposal = left_edge(), propose([redraw(left)], token=token)
+        amendment = encode(titled([redraw(left + 1)]))
+        ends = race(proposal, delay, "PUT", f"/proposals/{proposal['id']}", amendment, token)
+        assert (ends, left_edge()) in [
+            ([won, (409, "not_open")], left),
+            ([(409, "stale_version"), won], was),
+        ], ends
+
+        freeze = encode({"revision": revision(), "characters": [name(0)]})
+        ends = race(propose([redraw(left + 2)]), delay, "POST", "/fonts/1/freeze", freeze)
+        assert sorted(ends) == [won, (409, "stale_revision")], ends
+
+
+with server():
+    add_sealed_font(range(3, 273))
+    call("POST", "/fonts", {"name": "Empty"}, 201)
+    accept_beside_proposals()
+    race_acceptances()
