@@ -2,10 +2,11 @@
 """Reviews and accepts changes to a large font, while contributors keep the server busy."""
 import time
 from concurrent.futures import ThreadPoolExecutor
+from functools import partial
 
 from large_font import (
-    accept, add_contributor, add_sealed_font, call, encode, name, propose, redraw, repeating,
-    revision, send, server, titled,
+    CHARACTERS, accept, add_contributor, add_sealed_font, call, encode, name, propose, redraw,
+    repeating, revision, send, server, titled,
 )
 
 ADD_B = {"title": "t", "edits": [{"character": "b", "change": {"add": {"width": {"units": 1}}}}]}
@@ -16,6 +17,23 @@ def accept_beside_proposals():
         token = add_contributor()
         with repeating(lambda: call("POST", "/fonts/2/proposals", ADD_B, 201, token), pause=0.5):
             accept(propose([redraw(left)]))
+
+
+def churn(font_id, body, token):
+    added = call("POST", f"/fonts/{font_id}/proposals", body, 201, token)
+    call("PUT", f"/proposals/{added['id']}", body, 200, token)
+    call("DELETE", f"/proposals/{added['id']}", None, 204, token)
+
+
+def accept_any_size_beside_any_write():
+    """An edit to every character takes seconds just to save."""
+    writes = [(1, titled([redraw(1)])), *[(2, ADD_B)] * 4]
+    steps = [partial(churn, *write, add_contributor()) for write in writes]
+    for running, pause in [(steps[-1:], 0.5), (steps, 0)]:
+        with repeating(*running, pause=pause):
+            for size in [1, 100, 3_000, CHARACTERS]:
+                moved = {"set_anchors": {name(31): {"x": size, "y": revision()}}}
+                accept(propose([(number, moved) for number in range(size)]))
 
 
 def left_edge():
@@ -52,4 +70,5 @@ with server():
     add_sealed_font(range(3, 273))
     call("POST", "/fonts", {"name": "Empty"}, 201)
     accept_beside_proposals()
+    accept_any_size_beside_any_write()
     race_acceptances()
