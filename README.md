@@ -206,7 +206,7 @@ changes nothing are only tested.
 kind of transaction that the database lets sit idle. That what's left is quick is only tested.
 
 **Where the proofs stop.**
-- They don't cover SQL, so freezing and sealing are only tested, like all other saving.
+- They don't cover SQL, so freezing and sealing are only tested, like all other saving and locking.
 - They don't cover reading a request or sending a reply. Only a review's reply has its contents
   proved, so the routes that show characters, samples, documents and proposals are only tested.
 - They say which outlines, findings, documents and paragraphs a list has, but not how many times or

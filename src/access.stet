@@ -67,6 +67,12 @@ fn confirm_token(edit tx: Tx, caller: SignedIn<Login>) {
   }
 }
 
+// Until this transaction ends, the caller's token can't be replaced, and their other writes that
+// take this lock have to wait. `admit` can't take it, since that may run in a snapshot.
+fn lock_account(edit tx: Tx, caller: SignedIn<Login>) {
+  _ = tx.find_for_update<AccountRow>(Accounts.writable(caller.owner()), caller.id.account_id)
+}
+
 // Anyone whose token is still good in this transaction.
 pub check Author { caller: SignedIn<Login> }
 
@@ -77,6 +83,8 @@ pub Author is verbs.Caller<Login> {
     Author { caller: by }
   }
 }
+
+pub fn Author.lock(self, edit tx: Tx) { lock_account(edit tx, @caller) }
 
 // A maintainer whose token is still good in this transaction.
 pub check Maintainer { staff: Staff<Login> }
@@ -132,6 +140,11 @@ pub fn account_to_change(
     db.Tx.one<Role> returned some(:contributor)
   }
 
+  // A token that was issued just as its issuer was locked out could otherwise outlast that.
+  caller = http.caller_of_staff(maintainer.staff)
+  lock_account(edit tx, caller)
+  confirm_token(edit tx, caller)
+
   account = Accounts.whole().for_staff(maintainer.staff).restrict_to("id = {id}")
   if id != maintainer.account_id() {
     maintainer.check_manages(error.found(tx.one<Role>("select role from {account}")))
@@ -159,6 +172,20 @@ pub fn fonts_to_change(maintainer: Maintainer) -> sql.Writable<Fonts, sql.Everyo
   Fonts.whole().for_staff(maintainer.staff)
 }
 
+// A font that no other transaction can change before this one ends. Changing its characters,
+// samples or documents takes one of these, so get it before reading them.
+pub check LockedFont { staff: Staff<Login>, pub id: Int, pub revision: Int }
+
+// This fails with 404 if there's no such font.
+pub fn lock_font(edit tx: Tx, maintainer: Maintainer, id: Int) -> LockedFont {
+  found = error.found(tx.find_for_update<FontRow>(fonts_to_change(maintainer), id))
+  LockedFont { staff: maintainer.staff, id, revision: found.revision }
+}
+
+pub fn font_to_change(font: LockedFont) -> sql.Writable<Fonts, sql.Everyone> {
+  Fonts.whole().for_staff(font.staff).where("id = {font.id}")
+}
+
 pub type Characters {}
 
 pub data CharacterRow is Row {
@@ -177,8 +204,8 @@ pub fn characters(font_id: Int) -> sql.Rows<CharacterRow> {
   Characters.readable().where("font_id = {font_id}")
 }
 
-pub fn characters_to_change(maintainer: Maintainer) -> sql.Writable<Characters, sql.Everyone> {
-  Characters.whole().for_staff(maintainer.staff)
+pub fn characters_to_change(font: LockedFont) -> sql.Writable<Characters, sql.Everyone> {
+  Characters.whole().for_staff(font.staff)
 }
 
 pub type Samples {}
@@ -193,8 +220,8 @@ pub fn samples(font_id: Int) -> sql.Rows<SampleRow> {
   Samples.readable().where("font_id = {font_id}")
 }
 
-pub fn samples_to_change(maintainer: Maintainer) -> sql.Writable<Samples, sql.Everyone> {
-  Samples.whole().for_staff(maintainer.staff)
+pub fn samples_to_change(font: LockedFont) -> sql.Writable<Samples, sql.Everyone> {
+  Samples.whole().for_staff(font.staff)
 }
 
 pub type Documents {}
@@ -208,8 +235,8 @@ pub fn documents(font_id: Int) -> sql.Rows<Document> {
   Documents.readable().where("font_id = {font_id}")
 }
 
-pub fn documents_to_change(maintainer: Maintainer) -> sql.Writable<Documents, sql.Everyone> {
-  Documents.whole().for_staff(maintainer.staff)
+pub fn documents_to_change(font: LockedFont) -> sql.Writable<Documents, sql.Everyone> {
+  Documents.whole().for_staff(font.staff)
 }
 
 pub type Proposals {}

@@ -66,18 +66,17 @@ fn accept(maintainer: Maintainer, edit tx: Tx, judged: Acceptance) -> Revision {
   // It saves that once, and only if neither the font nor the proposal has changed meanwhile.
   claim stored.change.calls.size <= 1
   claim if succeeds { stored.change returned _ }
-  claim before stored.change(_, _, saved) {
+  claim before stored.change(_, font, saved) {
     identical(saved, judged.prepared)
       and last close(id: judged.id, status: :accepted) returned closed
       and closed.version == judged.reviewed.version
-      and last stored.find(font_id: saved.font_id) returned font
       and font.revision == judged.reviewed.revision
   }
 
-  font = stored.find(edit tx, judged.prepared.font_id)
+  locked = access.lock_font(edit tx, maintainer, judged.prepared.font_id)
   closed = close(edit tx, maintainer, judged.id, :accepted)
-  judged.reviewed.check_current(font.revision, closed.version)
-  Revision { revision: stored.change(edit tx, maintainer, judged.prepared) }
+  judged.reviewed.check_current(locked.revision, closed.version)
+  Revision { revision: stored.change(edit tx, locked, judged.prepared) }
 }
 
 // An amendment leaves the font's revision alone, so that can't tell that a review is out of date.
@@ -97,8 +96,7 @@ fn reject(maintainer: Maintainer, edit tx: Tx, id: Int) {
 // If the request fails later, this is rolled back, and the proposal stays open.
 fn close(edit tx: Tx, maintainer: Maintainer, id: Int, status: Status) -> Summary {
   all = access.all_proposals(maintainer)
-  summary = error.found(tx.find<Summary>(all, id))
-  summary.check_open()
+  summary = proposals.lock_open(edit tx, all, id)
   tx.must_change("update {all} set status = {status} where id = {id}")
   summary
 }

@@ -55,17 +55,18 @@ fn add_document(
   font_id: Int,
   new: NewDocument,
 ) -> Created<Added> {
-  check_in_font(new.paragraphs, new.measure, stored.load_widths(edit tx, font_id))
+  locked = access.lock_font(edit tx, maintainer, font_id)
+  check_in_font(new.paragraphs, new.measure, stored.load_widths(edit tx, locked))
   count = row.required(tx.one<Int>("select count(*) from {access.documents(font_id)}"))
   if count >= max_per_font {
     fail error.conflict("The font already has {count} documents.", code: "too_many_documents")
   }
 
   added = row.required(tx.execute_one<Added>("""
-    insert into {access.documents_to_change(maintainer)} (font_id, title, measure, paragraphs)
+    insert into {access.documents_to_change(locked)} (font_id, title, measure, paragraphs)
     values ({font_id}, {new.title}, {new.measure}, {new.paragraphs}::text[]) returning id
     """))
-  _ = stored.next_revision(edit tx, maintainer, font_id)
+  _ = stored.next_revision(edit tx, locked)
   Created(added)
 }
 
@@ -112,13 +113,14 @@ fn show_document(_: SignedIn<Login>, font_id: Int, document_id: Int) -> Document
 }
 
 fn remove_document(maintainer: Maintainer, edit tx: Tx, font_id: Int, document_id: Int) {
+  locked = access.lock_font(edit tx, maintainer, font_id)
   document = find(edit tx, font_id, document_id)
   if document.is_sealed {
     fail error.conflict("A sealed document has to stay.", code: "sealed_document")
   }
 
-  tx.must_change("delete from {access.documents_to_change(maintainer)} where id = {document.id}")
-  _ = stored.next_revision(edit tx, maintainer, font_id)
+  tx.must_change("delete from {access.documents_to_change(locked)} where id = {document.id}")
+  _ = stored.next_revision(edit tx, locked)
 }
 
 // This can't be undone, so it's refused if the lines may have changed since they were looked at.
@@ -129,11 +131,12 @@ fn seal(
   document_id: Int,
   seen: Revision,
 ) -> Revision {
+  locked = access.lock_font(edit tx, maintainer, font_id)
   document = find(edit tx, font_id, document_id)
-  stored.check_revision(stored.find(edit tx, font_id).revision, seen.revision)
-  check_in_font(document.paragraphs, document.measure, stored.load_widths(edit tx, font_id))
+  stored.check_revision(locked.revision, seen.revision)
+  check_in_font(document.paragraphs, document.measure, stored.load_widths(edit tx, locked))
   tx.must_change(
-    "update {access.documents_to_change(maintainer)} set is_sealed = true where id = {document.id}"
+    "update {access.documents_to_change(locked)} set is_sealed = true where id = {document.id}"
   )
-  Revision { revision: stored.next_revision(edit tx, maintainer, font_id) }
+  Revision { revision: stored.next_revision(edit tx, locked) }
 }

@@ -88,14 +88,15 @@ data Freeze is Json { revision: Int, characters: List<Name> }
 
 // This can't be undone, so it's refused if the widths may have changed since they were looked at.
 fn freeze(maintainer: Maintainer, edit tx: Tx, font_id: Int, wanted: Freeze) -> Revision {
-  stored.check_revision(stored.find(edit tx, font_id).revision, wanted.revision)
+  locked = access.lock_font(edit tx, maintainer, font_id)
+  stored.check_revision(locked.revision, wanted.revision)
   found = Set.of(tx.execute_all<Name>("""
-    update {access.characters_to_change(maintainer)} set is_frozen = true
+    update {access.characters_to_change(locked)} set is_frozen = true
     where font_id = {font_id} and name = any({wanted.characters}) returning name
     """))
   for name in wanted.characters {
     if not found.has(name) { fail refusals.to_error(:unknown_character(name)) }
   }
 
-  Revision { revision: stored.next_revision(edit tx, maintainer, font_id) }
+  Revision { revision: stored.next_revision(edit tx, locked) }
 }

@@ -57,9 +57,10 @@ fn main() {
   // Check the settings first, since a migration can't be undone.
   http_config.validate(host)
 
-  // Transactions behave as if they ran one at a time, across all copies of the server. So what a
-  // handler has checked is still true when it commits.
-  var opened = db.open_from_settings(db.all_serializable())
+  // A change locks an account, a font or a proposal before it checks it, and in that order. So what
+  // it has checked is still true when it commits, across all copies of the server. Serializable
+  // transactions can conflict even if they share no row, and a long one could then lose every time.
+  var opened = db.open_from_settings(db.all_read_committed())
   opened.migrate<database.Migrations>()
 
   // Up to four cores serve requests. They share what's created above, the turns, and the database's

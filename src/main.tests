@@ -507,6 +507,61 @@ test "requests that wait for a turn all get one, and keep to the limit on open p
   })
 }
 
+test "the admin keeps to the limit on open proposals too" {
+  with_latin(() => {
+    run_sql("""
+      insert into proposal (font_id, author_id, title, edits)
+      select 1, 1, 'Old', '[]' from generate_series(1, 98)
+      """)
+    statuses = tasks.map_index(8, _ => propose(admin(), [set_width("A", :units(610))]).status())
+    expect statuses.sorted() == [201, 201, 409, 409, 409, 409, 409, 409]
+  })
+}
+
+test "twins that are sent at once under one key get the same reply" {
+  with_latin(() => {
+    mo = add_account("mo", :maintainer)
+    wider = [set_width("A", :units(610))]
+    added = tasks.map_index(3, _ => propose(mo.with_header("idempotency-key", "p"), wider).body)
+    expect added == List.filled(3, `{"id":2}`)
+    accepted = tasks.map_index(3, _ => accept_at(2, 1, mo.with_header("idempotency-key", "a")).body)
+    expect accepted == List.filled(3, `{"revision":2}`)
+  })
+}
+
+test "when a new sample or document races the removal of its letter, only one gets in" {
+  set_time_limit(5m)
+  is_sample = each(true, false)
+  with_server(() => {
+    var outcomes = Set<Int>()
+    for round in 0..20 {
+      font_id = add_font("Font {round}")
+      first = propose(admin(), [add_letter("a", 'a', :units(1))], font_id).int_at("id")
+      expect accept_at(first, 0, admin()).status() == 200
+      id = propose(admin(), [remove("a")], font_id).int_at("id")
+      replies = tasks.map_index(2, i => {
+        if i == 0 { return accept_at(id, 1, admin()) }
+        wait(4ms * round)
+        if is_sample {
+          add_sample("a", admin(), font_id)
+        } else {
+          post_document(["a"], 1, admin(), font_id)
+        }
+      })
+
+      outcomes.add(replies[0].status())
+      if replies[0].status() == 200 {
+        expect_conflict(replies[1], "not_in_font")
+      } else {
+        expect_conflict(replies[0], "stale_revision")
+        expect replies[1].status() == 201
+      }
+    }
+
+    expect outcomes.size == 2  // Each of them was sometimes first.
+  })
+}
+
 test "a change to one font leaves another alone" {
   with_latin(() => {
     other = add_font("Italic")

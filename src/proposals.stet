@@ -49,7 +49,18 @@ pub fn find_open(edit tx: Tx, among: sql.Rows<access.Proposals>, id: Int) -> Pro
   proposal
 }
 
-pub fn Summary.check_open(self) {
+// Nobody else can amend, withdraw or decide it before this transaction ends.
+pub fn lock_open<O: sql.Ownership>(
+  edit tx: Tx,
+  among: sql.Writable<access.Proposals, O>,
+  id: Int,
+) -> Summary {
+  summary = error.found(tx.find_for_update<Summary>(among, id))
+  summary.check_open()
+  summary
+}
+
+fn Summary.check_open(self) {
   if @status != :open {
     fail error.conflict("It has already been {@status}.", code: "not_open")
   }
@@ -69,6 +80,7 @@ fn check_edits(_: Author, take _key: http.CallKey, font_id: Int, new: NewProposa
 }
 
 fn propose(author: Author, edit tx: Tx, new: Checked) -> Created<Added> {
+  author.lock(edit tx)
   own = access.own_proposals(author)
   open = row.required(tx.one<Int>("select count(*) from {own} where status = 'open'"))
   if open >= max_open_per_author {
@@ -148,16 +160,16 @@ fn judge_amendment(
 
 fn amend(author: Author, edit tx: Tx, new: Amendment) -> ProposalView {
   claim before db.Tx.execute_one<Proposal> {
-    last find_own_open(id: new.id) returned summary and summary.status == :open
+    last lock_open(id: new.id) returned summary and summary.status == :open
   }
 
   // It may have been decided or withdrawn while the new edits were being checked.
-  _ = find_own_open(author, edit tx, new.id)
+  own = access.own_proposals(author)
+  _ = lock_open(edit tx, own, new.id)
 
   edits = json.AsText<List<Edit>>(new.edits)
   amended = tx.execute_one<Proposal>("""
-    update {access.own_proposals(author)}
-    set title = {new.title}, edits = {edits}, version = version + 1
+    update {own} set title = {new.title}, edits = {edits}, version = version + 1
     where id = {new.id} returning *
     """)
   row.required(amended).view()
@@ -165,6 +177,7 @@ fn amend(author: Author, edit tx: Tx, new: Amendment) -> ProposalView {
 
 // A proposal that has been decided stays, as a record of the decision.
 fn withdraw(author: Author, edit tx: Tx, id: Int) {
-  _ = find_own_open(author, edit tx, id)
-  tx.must_change("delete from {access.own_proposals(author)} where id = {id}")
+  own = access.own_proposals(author)
+  _ = lock_open(edit tx, own, id)
+  tx.must_change("delete from {own} where id = {id}")
 }

@@ -26,7 +26,8 @@ data NewSample is Json { text: LineText }
 data Added is Json { id: Int, length: Int }
 
 fn add_sample(maintainer: Maintainer, edit tx: Tx, font_id: Int, new: NewSample) -> Created<Added> {
-  font = stored.load_widths(edit tx, font_id)
+  locked = access.lock_font(edit tx, maintainer, font_id)
+  font = stored.load_widths(edit tx, locked)
   letters = new.text.char_list()
   if letters.find_where(letter => font.width_of(letter) is none) is some(index) {
     fail error.conflict("The font lacks character {index + 1} of the line.", code: "not_in_font")
@@ -38,10 +39,10 @@ fn add_sample(maintainer: Maintainer, edit tx: Tx, font_id: Int, new: NewSample)
   }
 
   id = row.required(tx.execute_one<Int>("""
-    insert into {access.samples_to_change(maintainer)} (font_id, text)
+    insert into {access.samples_to_change(locked)} (font_id, text)
     values ({font_id}, {new.text}) returning id
     """))
-  _ = stored.next_revision(edit tx, maintainer, font_id)
+  _ = stored.next_revision(edit tx, locked)
   Created(Added { id, length: font.length_of(letters) else panic("the font has every letter") })
 }
 
@@ -64,8 +65,9 @@ fn list_samples(_: SignedIn<Login>, font_id: Int, paging: owned.Wanted<100>) -> 
 }
 
 fn remove_sample(maintainer: Maintainer, edit tx: Tx, font_id: Int, id: Int) {
+  locked = access.lock_font(edit tx, maintainer, font_id)
   tx.must_change(
-    "delete from {access.samples_to_change(maintainer)} where font_id = {font_id} and id = {id}"
+    "delete from {access.samples_to_change(locked)} where font_id = {font_id} and id = {id}"
   )
-  _ = stored.next_revision(edit tx, maintainer, font_id)
+  _ = stored.next_revision(edit tx, locked)
 }

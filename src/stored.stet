@@ -3,7 +3,7 @@ import error
 import json { Json }
 import server/db { Tx }
 import server/http
-import ./access { CharacterRow, FontRow, Maintainer }
+import ./access { CharacterRow, FontRow, LockedFont }
 import ./core/designs { Name }
 import ./core/editing { Edit }
 import ./core/expansion { Font }
@@ -57,13 +57,12 @@ pub fn load(edit tx: Tx, font_id: Int) -> StoredFont {
 
 // Returns the font without its outlines, anchors or parts. That's enough to measure text, and quick
 // enough for a change's own transaction.
-pub fn load_widths(edit tx: Tx, font_id: Int) -> Font {
-  _ = find(edit tx, font_id)
+pub fn load_widths(edit tx: Tx, locked: LockedFont) -> Font {
   rows = tx.all<CharacterRow>("""
     select font_id, name, design - 'outline' - 'anchors' - 'parts' as design, is_frozen
-    from {access.characters(font_id)}
+    from {access.characters(locked.id)}
     """)
-  expand(rows, font_id)
+  expand(rows, locked.id)
 }
 
 fn expand(rows: [CharacterRow], font_id: Int) -> Font {
@@ -130,20 +129,25 @@ fn difference(current: StoredFont, edited: Font) -> Prepared {
 }
 
 // This is the only way that designs change. It returns the font's new revision.
-pub fn change(edit tx: Tx, maintainer: Maintainer, prepared: Prepared) -> Int {
-  claim if succeeds { next_revision(font_id: prepared.font_id) returned _ }
+pub fn change(edit tx: Tx, locked: LockedFont, prepared: Prepared) -> Int {
+  proved require locked.id == prepared.font_id
 
-  Prepared { font_id, removed, rows, .. } = prepared
-  characters = access.characters_to_change(maintainer)
+  claim if succeeds {
+    last next_revision(_, raised) returned _ and raised.id == prepared.font_id
+  }
+
+  Prepared { font_id, removed, rows } = prepared
+  characters = access.characters_to_change(locked)
   tx.execute("delete from {characters} where font_id = {font_id} and name = any({removed})")
   _ = tx.insert_all(characters, rows, "(font_id, name) do update set design = excluded.design")
-  next_revision(edit tx, maintainer, font_id)
+  next_revision(edit tx, locked)
 }
 
 // Call this in each transaction that changes what a review of the font would show.
-pub fn next_revision(edit tx: Tx, maintainer: Maintainer, font_id: Int) -> Int {
-  error.found(tx.execute_one<Int>("""
-    update {access.fonts_to_change(maintainer)} set revision = revision + 1 where id = {font_id}
-    returning revision
-    """))
+pub fn next_revision(edit tx: Tx, locked: LockedFont) -> Int {
+  error.found(
+    tx.execute_one<Int>(
+      "update {access.font_to_change(locked)} set revision = revision + 1 returning revision"
+    )
+  )
 }
