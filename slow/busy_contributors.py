@@ -66,9 +66,24 @@ def race_acceptances():
         assert sorted(ends) == [won, (409, "stale_revision")], ends
 
 
-with server():
+def review_beside_flood():
+    token, large = add_contributor(), encode(titled([redraw(1)] * 14_000))
+    review = f"/proposals/{propose([redraw(499)])['id']}/review"
+
+    def pester():
+        status, reply = send("POST", "/fonts/1/proposals", large, token)
+        assert status in (201, 429) or reply.get("code") == "too_many_proposals", (status, reply)
+
+    with repeating(*[pester] * 300):
+        time.sleep(5)
+        for _ in range(7):
+            call("GET", review)
+
+
+with server(STET_MEMORY="2G"):
     add_sealed_font(range(3, 273))
     call("POST", "/fonts", {"name": "Empty"}, 201)
     accept_beside_proposals()
     accept_any_size_beside_any_write()
     race_acceptances()
+    review_beside_flood()
