@@ -10,6 +10,7 @@ from large_font import (
 )
 
 ADD_B = {"title": "t", "edits": [{"character": "b", "change": {"add": {"width": {"units": 1}}}}]}
+LARGE = encode(titled([redraw(1)] * 14_000))
 
 
 def accept_beside_proposals():
@@ -66,18 +67,36 @@ def race_acceptances():
         assert sorted(ends) == [won, (409, "stale_revision")], ends
 
 
+def pester(method, path, data, token):
+    status, reply = send(method, path, data, token)
+    is_done = status == (201 if method == "POST" else 200)
+    assert is_done or status == 429 or reply.get("code") == "too_many_proposals", (status, reply)
+
+
 def review_beside_flood():
-    token, large = add_contributor(), encode(titled([redraw(1)] * 14_000))
     review = f"/proposals/{propose([redraw(499)])['id']}/review"
-
-    def pester():
-        status, reply = send("POST", "/fonts/1/proposals", large, token)
-        assert status in (201, 429) or reply.get("code") == "too_many_proposals", (status, reply)
-
-    with repeating(*[pester] * 300):
+    step = partial(pester, "POST", "/fonts/1/proposals", LARGE, add_contributor())
+    with repeating(*[step] * 300):
         time.sleep(5)
         for _ in range(7):
             call("GET", review)
+
+
+def decide_beside_every_flood():
+    """Three contributors keep their turns full, with each kind of request that takes memory."""
+    everything = [redraw(499, number) for number in range(32)]
+    proposer, amender, reader = (add_contributor() for _ in range(3))
+    floods = [
+        ("POST", "/fonts/1/proposals", LARGE, proposer),
+        ("PUT", f"/proposals/{propose(everything, token=amender)['id']}", LARGE, amender),
+        ("GET", f"/proposals/{propose(everything, token=reader)['id']}/review", None, reader),
+    ]
+    review = f"/proposals/{propose(everything)['id']}/review"
+    redraws = [propose([redraw(left)]) for left in range(1, 6)]
+    steps = [partial(pester, *flood) for flood in floods] * 20
+    with repeating(*steps, partial(call, "GET", review), pause=0.1):
+        for proposal in redraws:
+            accept(proposal)
 
 
 with server(STET_MEMORY="2G"):
@@ -87,3 +106,4 @@ with server(STET_MEMORY="2G"):
     accept_any_size_beside_any_write()
     race_acceptances()
     review_beside_flood()
+    decide_beside_every_flood()

@@ -507,6 +507,64 @@ test "requests that wait for a turn all get one, and keep to the limit on open p
   })
 }
 
+// Runs `meanwhile` while 16 of this author's proposals are still arriving, and returns their
+// statuses.
+fn with_16_in_flight(author: TestClient, meanwhile: concurrent fn()) -> List<Int> {
+  tasks
+    .map_index(17, i => {
+      if i < 16 {
+        return some(propose(author.with_slow_body(10s), [set_width("A", :units(610))]).status())
+      }
+
+      wait(2s)
+      meanwhile()
+      none
+    })
+    .filter_map(status => status)
+}
+
+test "an account with 16 requests in flight gets 429 on every route, and others are served" {
+  set_time_limit(5m)
+  with_texts(() => {
+    (ann, bo) = (add_contributor("ann"), add_contributor("bo"))
+    id = propose(ann, [set_width("A", :units(610))]).int_at("id")
+    statuses = with_16_in_flight(ann, () => {
+      was = all_but_account_2()
+      for reply in [
+        propose(ann, [remove("space")]),
+        amend(ann, id, [remove("space")]),
+        ann.delete("/proposals/{id}"),
+        ann.get("/proposals/{id}"),
+        ann.get("/proposals/{id}/review"),
+        review_of(1, id, ann),
+      ] {
+        expect reply.status() == 429
+      }
+
+      for part in [
+        "characters", "characters/A", "samples", "documents", "documents/1", "proposals",
+      ] {
+        expect ann.get("/fonts/1/{part}").status() == 429
+      }
+
+      expect all_but_account_2() == was
+      expect review(id).status() == 200 and propose(bo, [remove("space")]).status() == 201
+    })
+
+    expect statuses == List.filled(16, 201) and ann.get("/fonts").status() == 200
+  })
+}
+
+test "requests that are in flight under a replaced token don't shut out its successor" {
+  with_latin(() => {
+    statuses = with_16_in_flight(add_contributor("ann"), () => {
+      expect holder_of(issue_token(admin(), 2)).get("/fonts").status() == 200
+    })
+
+    expect statuses == List.filled(16, 401)
+  })
+}
+
 test "the admin keeps to the limit on open proposals too" {
   with_latin(() => {
     run_sql("""
