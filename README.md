@@ -141,6 +141,13 @@ gets `busy`. It then saves the result in a transaction of its own, if the font's
 proposal's version are still the same. Sealing, and adding a sample or a document, need only the
 font's widths, and don't wait. A request that works out a font is given up to 5 minutes.
 
+**An account may have 16 requests in flight** on each server. Any more get 429, and change nothing.
+Those that were sent with a token that has since been replaced are counted apart.
+
+Give a server at least 2 GB of memory for the largest fonts. Its limit is `STET_MEMORY`, or else the
+container's or the machine's. If that's under 3.6 GB, it runs one turn or acceptance for each
+900 MB, but at least two, and the others wait.
+
 Writes have no rate limit, and each that has an `idempotency-key` keeps a row for a day. So lock out
 anyone who floods the service.
 

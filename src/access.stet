@@ -1,6 +1,7 @@
 // Who is calling, and which rows they may reach. A statement takes each table from one of these
 // functions, and the library adds the owner's condition, so a handler can't forget it.
 
+import codec
 import error
 import json { Json }
 import keys
@@ -31,6 +32,13 @@ pub type Login { account_id: Int, token_hash: [u8; 32]? }
 
 fn Login.account(self) -> Text { "{@account_id}" }
 
+// Limits go by the token, or whoever held an account's last one could keep its requests from being
+// served, by never finishing their own. This name may be logged.
+fn Login.tenant(self) -> Text {
+  hash = @token_hash else return @account()
+  "{@account_id}-{codec.hex(hash[..4])}"
+}
+
 data TokenOwner is Row { id: Int, role: Role }
 
 // The admin's token is a setting. Every other is stored, as its hash.
@@ -48,7 +56,9 @@ pub fn sign_in(request: http.SignInRequest, admin_token: keys.Key) -> auth.SignI
     )
   }
 
-  auth.by_hash_with_id(request.bearer(), hash => find_login(hash), login => login.account())
+  auth
+    .by_hash_with_id(request.bearer(), hash => find_login(hash), login => login.account())
+    .limit_by_tenant(login => login.tenant())
 }
 
 fn find_login(hash: [u8; 32]) -> auth.LookupResult<Login> {

@@ -52,7 +52,11 @@ fn main() {
     fail config.invalid("ADMIN_TOKEN", "it's under 16 bytes, so it could be guessed")
   }
 
-  http_config = http.Config { max_body: 65_536, staff_role: Int(Role.maintainer) }
+  http_config = http.Config {
+    max_body: 65_536,
+    staff_role: Int(Role.maintainer),
+    calls_per_tenant: 16,  // Each holds its body while it waits, and its reply until that's read.
+  }
 
   // Check the settings first, since a migration can't be undone.
   http_config.validate(host)

@@ -23,7 +23,7 @@ pub fn add_routes(edit router: http.Router<Login>) {
   })
 
   router.query("GET /fonts/:font_id/proposals", list_proposals)
-  router.read("GET /proposals/:id", show_proposal)
+  router.with(stored.route_options, group => group.read("GET /proposals/:id", show_proposal))
   router.change("DELETE /proposals/:id", withdraw)
 }
 
@@ -74,9 +74,18 @@ data Added is Json, Row { id: Int }
 data Checked { font_id: Int, title: Title, edits: List<Edit> }
 
 // The font may change before the proposal is saved, as it may afterward. Accepting checks again.
-fn check_edits(_: Author, take _key: http.CallKey, font_id: Int, new: NewProposal) -> Checked {
-  turns.read(tx => { _ = stored.load(edit tx, font_id).preview(new.edits) })
-  Checked { font_id, title: new.title, edits: new.edits }
+// The edits take several times the body's memory, so they aren't read until it has a turn.
+fn check_edits(
+  _: Author,
+  take _key: http.CallKey,
+  font_id: Int,
+  body: http.Later<NewProposal>,
+) -> Checked {
+  turns.read(tx => {
+    new = body.read()
+    _ = stored.load(edit tx, font_id).preview(new.edits)
+    Checked { font_id, title: new.title, edits: new.edits }
+  })
 }
 
 fn propose(author: Author, edit tx: Tx, new: Checked) -> Created<Added> {
