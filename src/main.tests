@@ -1786,3 +1786,40 @@ test "proposals from before there were versions can be accepted as before, or am
     expect accept_as_reviewed(2, review(2)).status() == 200 and width_of("a") == 101
   })
 }
+
+// ## Lockouts
+
+// Runs a scene in which font 1 has an a, and a b that isn't typed, and is at revision 1.
+fn with_a_and_b(scene: fn()) {
+  letters = [
+    add_letter("a", 'a', :units(100)),
+    Edit { character: "b", change: :add(Design { width: :units(70) }) },
+  ]
+  with_server(() => {
+    expect add_font("Roman") == 1 and accept(proposed(letters)).int_at("revision") == 1
+    scene()
+  })
+}
+
+fn invite(maintainer: TestClient, name: Str) -> TestClient {
+  holder_of(issue_token(maintainer, post_account(maintainer, name, :contributor).int_at("id")))
+}
+
+test "a locked-out maintainer can't use a contributor's token, and their proposal is kept" {
+  with_a_and_b(() => {
+    mo = add_account("mo", :maintainer)
+    kept = invite(mo, "cy")
+    id = propose(kept, wider_a).int_at("id")
+    expect issue_token(mo, 2).status() == 201 and kept.get("/proposals/{id}").status() == 200
+
+    expect issue_token(admin(), 2).status() == 201
+    expect kept.get("/proposals/{id}").status() == 401
+    expect amend(kept, id, [set_width("a", :units(999))]).status() == 401
+    expect kept.delete("/proposals/{id}").status() == 401
+    shown = proposal(id)
+    expect shown.text_at("status") == "open" and shown.int_at("version") == 0
+    expect edits_of(shown) == wider_a
+
+    expect amend(holder_of(issue_token(admin(), 3)), id, wider_a).status() == 200
+  })
+}
