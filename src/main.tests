@@ -1823,3 +1823,61 @@ test "a locked-out maintainer can't use a contributor's token, and their proposa
     expect amend(holder_of(issue_token(admin(), 3)), id, wider_a).status() == 200
   })
 }
+
+data IssuedToken { holder: TestClient, account: Int, issuer: Int, works: Bool = true }
+
+test "a token works until it's replaced, or the admin replaces its issuer's" (seed: u64) {
+  set_time_limit(5m)
+  with_server(() => {
+    // Accounts 2 and 3 are maintainers', and 4 to 6 are contributors'.
+    for id in 2..=6 {
+      role: Role = if id <= 3 { :maintainer } else { :contributor }
+      expect post_account(admin(), "someone", role).int_at("id") == id
+    }
+
+    var rng = random.new(seed)
+    var tokens: List<IssuedToken> = [IssuedToken { holder: admin(), account: 1, issuer: 1 }]
+    for step in 0..36 {
+      (issuer, account) = if step < 2 {
+        (1, 2 + step)
+      } else {
+        (1 + rng.below(3), 2 + rng.below(5))
+      }
+
+      if account <= 3 and issuer != 1 and issuer != account { continue }
+
+      by = tokens.first_where(token => token.works and token.account == issuer) else continue
+      holder = holder_of(issue_token(by.holder, account))
+      for edit token in tokens {
+        if token.account == account or (issuer == 1 and token.issuer == account) {
+          token.works = false
+        }
+      }
+
+      tokens.push(IssuedToken { holder, account, issuer })
+      for token in tokens {
+        expect token.holder.get("/fonts").status() == if token.works { 200 } else { 401 }
+      }
+    }
+  })
+}
+
+test "a maintainer can't keep a contributor's token by issuing it just as they're locked out" {
+  set_time_limit(5m)
+  with_server(() => {
+    var mo = add_account("mo", :maintainer), outcomes = Set<Int>()
+    _ = add_contributor("ann")
+    for head_start in 0..20 {
+      replies = tasks.map_index(2, i => {
+        wait(if i == 0 { 8ms } else { 1ms * head_start })
+        if i == 0 { issue_token(mo, 3) } else { issue_token(admin(), 2) }
+      })
+
+      outcomes.add(replies[0].status())
+      if replies[0].status() == 201 { expect holder_of(replies[0]).get("/fonts").status() == 401 }
+      mo = holder_of(replies[1])
+    }
+
+    expect outcomes.keys().sorted() == [201, 401]  // Each of them was sometimes first.
+  })
+}
