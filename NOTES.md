@@ -33,6 +33,8 @@
 16. Nobody but its author can amend a proposal, and a refused amendment changes nothing.
 17. Within the limits, no contributor's requests make another account's review or acceptance fail
     with a server error, and neither does the font's size.
+18. Once the admin has replaced a maintainer's token, no token that the maintainer had issued under
+    these rules begins another change.
 
 ## Other rules
 - A missing anchor blocks acceptance, though it can be proposed and reviewed. A collision doesn't,

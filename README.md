@@ -64,10 +64,15 @@ Every route but `/healthz` needs a bearer token. Lists and reviews take `limit` 
 **Only the admin,** account 1, may add a maintainer or issue another maintainer's token. Any other
 maintainer gets 403 `admin_only`, but may replace their own token, and any contributor's.
 
-**To lock someone out,** replace their token, and discard the new one. A maintainer keeps any
-contributors' tokens that they issued, but those can't change a font. Earlier builds let any
-maintainer add maintainers and take their tokens, which still work. So on a database from one of
-those, look through `GET /accounts`, and replace each maintainer's token that you can't vouch for.
+**To lock someone out,** replace their token, and discard the new one. When the admin does that to
+a maintainer, each contributor's token that the maintainer issued ends too, and gets 401. Those
+contributors keep their accounts and proposals, and can be issued new tokens. A maintainer who
+replaces their own token ends no others, and nor does changing `ADMIN_TOKEN`.
+
+Tokens from a build that didn't record issuers work until they're replaced, even if their issuer is
+locked out. Still earlier builds let any maintainer add maintainers and take their tokens. So on a
+database from one of those, look through `GET /accounts`, and replace each token that you can't
+vouch for.
 
 **An amendment** is judged as a new proposal would be, whatever the old edits were, and isn't
 counted toward its author's 100. The proposal keeps its id and its place, and the font its revision.

@@ -107,7 +107,7 @@ pub Maintainer is verbs.Caller<Login> {
   }
 }
 
-fn Maintainer.account_id(self) -> Int { @staff.id.account_id }
+pub fn Maintainer.account_id(self) -> Int { @staff.id.account_id }
 
 // With a second maintainer's account, someone could go on after the admin had locked them out.
 fn Maintainer.check_manages(self, role: Role) {
@@ -161,6 +161,16 @@ pub fn account_to_change(
   }
 
   account
+}
+
+// The contributors whose tokens this account issued.
+pub fn contributors_with_tokens_from(
+  maintainer: Maintainer,
+  issuer_id: Int,
+) -> sql.Writable<Accounts, sql.Everyone> {
+  Accounts.whole()
+    .for_staff(maintainer.staff)
+    .where("role = 'contributor' and token_issuer_id = {issuer_id}")
 }
 
 pub type Fonts {}

@@ -34,7 +34,8 @@ fn add_account(maintainer: Maintainer, edit tx: Tx, new: NewAccount) -> Created<
     """)))
 }
 
-// The account's last token stops working.
+// The account's last token stops working. If the admin replaces a maintainer's, so do those that
+// the maintainer issued, since they may have kept copies.
 fn replace_token(maintainer: Maintainer, edit tx: Tx, id: Int) -> http.Response {
   if id == access.admin_id {
     fail error.conflict(
@@ -45,6 +46,12 @@ fn replace_token(maintainer: Maintainer, edit tx: Tx, id: Int) -> http.Response 
 
   account = access.account_to_change(edit tx, maintainer, id)
   token = auth.new_token()
-  tx.must_change("update {account} set token_hash = {token.hash}")
+  issuer_id = maintainer.account_id()
+  tx.must_change("update {account} set token_hash = {token.hash}, token_issuer_id = {issuer_id}")
+  if issuer_id == access.admin_id {
+    issued = access.contributors_with_tokens_from(maintainer, id)
+    tx.execute("update {issued} set token_hash = null")
+  }
+
   http.json_with_token(201, "token", token)
 }

@@ -128,5 +128,10 @@ pub Migrations is db.Schema {
         """,
     ),
     db_rules.drop("edits_are_final"),
+
+    // It's null for a token from before this step. An older build would leave tokens working after
+    // a lockout, and keep the wrong issuer for those that it replaced, so it mustn't start.
+    db.step("add_token_issuer", "alter table account add column token_issuer_id bigint")
+      .block_rollback(),
   ]
 }

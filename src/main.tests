@@ -266,7 +266,7 @@ test "a maintainer manages contributors and their own token, until the admin rep
     expect mo.get("/fonts").status() == 401 and renewed.get("/fonts").status() == 200
 
     expect issue_token(admin(), 2).status() == 201
-    expect [mo, renewed, ann].map(client => freeze_at(["A"], 1, client).status()) == [401, 401, 403]
+    expect [mo, renewed, ann].map(client => freeze_at(["A"], 1, client).status()) == [401, 401, 401]
   })
 }
 
@@ -294,7 +294,7 @@ test "no token that a maintainer can obtain changes a font once they're locked o
     }
 
     expect issue_token(admin(), 2).status() == 201
-    for client in obtained { expect freeze_at(["A"], 1, client).status() is 401 | 403 }
+    for client in obtained { expect freeze_at(["A"], 1, client).status() == 401 }
     expect freeze_at(["A"], 1, pat).status() == 200
   })
 }
@@ -325,6 +325,7 @@ test "maintainers see every account, in pages, and nothing about its token" {
   with_server(() => {
     (mo, pat) = (add_account("mo", :maintainer), add_account("pat", :maintainer))
     ann = holder_of(issue_token(mo, post_account(mo, "ann", :contributor).int_at("id")))
+    expect ann.get("/accounts").status() == 403
     expect issue_token(admin(), 2).status() == 201
 
     all = [
@@ -340,7 +341,7 @@ test "maintainers see every account, in pages, and nothing about its token" {
       expect reader.get("/accounts?after={first.text_at("next")}").json_at("items") == "[{all[3]}]"
     }
 
-    expect ann.get("/accounts").status() == 403 and anonymous().get("/accounts").status() == 401
+    expect ann.get("/accounts").status() == 401 and anonymous().get("/accounts").status() == 401
   })
 }
 
@@ -1821,6 +1822,40 @@ test "a locked-out maintainer can't use a contributor's token, and their proposa
     expect edits_of(shown) == wider_a
 
     expect amend(holder_of(issue_token(admin(), 3)), id, wider_a).status() == 200
+  })
+}
+
+test "a lockout ends just the tokens that are known to be from that maintainer" {
+  rows: List<Sql> = [
+    """
+      insert into account (name, role, token_hash) values
+        ('mo', 'maintainer', sha256('an older token of mo')),
+        ('gil', 'contributor', sha256('an older token of gil'))
+      """,
+  ]
+  test_db.run(main, database.Migrations.steps[..19], inserts: rows, () => {
+    (mo, gil) =
+      (with_token("mo", "an older token of mo"), with_token("gil", "an older token of gil"))
+    (di, ed) = (invite(mo, "di"), invite(mo, "ed"))
+    nat = add_account("nat", :maintainer)
+    (ed_again, flo) = (holder_of(issue_token(nat, 5)), add_contributor("flo"))
+
+    expect issue_token(admin(), 2).status() == 201
+    for ended in [mo, di, ed] { expect ended.get("/fonts").status() == 401 }
+    for kept in [ed_again, flo, gil, nat] { expect kept.get("/fonts").status() == 200 }
+  })
+}
+
+test "a contributor's write that had begun saves nothing once its token's issuer is locked out" {
+  (method, path) =
+    each(("POST", "/fonts/1/proposals"), ("PUT", "/proposals/2"), ("DELETE", "/proposals/2"))
+  with_a_and_b(() => {
+    kept = invite(add_account("mo", :maintainer), "cy")
+    expect propose(kept, wider_a).int_at("id") == 2
+    was = admin().get("/fonts/1/proposals").body
+    body = `{"title":"No","edits":[{"character":"b","change":"remove"}]}`
+    expect outlast_token(kept, method, path, body).status() == 401
+    expect admin().get("/fonts/1/proposals").body == was
   })
 }
 
