@@ -1916,3 +1916,31 @@ test "a maintainer can't keep a contributor's token by issuing it just as they'r
     expect outcomes.keys().sorted() == [201, 401]  // Each of them was sometimes first.
   })
 }
+
+// ## Rejecting
+
+fn reject(id: Int, body: Str) -> Reply { admin().post("/proposals/{id}/reject", body) }
+
+fn amended_proposal() -> Int {
+  id = proposed(wider_a)
+  expect amend(admin(), id, [set_width("a", :units(102))]).int_at("version") == 1
+  id
+}
+
+test "rejecting one version doesn't close another" {
+  with_a_and_b(() => {
+    id = amended_proposal()
+    was = proposal(id).body
+    expect_conflict(reject(id, `{"version": 0}`), "stale_version")
+    for body in [`{"version": "x"}`, `{"version": null}`, `{"verison": 0}`, "0"] {
+      expect reject(id, body).status() == 400
+    }
+
+    expect proposal(id).body == was and reject(id + 1, `{"version": 0}`).status() == 404
+    expect reject(id, `{"revision": 999, "version": 1}`).status() == 204
+    expect_conflict(reject(id, `{"version": 0}`), "not_open")
+    for body in ["", `{}`, `{"revision": 999}`] {
+      expect reject(amended_proposal(), body).status() == 204
+    }
+  })
+}
