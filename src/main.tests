@@ -1659,7 +1659,7 @@ test "an author with 100 open proposals can go on amending them" {
 
 test "an amendment that races a decision or a withdrawal comes wholly before or after it" {
   set_time_limit(5m)
-  rival = each("accept", "reject", "withdraw")
+  rival = each("accept", "reject", "reject as reviewed", "withdraw")
   with_author(ann => {
     var outcomes = Set<Bool>()
     for head_start in 0..20 {
@@ -1672,13 +1672,14 @@ test "an amendment that races a decision or a withdrawal comes wholly before or 
         match rival {
           "accept" => accept_as_reviewed(id, shown)
           "reject" => admin().post("/proposals/{id}/reject", "")
+          "reject as reviewed" => reject(id, `{"version":0}`)
           else => ann.delete("/proposals/{id}")
         }
       })
 
       is_amended = replies[0].status() == 200
       outcomes.add(is_amended)
-      if rival == "accept" and is_amended {
+      if rival is "accept" | "reject as reviewed" and is_amended {
         expect_conflict(replies[1], "stale_version")
       } else {
         expect replies[1].status() == if rival == "accept" { 200 } else { 204 }
@@ -1925,6 +1926,28 @@ fn amended_proposal() -> Int {
   id = proposed(wider_a)
   expect amend(admin(), id, [set_width("a", :units(102))]).int_at("version") == 1
   id
+}
+
+test "a decision that names a version closes the proposal just if that's its version" {
+  set_time_limit(5m)
+  (decision, decided) = each(("accept", "accepted"), ("reject", "rejected"))
+  with_a_and_b(() => {
+    for amendments in 0..3 {
+      for named in -1..=3 {
+        id = proposed(wider_a)
+        for _ in 0..amendments { expect amend(admin(), id, wider_a).status() == 200 }
+        was = all_but_account_2()
+        body = json.object().put("revision", revision()).put("version", named).finish()
+        reply = admin().post("/proposals/{id}/{decision}", body)
+        if named == amendments {
+          expect proposal(id).text_at("status") == decided
+        } else {
+          expect_conflict(reply, "stale_version")
+          expect all_but_account_2() == was
+        }
+      }
+    }
+  })
 }
 
 test "rejecting one version doesn't close another" {
