@@ -1,9 +1,7 @@
 # Notes
 
 ## Open questions
-- Should rejecting name a proposal's `version`, as accepting does? It doesn't, since it takes no
-  body and changes no font. So a maintainer may reject an amendment that they haven't seen, and its
-  author then has to propose it again.
+None.
 
 ## Rules that must always hold
 1. An attached accent's anchor lands exactly on the anchor that it's attached to, in whole units.
@@ -59,6 +57,8 @@
 - Every amendment raises the proposal's version, even if its edits are the same as before.
 - An amendment gets 404 or 409 `not_open` before its title and edits are judged, even for a 400.
 - Accepting gets `stale_revision` before `stale_version`.
+- Rejecting gets 400 for a null `version` or an unknown field, as accepting does, so a slip can't
+  close a version unseen. 404 and 409 `not_open` come before that too.
 - Accepting, freezing, sealing, and adding or removing a sample or a document each raise the font's
   revision.
 - Sealing a document again succeeds and raises the revision, as freezing a character again does.

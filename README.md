@@ -59,7 +59,7 @@ Every route but `/healthz` needs a bearer token. Lists and reviews take `limit` 
 | `GET /proposals/:id/review` | author, maintainer | Shows what it would do to the font as it is now |
 | `GET /proposals/:id/review/documents/:document` | author, maintainer | Shows each paragraph that would reflow: its `position`, and its lines `before` and `after` |
 | `POST /proposals/:id/accept` | maintainer | Applies it, if the font and the proposal are still at the review's `{revision, version}` |
-| `POST /proposals/:id/reject` | maintainer | Closes it |
+| `POST /proposals/:id/reject` | maintainer | Closes it, if it's still at `{version}`, which may be left out |
 
 **Only the admin,** account 1, may add a maintainer or issue another maintainer's token. Any other
 maintainer gets 403 `admin_only`, but may replace their own token, and any contributor's.
@@ -81,9 +81,9 @@ Anyone but the author gets 404, and a proposal that has been decided gets 409 `n
 **A proposal's `version`** starts at 0, and each amendment raises it by one. The proposal, each page
 of its review and its reviews of documents all show it. To accept, send the review's `revision` and
 `version`. If the proposal has been amended since, that gets 409 `stale_version`, so an author can't
-swap the edits under a maintainer. A `version` of 0 may be left out. A build from before amendments
-would ignore versions, so it won't start on a database that this one has opened. Stop any that's
-still running before you start this one.
+swap the edits under a maintainer. A `version` of 0 may be left out. Rejecting also gets
+`stale_version` if it names another version, after any 404 or 409 `not_open`. But with no body or no
+`version` it closes any version, and it ignores a `revision`.
 
 **An edit's `change`** is `"remove"`, or an object with one of `add` (a design), `set_width`,
 `set_outline` (a box or null), `set_anchors`, `remove_anchor` (a name) or `set_parts`.

@@ -89,8 +89,21 @@ fn check_version(current: Int, seen: Int) {
   }
 }
 
-fn reject(maintainer: Maintainer, edit tx: Tx, id: Int) {
-  _ = close(edit tx, maintainer, id, :rejected)
+// The revision is ignored. It's allowed so that accepting's body does for rejecting too.
+data Rejection { version: Int? = none, revision: json.RawJson? = none }
+Rejection is Json { null_is_none = false }
+
+fn reject(
+  maintainer: Maintainer,
+  edit tx: Tx,
+  id: Int,
+  sent: http.Body,
+  body: http.Later<Rejection>,
+) {
+  closed = close(edit tx, maintainer, id, :rejected)
+  if not sent.bytes.is_empty() and body.read().version is some(seen) {
+    check_version(closed.version, seen)
+  }
 }
 
 // If the request fails later, this is rolled back, and the proposal stays open.
