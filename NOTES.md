@@ -52,6 +52,8 @@ None.
 - Freezing is for good, even if it was a mistake.
 - Freezing doesn't fix a character's outline, anchors or parts. Its lenders may change too, if its
   own width comes out the same.
+- A frozen character with no `typed_as` may be given one, which is then permanent. No old document
+  could have used it.
 - A proposal's edits apply in order, and are judged by the font that they leave. One that has come
   to be refused stays open, and can be amended, rejected or withdrawn.
 - Every amendment raises the proposal's version, even if its edits are the same as before.

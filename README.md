@@ -34,6 +34,10 @@ Once it's listening, load a small font, and see what a wider A with a lower anch
     api /fonts/1/freeze --json '{"revision": 2, "characters": ["Aacute"]}'
     api /proposals/2/accept --json '{"revision": 3}'    # 409 frozen_width
 
+**To upgrade,** stop every older build before you start this one. They may ignore seals, versions or
+lockouts, and don't take the same locks. One won't start on a database that this build has opened,
+but nothing stops one that's still running.
+
 ## Routes
 Every route but `/healthz` needs a bearer token. Lists and reviews take `limit` (up to 100) and
 `after`, which is the last page's `next`.
@@ -119,13 +123,12 @@ a soft one, its `lines` is null, and adding or sealing its document gets 409 `no
 **A paragraph reflows** if its lines' starts would differ, a line would become overfull, or its
 `lines` would become null or stop being null. A review's `documents` has each document with such a
 paragraph: its `id`, `title`, `is_sealed`, the positions of those `paragraphs`, and its counts
-`lines_before` and `lines_after`, which are null if any paragraph's `lines` is.
+`lines_before` and `lines_after`, which are null if any paragraph's `lines` is. A line that's
+already overfull may grow, even in a sealed document, and a review doesn't mention that.
 
 **A sealed document** can't be deleted, and a change that would reflow it can be proposed and
 reviewed, but not accepted. Both get 409 `sealed_document`, and accepting names all such `documents`
-if nothing else refuses the change. Sealing freezes no character. A build from before documents
-would ignore seals, so it won't start on a database that this one has opened. Stop any that's still
-running before you seal.
+if nothing else refuses the change. Sealing freezes no character.
 
 **A refused change** gets 409, with a `code` and the `characters` at fault, when it's proposed,
 amended, reviewed or accepted: `cycle`, `frozen_width`, `frozen_removed`, `frozen_retyped`,
@@ -153,8 +156,8 @@ Give a server at least 2 GB of memory for the largest fonts. Its limit is `STET_
 container's or the machine's. If that's under 3.6 GB, it runs one turn or acceptance for each
 900 MB, but at least two, and the others wait.
 
-Writes have no rate limit, and each that has an `idempotency-key` keeps a row for a day. So lock out
-anyone who floods the service.
+Writes have no rate limit, and each that has an `idempotency-key` keeps a row for a day. An
+amendment's is about as large as the amendment. So lock out anyone who floods the service.
 
 ## What's proved, and what isn't
 src/core/rules.stet and src/core/line_rules.stet have the definitions that the claims use.
@@ -195,10 +198,11 @@ from the database. Reading and saving the right ones is only tested.
   version, and looks at both again just before saving. That every change raises one of those, so
   that an old review can't be used, is only tested.
 - It works out the new font as a review does, from the proposal's own edits and font, and hands that
-  on to be saved. A design that no edit names stays as it was.
-- The new font keeps every frozen character, its width and how it's typed. So a line of frozen
-  characters keeps its length. That proposing, amending and reviewing also refuse a change to those
-  is only tested.
+  on to be saved. A design that no edit names stays as it was. Picking out the rows that differ is
+  only tested.
+- The new font keeps every frozen character, its width, and its `typed_as` if it has one. So a line
+  of frozen characters keeps its length. That proposing, amending and reviewing also refuse a change
+  to those is only tested.
 - In the new font, each sealed document's lines start where they did, and none that fitted is
   overfull. A paragraph that had lines still has them.
 
@@ -214,8 +218,9 @@ changes nothing are only tested.
 - The check for issuing a token passes only for the admin, for the caller's own account, or for a
   contributor's.
 
-**Proved of every route:** a whole font is loaded, and all of its documents compared, only in the
-kind of transaction that the database lets sit idle. That what's left is quick is only tested.
+**Proved of every route:** it loads a whole font, or compares all of its documents, only in a kind
+of snapshot that the database doesn't end after 3 s without a statement. That the other transactions
+are quick enough is only tested.
 
 **Where the proofs stop.**
 - They don't cover SQL, so freezing and sealing are only tested, like all other saving and locking.
@@ -243,9 +248,14 @@ edits without raising that, and to update a proposal that has been decided.
   a document's limits, the order of refusals, who may use each route, the list of accounts, replaced
   tokens, races, crashes and retries. Also who may amend, what a refused amendment leaves, and that
   an older database's proposals can be amended.
-- By random requests and a race: that a maintainer who is locked out has no token that can freeze a
-  character. By trying each route: that only the admin adds or changes another maintainer's account.
+- By random requests and races: that a maintainer who is locked out has no token that works, and
+  that no other token ends. By trying each route: that only the admin adds or changes another
+  maintainer's account.
+- By examples and races: that rejecting checks a version, that an acceptance comes wholly before or
+  after another change, and the limit on requests in flight.
 - By playing a scene with and without a secret: that no reply tells a contributor what another has
   proposed, or that it was rejected.
 - In the built program: test/two_servers.py races two copies, test/busy_contributor.py and
   test/busy_author.py flood one with costly requests, and slow/largest.py fills every limit.
+  slow/long_documents.py and slow/busy_contributors.py review and accept on the largest fonts,
+  beside other writes, and beside floods in 2 GB of memory.

@@ -720,6 +720,15 @@ test "a frozen character is still frozen after it has been replaced" {
   })
 }
 
+test "a frozen character that isn't typed can be given a letter, for good" {
+  with_a_and_b(() => {
+    expect freeze_at(["b"], 1, admin()).status() == 200
+    expect accept(proposed([remove("b"), add_letter("b", 'x', :units(70))])).status() == 200
+    untyped = Edit { character: "b", change: :add(Design { width: :units(70) }) }
+    expect_conflict(propose(admin(), [remove("b"), untyped]), "frozen_retyped")
+  })
+}
+
 test "when a freeze races a change of width, only one gets in" {
   set_time_limit(5m)
   with_latin(() => {
