@@ -81,6 +81,7 @@ fn confirm_token(edit tx: Tx, caller: SignedIn<Login>) {
 // take this lock have to wait. `admit` can't take it, since that may run in a snapshot.
 fn lock_account(edit tx: Tx, caller: SignedIn<Login>) {
   _ = tx.find_for_update<AccountRow>(Accounts.writable(caller.owner()), caller.id.account_id)
+  confirm_token(edit tx, caller)
 }
 
 // Anyone whose token is still good in this transaction.
@@ -151,9 +152,7 @@ pub fn account_to_change(
   }
 
   // A token that was issued just as its issuer was locked out could otherwise outlast that.
-  caller = http.caller_of_staff(maintainer.staff)
-  lock_account(edit tx, caller)
-  confirm_token(edit tx, caller)
+  lock_account(edit tx, http.caller_of_staff(maintainer.staff))
 
   account = Accounts.whole().for_staff(maintainer.staff).restrict_to("id = {id}")
   if id != maintainer.account_id() {
@@ -199,6 +198,9 @@ pub check LockedFont { staff: Staff<Login>, pub id: Int, pub revision: Int }
 // This fails with 404 if there's no such font.
 pub fn lock_font(edit tx: Tx, maintainer: Maintainer, id: Int) -> LockedFont {
   found = error.found(tx.find_for_update<FontRow>(fonts_to_change(maintainer), id))
+
+  // That may have waited seconds for another change.
+  confirm_token(edit tx, http.caller_of_staff(maintainer.staff))
   LockedFont { staff: maintainer.staff, id, revision: found.revision }
 }
 

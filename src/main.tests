@@ -1869,6 +1869,31 @@ test "a contributor's write that had begun saves nothing once its token's issuer
   })
 }
 
+test "a write that's waiting for a font's lock doesn't outlast a lockout" {
+  with_a_and_b(() => {
+    mo = add_account("mo", :maintainer)
+    _ = tasks.map_index(3, i => {
+      wait(100ms * i)
+      match i {
+        0 => lock_fonts_for(1s)
+        1 => expect freeze_at(["a"], 1, mo).status() == 401
+        else => expect issue_token(admin(), 2).status() == 201
+      }
+    })
+
+    expect revision() == 1
+  })
+}
+
+fn lock_fonts_for(time: Duration) {
+  end = Clock.now() + time
+  with db.Pool = db.new_pool(), db.Db = test_db.of_scene() {
+    db.transaction(tx => {
+      while Clock.now() < end { _ = tx.all<Int>("select id from font for no key update") }
+    })
+  }
+}
+
 data IssuedToken { holder: TestClient, account: Int, issuer: Int, works: Bool = true }
 
 test "a token works until it's replaced, or the admin replaces its issuer's" (seed: u64) {

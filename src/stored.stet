@@ -145,9 +145,6 @@ pub fn change(edit tx: Tx, locked: LockedFont, prepared: Prepared) -> Int {
 
 // Call this in each transaction that changes what a review of the font would show.
 pub fn next_revision(edit tx: Tx, locked: LockedFont) -> Int {
-  error.found(
-    tx.execute_one<Int>(
-      "update {access.font_to_change(locked)} set revision = revision + 1 returning revision"
-    )
-  )
+  font = access.font_to_change(locked)
+  error.found(tx.execute_one<Int>("update {font} set revision = revision + 1 returning revision"))
 }
