@@ -69,6 +69,8 @@ None.
   if none of its soft hyphens is printed. A character that's typed as U+00AD is never used in one.
 - An overfull line may grow, or come to fit, without a reflow. Once it fits, a change that makes it
   overfull again is a reflow.
+- If proposing, amending or accepting loses the database, a retry under the same `idempotency-key`
+  may get 503 for some seconds after it's back.
 - A maintainer may accept their own proposal.
 - Proposals are numbered in order, though that lets a contributor count others'.
 - Writes have no rate limit, since contributors are invited and can be locked out.

@@ -477,6 +477,9 @@ test "a retry doesn't accept twice, whatever fails" {
     id = proposed([set_width("A", :units(610))])
     maintainer = admin().with_header("idempotency-key", "k")
     _ = simulate(() => accept_at(id, 1, maintainer))
+
+    // A try that lost the database couldn't free its key, which stays held for some seconds.
+    wait(30s)
     expect accept_at(id, 1, maintainer).int_at("revision") == 2
     expect revision() == 2 and width_of("Acircumflex") == 610
   })
