@@ -144,10 +144,10 @@ Positions are within a billion units. An author has 100 open proposals of 2 MiB.
 A request works out the whole font, so with every limit reached at once a review takes about 4 s and
 500 MB. So proposing, amending, and reading characters, samples, a document, a proposal or a review,
 take turns: each server runs four at once, and one for each account. One that has waited 15 s gets
-429 `busy`. Accepting works out the font too, but goes ahead of those that are waiting, and never
-gets `busy`. It then saves the result in a transaction of its own, if the font's revision and the
-proposal's version are still the same. Sealing, and adding a sample or a document, need only the
-font's widths, and don't wait. A request that works out a font is given up to 5 minutes.
+429 `busy`. Accepting works out the font too, but goes ahead of those that are waiting, and isn't
+held to the 15 s. It then saves the result in a transaction of its own, if the font's revision and
+the proposal's version are still the same. Sealing, and adding a sample or a document, need only the
+font's widths, and take no turn. A request that works out a font is given up to 5 minutes.
 
 **An account may have 16 requests in flight** on each server. Any more get 429, and change nothing.
 Those that were sent with a token that has since been replaced are counted apart.
