@@ -66,7 +66,7 @@ fn propose(author: TestClient, edits: [Edit], font_id: Int = 1, title: Str = "A 
 }
 
 fn latin_edits() -> List<Edit> {
-  latin.all().map((character, design) => Edit { character, change: :add(design) })
+  latin.all().map((character, design) => add(character, design))
 }
 
 fn set_width(character: Name, width: WidthSource) -> Edit {
@@ -131,17 +131,17 @@ fn names_at(reply: Reply, path: Str) -> List<Name> { json.decode<List<Name>>(rep
 test "only maintainers hand out tokens, and a new token ends the last one" {
   with_server(() => {
     ann = add_contributor("ann")
-    expect anonymous().post("/accounts/2/token", "").status() == 401
-    expect ann.post("/accounts/2/token", "").status() == 403
-    expect admin().post("/accounts/2/token", "").status() == 201
-    expect ann.post("/accounts/2/token", "").status() == 401
+    expect issue_token(anonymous(), 2).status() == 401
+    expect issue_token(ann, 2).status() == 403
+    expect issue_token(admin(), 2).status() == 201
+    expect issue_token(ann, 2).status() == 401
   })
 }
 
 test "the admin's account can't be given a second token" {
   with_server(() => {
-    reply = add_account("mo", :maintainer).post("/accounts/1/token", "")
-    expect reply.status() == 409 and reply.text_at("code") == "token_is_setting"
+    reply = issue_token(add_account("mo", :maintainer), 1)
+    expect_conflict(reply, "token_is_setting")
   })
 }
 
@@ -160,8 +160,8 @@ test "every account has just one token that works, however often it's replaced" 
     firsts = [admin(), add_account("mo", :maintainer), add_contributor("ann")]
     var holders: List<TestClient> = [copy firsts[id - 1]]
     for _ in 0..2 {
-      reply = admin().post("/accounts/{id}/token", "")
-      if reply.status() == 201 { holders.push(with_token("next", reply.text_at("token"))) }
+      reply = issue_token(admin(), id)
+      if reply.status() == 201 { holders.push(holder_of(reply)) }
       expect holders.map(holder => holder.get("/fonts").status())
         == List.filled(holders.size - 1, 401) + [200]
     }
@@ -173,7 +173,7 @@ fn outlast_token(client: TestClient, method: Str, path: Str, body: Str) -> Reply
   replies = tasks.map_index(2, i => {
     if i == 0 { return client.with_slow_body(2s).call(method, path, body) }
     wait(1s)
-    admin().post("/accounts/2/token", "")
+    issue_token(admin(), 2)
   })
 
   expect replies[1].status() == 201
@@ -236,7 +236,7 @@ test "no route saves anything for a token that has been replaced" {
     expect all_but_account_2() == was
 
     // The request itself is a good one.
-    renewed = with_token("mo", admin().post("/accounts/2/token", "").text_at("token"))
+    renewed = holder_of(issue_token(admin(), 2))
     expect renewed.with_slow_body(2s).call(method, path, body).status() < 300
   })
 }
@@ -360,7 +360,7 @@ test "only maintainers add fonts, each under a name of its own" {
     body = `{"name":"Roman"}`
     expect add_contributor("ann").post("/fonts", body).status() == 403
     expect admin().post("/fonts", body).body == `{"id":1,"name":"Roman","revision":0}`
-    expect admin().post("/fonts", body).text_at("code") == "name_taken"
+    expect_conflict(admin().post("/fonts", body), "name_taken")
   })
 }
 
@@ -369,8 +369,7 @@ test "a proposal is seen by its author and by maintainers, and only its author w
     (ann, bo) = (add_contributor("ann"), add_contributor("bo"))
     id = propose(ann, latin_edits(), add_font("Roman")).int_at("id")
     for reader in [ann, admin()] {
-      expect json.decode<List<Edit>>(reader.get("/proposals/{id}").json_at("edits"))
-        == latin_edits()
+      expect edits_of(reader.get("/proposals/{id}")) == latin_edits()
       expect reader.get("/fonts/1/proposals?status=open").int_at("items.0.author_id") == 2
     }
 
@@ -389,7 +388,7 @@ test "a proposal with a cycle is refused, and the reply names the characters" {
 
     reply =
       propose(admin(), latin_edits() + [set_width("A", :from("Acircumflex"))], add_font("Roman"))
-    expect reply.status() == 409 and reply.text_at("code") == "cycle"
+    expect_conflict(reply, "cycle")
     expect reply.json_at("characters") == `["A","Acircumflex"]`
     expect admin().get("/fonts/1/proposals").int_at("items.size") == 0
   })
@@ -398,7 +397,7 @@ test "a proposal with a cycle is refused, and the reply names the characters" {
 test "a change takes effect once a maintainer accepts it, and outlasts a restart" {
   with_latin(() => {
     ann = add_contributor("ann")
-    edits = [set_width("A", :units(610)), Edit { character: "space", change: :remove }]
+    edits = [set_width("A", :units(610)), remove("space")]
     id = propose(ann, edits).int_at("id")
     expect accept_at(id, 1, ann).status() == 403
     expect width_of("Acircumflexacute") == 600
@@ -407,8 +406,8 @@ test "a change takes effect once a maintainer accepts it, and outlasts a restart
     kill()
     start([])
     expect width_of("Acircumflexacute") == 610 and character("space").status() == 404
-    expect accept(id).text_at("code") == "not_open"
-    expect ann.delete("/proposals/{id}").text_at("code") == "not_open"
+    expect_conflict(accept(id), "not_open")
+    expect_conflict(ann.delete("/proposals/{id}"), "not_open")
   })
 }
 
@@ -416,16 +415,18 @@ test "a rejected proposal can't be accepted" {
   with_latin(() => {
     id = proposed([set_width("A", :units(610))])
     expect add_contributor("ann").post("/proposals/{id}/reject", "").status() == 403
-    expect admin().post("/proposals/{id}/reject", "").status() == 204
+    expect reject(id).status() == 204
     expect admin().get("/fonts/1/proposals?status=rejected").int_at("items.0.id") == id
-    expect accept(id).text_at("code") == "not_open" and width_of("A") == 600
+    expect_conflict(accept(id), "not_open")
+    expect width_of("A") == 600
   })
 }
 
 test "a missing anchor can be proposed, but not accepted" {
   with_latin(() => {
     reply = accept(proposed([Edit { character: "acute", change: :remove_anchor("_top") }]))
-    expect reply.text_at("code") == "missing_anchor" and reply.text_at("anchor") == "_top"
+    expect_conflict(reply, "missing_anchor")
+    expect reply.text_at("anchor") == "_top"
     expect reply.json_at("characters") == `["Acircumflexacute","acute"]`
     expect revision() == 1
   })
@@ -438,8 +439,8 @@ test "of two proposals that make a cycle together, only one gets in, even in a r
     expect replies.map(reply => reply.status()).sorted() == [200, 409]
 
     loser = if replies[0].status() == 200 { 1 } else { 0 }
-    expect replies[loser].text_at("code") == "stale_revision"
-    expect accept(ids[loser]).text_at("code") == "cycle"
+    expect_conflict(replies[loser], "stale_revision")
+    expect_conflict(accept(ids[loser]), "cycle")
   })
 }
 
@@ -452,14 +453,14 @@ test "of several requests that decide or withdraw one proposal at once, just one
     outcomes = ["accepted", "rejected", "withdrawn", "accepted"]
     replies = tasks.map_index(4, i => match outcomes[(first + i) % 4] {
       "accepted" => accept_at(id, 1, admin())
-      "rejected" => admin().post("/proposals/{id}/reject", "")
+      "rejected" => reject(id)
       else => admin().delete("/proposals/{id}")
     })
 
     expect replies.count(reply => reply.status() < 300) == 1
     winner = replies.find_where(reply => reply.status() < 300) else panic("one was counted")
     outcome = outcomes[(first + winner) % 4]
-    shown = admin().get("/proposals/{id}")
+    shown = proposal(id)
     if outcome == "withdrawn" {
       expect shown.status() == 404 and replies.count(reply => reply.status() == 404) == 3
     } else {
@@ -631,7 +632,7 @@ test "a change to one font leaves another alone" {
       == 200
     was = admin().get("/fonts/{other}/characters").body
 
-    edits = [set_width("A", :units(610)), Edit { character: "space", change: :remove }]
+    edits = [set_width("A", :units(610)), remove("space")]
     expect accept(proposed(edits)).status() == 200
     expect admin().get("/fonts/{other}/characters").body == was and revision(other) == 1
   })
@@ -652,7 +653,7 @@ test "only a maintainer freezes, and it's all of the characters or none" {
   with_latin(() => {
     expect freeze_at(["A"], 1, add_contributor("ann")).status() == 403
     expect freeze_at(["A", "B"], 1, admin()).json_at("characters") == `["B"]`
-    expect freeze_at(["A"], 0, admin()).text_at("code") == "stale_revision"
+    expect_conflict(freeze_at(["A"], 0, admin()), "stale_revision")
     expect character("A").json_at("is_frozen") == "false"
 
     expect freeze_at(["A"], 1, admin()).int_at("revision") == 2
@@ -664,7 +665,7 @@ test "only a maintainer freezes, and it's all of the characters or none" {
 test "every frozen character is kept, whichever request froze it" {
   with_latin(() => {
     many = List.filled_by(1200, number => Name("c{number}"))
-    added = many.map(character => Edit { character, change: :add(Design { width: :units(1) }) })
+    added = many.map(character => add(character, Design { width: :units(1) }))
     expect accept(proposed(added)).status() == 200
     expect freeze_at(many, 2, admin()).status() == 200
     expect freeze_at(["space", "A", "acute"], 3, admin()).status() == 200
@@ -672,7 +673,8 @@ test "every frozen character is kept, whichever request froze it" {
     tried: List<Name> = ["A", "acute", "c0", "c1199", "c999", "space"]
     for name in tried {
       reply = propose(admin(), [set_width(name, :units(7))])
-      expect reply.text_at("code") == "frozen_width" and names_at(reply, "characters") == [name]
+      expect_conflict(reply, "frozen_width")
+      expect names_at(reply, "characters") == [name]
     }
 
     expect accept(proposed([set_width("circumflex", :units(7))])).status() == 200
@@ -700,7 +702,7 @@ test "a borrowed frozen width stops new proposals, and those made before the fre
     earlier = proposed(wider)
     expect freeze_at(["Acircumflexacute"], 1, admin()).status() == 200
     for reply in [propose(admin(), wider), review(earlier), accept(earlier)] {
-      expect reply.status() == 409 and reply.text_at("code") == "frozen_width"
+      expect_conflict(reply, "frozen_width")
       expect reply.text_at("error") == "A frozen width would change from 600 to 601."
       expect reply.json_at("characters") == `["Acircumflexacute"]`
     }
@@ -712,14 +714,9 @@ test "a borrowed frozen width stops new proposals, and those made before the fre
 test "a frozen character is still frozen after it has been replaced" {
   with_latin(() => {
     expect freeze_at(["A"], 1, admin()).status() == 200
-    var design = latin.all()["A"]
-    design.outline = none
-    edits = [
-      Edit { character: "A", change: :remove },
-      Edit { character: "A", change: :add(design) },
-    ]
+    edits = [remove("A"), add("A", Design { ..latin.all()["A"], outline: none })]
     expect accept(proposed(edits)).status() == 200
-    expect propose(admin(), [set_width("A", :units(601))]).text_at("code") == "frozen_width"
+    expect_conflict(propose(admin(), [set_width("A", :units(601))]), "frozen_width")
   })
 }
 
@@ -727,7 +724,7 @@ test "a frozen character that isn't typed can be given a letter, for good" {
   with_a_and_b(() => {
     expect freeze_at(["b"], 1, admin()).status() == 200
     expect accept(proposed([remove("b"), add_letter("b", 'x', :units(70))])).status() == 200
-    untyped = Edit { character: "b", change: :add(Design { width: :units(70) }) }
+    untyped = add("b", Design { width: :units(70) })
     expect_conflict(propose(admin(), [remove("b"), untyped]), "frozen_retyped")
   })
 }
@@ -758,15 +755,8 @@ test "when a freeze races a change of width, only one gets in" {
 test "the database refuses to thaw or delete a frozen character" {
   with_latin(() => {
     expect freeze_at(["space"], 1, admin()).status() == 200
-    with db.Pool = db.new_pool(), db.Db = test_db.of_scene() {
-      expect db.transaction(
-        tx => tx.execute("update font_character set is_frozen = false")
-      ) fails error.Error { reason: "it broke the rule frozen_stays_frozen", .. }
-      expect db.transaction(tx => tx.execute("delete from font_character")) fails error.Error {
-        reason: "it broke the rule frozen_is_kept",
-        ..,
-      }
-    }
+    expect_broken("frozen_stays_frozen", "update font_character set is_frozen = false")
+    expect_broken("frozen_is_kept", "delete from font_character")
   })
 }
 
@@ -840,9 +830,9 @@ fn with_review(edits: [Edit], inspect: fn(Reply)) {
   }
 
   first_letters = [
-    Edit { character: "A", change: :add(latin.all()["A"]) },
-    Edit { character: "acute", change: :add(latin.all()["acute"]) },
-    Edit { character: "Aacute", change: :add(accented) },
+    add("A", latin.all()["A"]),
+    add("acute", latin.all()["acute"]),
+    add("Aacute", accented),
   ]
   with_server(() => {
     expect add_font("Roman") == 1
@@ -889,10 +879,7 @@ test "a resized accent counts as moved" {
 
 test "a character that's only added or only removed has no moves" {
   design = Design { width: :units(5), outline: Bounds { left: 0, bottom: 0, right: 5, top: 5 } }
-  edits = [
-    Edit { character: "B", change: :add(design) },
-    Edit { character: "Aacute", change: :remove },
-  ]
+  edits = [add("B", design), remove("Aacute")]
   with_review(edits, shown => {
     expect names_at(shown, "changed") == ["Aacute", "B"]
     for path in ["with_moves", "details.0.moves", "details.1.moves"] {
@@ -904,12 +891,9 @@ test "a character that's only added or only removed has no moves" {
 test "a review shows a character that would only be typed another way" {
   with_latin(() => {
     colon = Design { typed_as: ':', width: :units(200) }
-    expect accept(proposed([Edit { character: "colon", change: :add(colon) }])).status() == 200
+    expect accept(proposed([add("colon", colon)])).status() == 200
 
-    shown = review(proposed([
-      Edit { character: "colon", change: :remove },
-      Edit { character: "colon", change: :add(Design { ..colon, typed_as: ';' }) },
-    ]))
+    shown = review(proposed([remove("colon"), add("colon", Design { ..colon, typed_as: ';' })]))
     expect shown.json_at("changed") == `["colon"]`
     expect shown.text_at("details.0.design_before.typed_as") == ":"
     expect shown.text_at("details.0.design_after.typed_as") == ";"
@@ -936,7 +920,7 @@ test "each page of a long review has all of its lists, and the pages have each c
   with_latin(() => {
     copies = List.filled_by(120, number => Name("copy{number.zero_pad(3)}"))
     design = Design { ..latin.all()["Acircumflex"], typed_as: none }
-    added = copies.map(character => Edit { character, change: :add(design) })
+    added = copies.map(character => add(character, design))
     expect accept(proposed(added)).status() == 200
     run_sql("insert into sample (font_id, text) select 1, 'A' from generate_series(1, 2000)")
 
@@ -971,7 +955,7 @@ test "a review is out of date once a sample has been added" {
     id = proposed([set_width("A", :units(610))])
     seen = review(id).int_at("revision")
     expect add_sample("A", admin()).status() == 201
-    expect accept_at(id, seen, admin()).text_at("code") == "stale_revision"
+    expect_conflict(accept_at(id, seen, admin()), "stale_revision")
   })
 }
 
@@ -1063,7 +1047,7 @@ fn set_up_contributor(name: Str) -> Customer {
 
   // The test copies these requests. In font 1, they'd raise the revision in the other's reviews.
   font_id = add_font("Font {maintainer_id}")
-  letter = Edit { character: "A", change: :add(Design { typed_as: 'A', width: :units(600) }) }
+  letter = add("A", Design { typed_as: 'A', width: :units(600) })
   expect accept_at(propose(admin(), [letter], font_id).int_at("id"), 0, admin()).status() == 200
   expect add_sample("A", admin(), font_id).status() == 201
   expect freeze_at(["A"], 2, admin(), font_id).status() == 200
@@ -1132,11 +1116,7 @@ test "a contributor can't tell that another's proposal was rejected" {
   two_worlds.run(with_texts, worlds => {
     (ann, bo) = (add_contributor("ann"), add_contributor("bo"))
     id = propose(ann, [set_width("A", :units(610))]).int_at("id")
-    _ = worlds.secretly(
-      owner: ann,
-      outsiders: [bo, anonymous()],
-      () => admin().post("/proposals/{id}/reject", ""),
-    )
+    _ = worlds.secretly(owner: ann, outsiders: [bo, anonymous()], () => reject(id))
   })
 }
 
@@ -1145,8 +1125,7 @@ test "a contributor can't tell that another's proposal was rejected" {
 // Runs a scene in which font 1 is the small one for plain text, at revision 1.
 fn with_small_font(scene: fn()) {
   with_server(() => {
-    edits = plain_text.small_font()
-      .map((character, design) => { Edit { character, change: :add(design) } })
+    edits = plain_text.small_font().map((character, design) => { add(character, design) })
 
     expect add_font("Roman") == 1 and accept(proposed(edits)).int_at("revision") == 1
     scene()
@@ -1178,6 +1157,8 @@ fn document(id: Int) -> Reply { admin().get("/fonts/1/documents/{id}") }
 fn lines_at(reply: Reply, path: Str) -> List<Line>? {
   json.decode<List<Line>?>(reply.json_at(path))
 }
+
+fn add(character: Name, design: Design) -> Edit { Edit { character, change: :add(design) } }
 
 fn remove(character: Name) -> Edit { Edit { character, change: :remove } }
 
@@ -1294,11 +1275,7 @@ test "a paragraph is stored as it was sent, whatever it means to the database" {
   with_small_font(() => {
     paragraphs: List<Text> = ["NULL", `{"a",\}`, "\ta\n", "\u{A0}𠀀'"]
     letters = Set.of(paragraphs.join("").char_list()).keys().filter(letter => letter != 'a')
-    edits = letters.map(letter => Edit {
-      character: Name("u{Int(letter)}"),
-      change: :add(Design { typed_as: letter, width: :units(1) }),
-    })
-
+    edits = letters.map(letter => add_letter(Name("u{Int(letter)}"), letter, :units(1)))
     expect accept(proposed(edits)).status() == 200
     shown = document(add_document(paragraphs, 450))
     for at, text in paragraphs { expect shown.text_at("paragraphs.{at}.text") == text }
@@ -1352,7 +1329,7 @@ test "a document's review has the review's readers and refusals" {
     expect freeze_at(["agrave"], 2, admin()).status() == 200
     expect_conflict(review_of(id, wider, ann), "frozen_width")
     expect review_of(id + 1, wider, ann).status() == 404
-    expect admin().post("/proposals/{wider}/reject", "").status() == 204
+    expect reject(wider).status() == 204
     expect_conflict(review_of(id, wider, ann), "not_open")
   })
 }
@@ -1370,7 +1347,7 @@ test "a sealed document stops just the changes that would reflow it, and can't b
     refusal = accept(wider)
     expect_conflict(refusal, "sealed_document")
     expect refusal.json_at("documents") == "[{id}]"
-    expect admin().get("/proposals/{wider}").text_at("status") == "open"
+    expect proposal(wider).text_at("status") == "open"
     expect revision() == 3 and width_of("a") == 100
 
     balanced = [set_width("a", :units(101)), set_width("space", :units(46))]
@@ -1512,7 +1489,7 @@ fn proposal(id: Int) -> Reply { admin().get("/proposals/{id}") }
 fn edits_of(reply: Reply) -> List<Edit> { json.decode<List<Edit>>(reply.json_at("edits")) }
 
 fn add_letter(character: Name, typed_as: Char, width: WidthSource) -> Edit {
-  Edit { character, change: :add(Design { typed_as, width }) }
+  add(character, Design { typed_as, width })
 }
 
 const wider_a: List<Edit> = [set_width("a", :units(101))]
@@ -1641,7 +1618,7 @@ test "only its author amends a proposal, and only while it's open, whatever the 
     ids = List.filled_by(4, _ => propose(ann, wider_a).int_at("id"))
     (open, accepted, rejected, withdrawn) = (ids[0], ids[1], ids[2], ids[3])
     expect accept(accepted).status() == 200
-    expect admin().post("/proposals/{rejected}/reject", "").status() == 204
+    expect reject(rejected).status() == 204
     expect ann.delete("/proposals/{withdrawn}").status() == 204
 
     was = all_but_account_2()
@@ -1683,7 +1660,7 @@ test "an amendment that races a decision or a withdrawal comes wholly before or 
         wait(8ms * head_start)
         match rival {
           "accept" => accept_as_reviewed(id, shown)
-          "reject" => admin().post("/proposals/{id}/reject", "")
+          "reject" => reject(id)
           "reject as reviewed" => reject(id, `{"version":0}`)
           else => ann.delete("/proposals/{id}")
         }
@@ -1734,7 +1711,7 @@ test "what happens while an acceptance is being worked out comes wholly before o
         if i == 0 { return accept_at(id, 2, admin()) }
         match rival {
           "amend" => amend(ann, id, [set_width("a", :units(102))])
-          "reject" => admin().post("/proposals/{id}/reject", "")
+          "reject" => reject(id)
           "freeze" => freeze_at(["a"], 2, admin(), font_id)
           else => seal_at(document_id, 2, admin(), font_id)
         }
@@ -1805,10 +1782,7 @@ test "proposals from before there were versions can be accepted as before, or am
 
 // Runs a scene in which font 1 has an a, and a b that isn't typed, and is at revision 1.
 fn with_a_and_b(scene: fn()) {
-  letters = [
-    add_letter("a", 'a', :units(100)),
-    Edit { character: "b", change: :add(Design { width: :units(70) }) },
-  ]
+  letters = [add_letter("a", 'a', :units(100)), add("b", Design { width: :units(70) })]
   with_server(() => {
     expect add_font("Roman") == 1 and accept(proposed(letters)).int_at("revision") == 1
     scene()
@@ -1957,7 +1931,7 @@ test "a maintainer can't keep a contributor's token by issuing it just as they'r
 
 // ## Rejecting
 
-fn reject(id: Int, body: Str) -> Reply { admin().post("/proposals/{id}/reject", body) }
+fn reject(id: Int, body: Str = "") -> Reply { admin().post("/proposals/{id}/reject", body) }
 
 fn amended_proposal() -> Int {
   id = proposed(wider_a)
