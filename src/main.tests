@@ -65,9 +65,11 @@ fn propose(author: TestClient, edits: [Edit], font_id: Int = 1, title: Str = "A 
   author.post("/fonts/{font_id}/proposals", body)
 }
 
-fn latin_edits() -> List<Edit> {
-  latin.all().map((character, design) => add(character, design))
+fn add_all(designs: Map<Name, Design>) -> List<Edit> {
+  designs.map((character, design) => add(character, design))
 }
+
+const latin_edits: List<Edit> = add_all(latin.all())
 
 fn set_width(character: Name, width: WidthSource) -> Edit {
   Edit { character, change: :set_width(width) }
@@ -81,16 +83,28 @@ fn accept_at(id: Int, reviewed: Int, client: TestClient) -> Reply {
 
 fn accept(id: Int) -> Reply { accept_at(id, revision(), admin()) }
 
-fn proposed(edits: [Edit]) -> Int { propose(admin(), edits).int_at("id") }
+fn proposed(edits: [Edit], font_id: Int = 1) -> Int {
+  propose(admin(), edits, font_id).int_at("id")
+}
 
-// Runs a scene in which font 1 is the shared Latin one, at revision 1.
-fn with_latin(scene: fn()) {
+// Adds a font and accepts its first edits, which leaves it at revision 1.
+fn add_font_with(name: Str, edits: [Edit]) -> Int {
+  font_id = add_font(name)
+  expect accept_at(proposed(edits, font_id), 0, admin()).int_at("revision") == 1
+  font_id
+}
+
+// Runs a scene in which font 1 has had these edits, and is at revision 1.
+fn with_font(edits: [Edit], scene: fn()) {
   with_server(() => {
-    expect add_font("Roman") == 1
-    expect accept(proposed(latin_edits())).int_at("revision") == 1
+    expect add_font_with("Roman", edits) == 1
     scene()
   })
 }
+
+fn with_latin(scene: fn()) { with_font(latin_edits, scene) }
+
+fn with_small_font(scene: fn()) { with_font(add_all(plain_text.small_font()), scene) }
 
 fn character(name: Str) -> Reply { admin().get("/fonts/1/characters/{name}") }
 
@@ -367,9 +381,9 @@ test "only maintainers add fonts, each under a name of its own" {
 test "a proposal is seen by its author and by maintainers, and only its author withdraws it" {
   with_server(() => {
     (ann, bo) = (add_contributor("ann"), add_contributor("bo"))
-    id = propose(ann, latin_edits(), add_font("Roman")).int_at("id")
+    id = propose(ann, latin_edits, add_font("Roman")).int_at("id")
     for reader in [ann, admin()] {
-      expect edits_of(reader.get("/proposals/{id}")) == latin_edits()
+      expect edits_of(reader.get("/proposals/{id}")) == latin_edits
       expect reader.get("/fonts/1/proposals?status=open").int_at("items.0.author_id") == 2
     }
 
@@ -384,10 +398,10 @@ test "a proposal is seen by its author and by maintainers, and only its author w
 
 test "a proposal with a cycle is refused, and the reply names the characters" {
   with_server(() => {
-    expect propose(admin(), latin_edits()).status() == 404
+    expect propose(admin(), latin_edits).status() == 404
 
     reply =
-      propose(admin(), latin_edits() + [set_width("A", :from("Acircumflex"))], add_font("Roman"))
+      propose(admin(), latin_edits + [set_width("A", :from("Acircumflex"))], add_font("Roman"))
     expect_conflict(reply, "cycle")
     expect reply.json_at("characters") == `["A","Acircumflex"]`
     expect admin().get("/fonts/1/proposals").int_at("items.size") == 0
@@ -598,10 +612,8 @@ test "when a new sample or document races the removal of its letter, only one ge
   with_server(() => {
     var outcomes = Set<Int>()
     for round in 0..20 {
-      font_id = add_font("Font {round}")
-      first = propose(admin(), [add_letter("a", 'a', :units(1))], font_id).int_at("id")
-      expect accept_at(first, 0, admin()).status() == 200
-      id = propose(admin(), [remove("a")], font_id).int_at("id")
+      font_id = add_font_with("Font {round}", [add_letter("a", 'a', :units(1))])
+      id = proposed([remove("a")], font_id)
       replies = tasks.map_index(2, i => {
         if i == 0 { return accept_at(id, 1, admin()) }
         wait(4ms * round)
@@ -627,9 +639,7 @@ test "when a new sample or document races the removal of its letter, only one ge
 
 test "a change to one font leaves another alone" {
   with_latin(() => {
-    other = add_font("Italic")
-    expect accept_at(propose(admin(), latin_edits(), other).int_at("id"), 0, admin()).status()
-      == 200
+    other = add_font_with("Italic", latin_edits)
     was = admin().get("/fonts/{other}/characters").body
 
     edits = [set_width("A", :units(610)), remove("space")]
@@ -683,14 +693,12 @@ test "every frozen character is kept, whichever request froze it" {
 
 test "freezing a character leaves its namesake in another font free to change" {
   with_latin(() => {
-    other = add_font("Italic")
-    expect accept_at(propose(admin(), latin_edits(), other).int_at("id"), 0, admin()).status()
-      == 200
+    other = add_font_with("Italic", latin_edits)
     was = admin().get("/fonts/{other}/characters").body
 
     expect freeze_at(["A"], 1, admin()).status() == 200
     expect admin().get("/fonts/{other}/characters").body == was
-    wider = propose(admin(), [set_width("A", :units(610))], other).int_at("id")
+    wider = proposed([set_width("A", :units(610))], other)
     expect accept_at(wider, 1, admin()).status() == 200
     expect width_of("A") == 600
   })
@@ -721,10 +729,10 @@ test "a frozen character is still frozen after it has been replaced" {
 }
 
 test "a frozen character that isn't typed can be given a letter, for good" {
-  with_a_and_b(() => {
+  untyped = add("b", Design { width: :units(70) })
+  with_font([untyped], () => {
     expect freeze_at(["b"], 1, admin()).status() == 200
     expect accept(proposed([remove("b"), add_letter("b", 'x', :units(70))])).status() == 200
-    untyped = add("b", Design { width: :units(70) })
     expect_conflict(propose(admin(), [remove("b"), untyped]), "frozen_retyped")
   })
 }
@@ -820,7 +828,7 @@ test "a review shows moved accents, collisions and longer lines, and accepting d
   })
 }
 
-// Reviews the edits on README.md's font, which has A, acute and Aacute.
+// Reviews the edits on a font that has just A, acute and Aacute.
 fn with_review(edits: [Edit], inspect: fn(Reply)) {
   on_top = Attachment { anchor: "_top", to_part: 0, to_anchor: "top" }
   accented = Design {
@@ -834,11 +842,7 @@ fn with_review(edits: [Edit], inspect: fn(Reply)) {
     add("acute", latin.all()["acute"]),
     add("Aacute", accented),
   ]
-  with_server(() => {
-    expect add_font("Roman") == 1
-    expect accept(proposed(first_letters)).status() == 200
-    inspect(review(proposed(edits)))
-  })
+  with_font(first_letters, () => inspect(review(proposed(edits))))
 }
 
 fn redraw_acute(left: Units, bottom: Units, right: Units, top: Units) -> Edit {
@@ -1046,9 +1050,7 @@ fn set_up_contributor(name: Str) -> Customer {
   maintainer = with_token("maintainer", issue_token(admin(), maintainer_id).text_at("token"))
 
   // The test copies these requests. In font 1, they'd raise the revision in the other's reviews.
-  font_id = add_font("Font {maintainer_id}")
-  letter = add("A", Design { typed_as: 'A', width: :units(600) })
-  expect accept_at(propose(admin(), [letter], font_id).int_at("id"), 0, admin()).status() == 200
+  font_id = add_font_with("Font {maintainer_id}", [add_letter("A", 'A', :units(600))])
   expect add_sample("A", admin(), font_id).status() == 201
   expect freeze_at(["A"], 2, admin(), font_id).status() == 200
   document_id = post_document(["A"], 600, admin(), font_id).int_at("id")
@@ -1121,16 +1123,6 @@ test "a contributor can't tell that another's proposal was rejected" {
 }
 
 // ## Documents
-
-// Runs a scene in which font 1 is the small one for plain text, at revision 1.
-fn with_small_font(scene: fn()) {
-  with_server(() => {
-    edits = plain_text.small_font().map((character, design) => { add(character, design) })
-
-    expect add_font("Roman") == 1 and accept(proposed(edits)).int_at("revision") == 1
-    scene()
-  })
-}
 
 fn post_document(
   paragraphs: [Text],
@@ -1322,7 +1314,7 @@ test "a document's review has the review's readers and refusals" {
     expect [ann, admin(), bo, anonymous()].map(reader => review_of(id, wider, reader).status())
       == [200, 200, 404, 401]
 
-    elsewhere = propose(ann, latin_edits(), add_font("Italic")).int_at("id")
+    elsewhere = propose(ann, latin_edits, add_font("Italic")).int_at("id")
     expect review_of(id, elsewhere, ann).status() == 404
     expect review(elsewhere).json_at("documents") == "[]"
 
@@ -1495,22 +1487,9 @@ fn add_letter(character: Name, typed_as: Char, width: WidthSource) -> Edit {
 const wider_a: List<Edit> = [set_width("a", :units(101))]
 const wider_i: List<Edit> = [set_width("i", :units(41))]
 
-// Runs a scene for a contributor, in which font 1 has four characters, and is at revision 1.
-fn with_author(scene: fn(TestClient)) {
-  letters = [
-    add_letter("space", ' ', :units(50)),
-    add_letter("a", 'a', :units(100)),
-    add_letter("i", 'i', :units(40)),
-    add_letter("aacute", 'á', :from("a")),
-  ]
-  with_server(() => {
-    expect add_font("Roman") == 1 and accept(proposed(letters)).int_at("revision") == 1
-    scene(add_contributor("ann"))
-  })
-}
-
 test "an amendment replaces the title and the edits, and the proposal keeps its place" {
-  with_author(ann => {
+  with_small_font(() => {
+    ann = add_contributor("ann")
     (id, second) = (propose(ann, wider_a).int_at("id"), propose(ann, wider_a).int_at("id"))
     (was, other) = (proposal(id), proposal(second).body)
     wait(1s)
@@ -1538,7 +1517,8 @@ test "an amendment's reply is what GET shows, for every kind of edit" {
 }
 
 test "a proposal that's amended to spare a sealed document can be accepted" {
-  with_author(ann => {
+  with_small_font(() => {
+    ann = add_contributor("ann")
     sealed = add_sealed(["aa aá aa"], 450)
     id = propose(ann, wider_a).int_at("id")
     expect review(id).int_at("documents.size") == 1
@@ -1554,7 +1534,8 @@ test "a proposal that's amended to spare a sealed document can be accepted" {
 }
 
 test "a review from before an amendment can't be used to accept it" {
-  with_author(ann => {
+  with_small_font(() => {
+    ann = add_contributor("ann")
     id = propose(ann, wider_a).int_at("id")
     var earlier = List<Reply>()
     for edits in [wider_i, wider_a, wider_a, wider_i] {
@@ -1572,7 +1553,8 @@ test "a review from before an amendment can't be used to accept it" {
 }
 
 test "an amendment has a new proposal's refusals, and one that's refused changes nothing" {
-  with_author(ann => {
+  with_small_font(() => {
+    ann = add_contributor("ann")
     expect freeze_at(["aacute"], 1, admin()).status() == 200
     id = propose(ann, wider_i).int_at("id")
     was = proposal(id).body
@@ -1603,7 +1585,8 @@ test "an amendment has a new proposal's refusals, and one that's refused changes
 }
 
 test "a proposal that has come to be refused can be repaired" {
-  with_author(ann => {
+  with_small_font(() => {
+    ann = add_contributor("ann")
     add_b = [add_letter("b", 'b', :units(90))]
     id = propose(ann, add_b).int_at("id")
     expect accept(proposed(add_b)).status() == 200
@@ -1613,7 +1596,8 @@ test "a proposal that has come to be refused can be repaired" {
 }
 
 test "only its author amends a proposal, and only while it's open, whatever the new edits are" {
-  with_author(ann => {
+  with_small_font(() => {
+    ann = add_contributor("ann")
     (bo, mo) = (add_contributor("bo"), add_account("mo", :maintainer))
     ids = List.filled_by(4, _ => propose(ann, wider_a).int_at("id"))
     (open, accepted, rejected, withdrawn) = (ids[0], ids[1], ids[2], ids[3])
@@ -1639,7 +1623,8 @@ test "only its author amends a proposal, and only while it's open, whatever the 
 }
 
 test "an author with 100 open proposals can go on amending them" {
-  with_author(ann => {
+  with_small_font(() => {
+    ann = add_contributor("ann")
     ids = List.filled_by(100, _ => propose(ann, wider_a).int_at("id"))
     for edits in [wider_i, wider_a] { expect amend(ann, ids[0], edits).status() == 200 }
     expect_conflict(propose(ann, wider_a), "too_many_proposals")
@@ -1649,7 +1634,8 @@ test "an author with 100 open proposals can go on amending them" {
 test "an amendment that races a decision or a withdrawal comes wholly before or after it" {
   set_time_limit(5m)
   rival = each("accept", "reject", "reject as reviewed", "withdraw")
-  with_author(ann => {
+  with_small_font(() => {
+    ann = add_contributor("ann")
     var outcomes = Set<Bool>()
     for head_start in 0..20 {
       reviewed: List<Edit> = [set_width("a", :units(200 + head_start))]
@@ -1701,9 +1687,7 @@ test "what happens while an acceptance is being worked out comes wholly before o
     ann = add_contributor("ann")
     var outcomes = Set<Bool>()
     for round in 0..16 {
-      font_id = add_font("Font {round}")
-      first = propose(ann, [add_letter("a", 'a', :units(100))], font_id).int_at("id")
-      expect accept_at(first, 0, admin()).status() == 200
+      font_id = add_font_with("Font {round}", [add_letter("a", 'a', :units(100))])
       document_id = post_document(["aa"], 200, admin(), font_id).int_at("id")
       id = propose(ann, wider_a, font_id).int_at("id")
       replies = tasks.map_index(2, i => {
@@ -1736,7 +1720,8 @@ test "what happens while an acceptance is being worked out comes wholly before o
 }
 
 test "amendments that are sent at once each get a version of their own" {
-  with_author(ann => {
+  with_small_font(() => {
+    ann = add_contributor("ann")
     id = propose(ann, wider_a).int_at("id")
     tried = List.filled_by(4, units => set_width("i", :units(units)))
     replies = tasks.map_index(4, i => amend(ann, id, [tried[i]], "Try {i}"))
@@ -1750,7 +1735,8 @@ test "amendments that are sent at once each get a version of their own" {
 
 test "a retry doesn't amend twice or undo a later amendment, whatever fails" {
   set_time_limit(5m)
-  with_author(ann => {
+  with_small_font(() => {
+    ann = add_contributor("ann")
     id = propose(ann, wider_a).int_at("id")
     keyed = ann.with_header("idempotency-key", "k")
     _ = simulate(() => amend(keyed, id, wider_i))
@@ -1780,21 +1766,12 @@ test "proposals from before there were versions can be accepted as before, or am
 
 // ## Lockouts
 
-// Runs a scene in which font 1 has an a, and a b that isn't typed, and is at revision 1.
-fn with_a_and_b(scene: fn()) {
-  letters = [add_letter("a", 'a', :units(100)), add("b", Design { width: :units(70) })]
-  with_server(() => {
-    expect add_font("Roman") == 1 and accept(proposed(letters)).int_at("revision") == 1
-    scene()
-  })
-}
-
 fn invite(maintainer: TestClient, name: Str) -> TestClient {
   holder_of(issue_token(maintainer, post_account(maintainer, name, :contributor).int_at("id")))
 }
 
 test "a locked-out maintainer can't use a contributor's token, and their proposal is kept" {
-  with_a_and_b(() => {
+  with_small_font(() => {
     mo = add_account("mo", :maintainer)
     kept = invite(mo, "cy")
     id = propose(kept, wider_a).int_at("id")
@@ -1836,18 +1813,18 @@ test "a lockout ends just the tokens that are known to be from that maintainer" 
 test "a contributor's write that had begun saves nothing once its token's issuer is locked out" {
   (method, path) =
     each(("POST", "/fonts/1/proposals"), ("PUT", "/proposals/2"), ("DELETE", "/proposals/2"))
-  with_a_and_b(() => {
+  with_small_font(() => {
     kept = invite(add_account("mo", :maintainer), "cy")
     expect propose(kept, wider_a).int_at("id") == 2
     was = admin().get("/fonts/1/proposals").body
-    body = `{"title":"No","edits":[{"character":"b","change":"remove"}]}`
+    body = `{"title":"No","edits":[{"character":"i","change":"remove"}]}`
     expect outlast_token(kept, method, path, body).status() == 401
     expect admin().get("/fonts/1/proposals").body == was
   })
 }
 
 test "a write that's waiting for a font's lock doesn't outlast a lockout" {
-  with_a_and_b(() => {
+  with_small_font(() => {
     mo = add_account("mo", :maintainer)
     _ = tasks.map_index(3, i => {
       wait(100ms * i)
@@ -1942,7 +1919,7 @@ fn amended_proposal() -> Int {
 test "a decision that names a version closes the proposal just if that's its version" {
   set_time_limit(5m)
   (decision, decided) = each(("accept", "accepted"), ("reject", "rejected"))
-  with_a_and_b(() => {
+  with_small_font(() => {
     for amendments in 0..3 {
       for named in -1..=3 {
         id = proposed(wider_a)
@@ -1962,7 +1939,7 @@ test "a decision that names a version closes the proposal just if that's its ver
 }
 
 test "rejecting one version doesn't close another" {
-  with_a_and_b(() => {
+  with_small_font(() => {
     id = amended_proposal()
     was = proposal(id).body
     expect_conflict(reject(id, `{"version": 0}`), "stale_version")
