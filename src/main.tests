@@ -182,16 +182,35 @@ test "every account has just one token that works, however often it's replaced" 
   })
 }
 
-// Sends a request slowly, and replaces account 2's token while its body is still arriving.
-fn outlast_token(client: TestClient, method: Str, path: Str, body: Str) -> Reply {
+// Sends two requests side by side, and returns their replies. The first gets a head start, which
+// may be negative.
+fn race(
+  head_start: Duration,
+  first: concurrent fn() -> Reply,
+  second: concurrent fn() -> Reply,
+) -> (Reply, Reply) {
   replies = tasks.map_index(2, i => {
-    if i == 0 { return client.with_slow_body(2s).call(method, path, body) }
-    wait(1s)
-    issue_token(admin(), 2)
+    delay = if i == 0 { 0ms - head_start } else { head_start }
+    if delay > 0ms { wait(delay) }
+    if i == 0 { first() } else { second() }
   })
 
-  expect replies[1].status() == 201
-  copy replies[0]
+  (copy replies[0], copy replies[1])
+}
+
+// Plays a race again and again, with a longer head start each time. `play` returns whether the
+// first request won. Each has to win sometimes, or the head starts have missed the close finishes.
+fn try_head_starts(from: Duration, step: Duration, rounds: Size, play: fn(Duration) -> Bool) {
+  outcomes = List.filled_by(rounds, round => play(from + step * round))
+  expect outcomes.has(true) and outcomes.has(false)
+}
+
+// Sends a request slowly, and replaces account 2's token while its body is still arriving.
+fn outlast_token(client: TestClient, method: Str, path: Str, body: Str) -> Reply {
+  slow = client.with_slow_body(2s)
+  (reply, replaced) = race(1s, () => slow.call(method, path, body), () => issue_token(admin(), 2))
+  expect replaced.status() == 201
+  reply
 }
 
 fn account_rows() -> Text {
@@ -313,26 +332,26 @@ test "no token that a maintainer can obtain changes a font once they're locked o
   })
 }
 
+// The maintainer who has account 2 issues a token just as the admin locks them out. Account 3 is a
+// contributor's.
+fn race_lockouts(issued_to: Int, from: Duration) {
+  var mo = add_account("mo", :maintainer)
+  _ = add_contributor("ann")
+  try_head_starts(from, step: 1ms, rounds: 20, head_start => {
+    (issued, lockout) =
+      race(head_start, () => issue_token(mo, issued_to), () => issue_token(admin(), 2))
+    is_issued = issued.status() != 401
+    if is_issued { expect holder_of(issued).get("/fonts").status() == 401 }
+    expect mo.get("/fonts").status() == 401
+    mo = holder_of(lockout)
+    expect mo.get("/fonts").status() == 200
+    is_issued
+  })
+}
+
 test "a maintainer can't keep a token by replacing it just as the admin does" {
   set_time_limit(5m)
-  with_server(() => {
-    var mo = add_account("mo", :maintainer), outcomes = Set<Int>()
-    for head_start in 0..20 {
-      replies = tasks.map_index(2, i => {
-        if i == 0 { return issue_token(mo, 2) }
-        wait(1ms * head_start)
-        issue_token(admin(), 2)
-      })
-
-      outcomes.add(replies[0].status())
-      if replies[0].status() == 201 { expect holder_of(replies[0]).get("/fonts").status() == 401 }
-      expect mo.get("/fonts").status() == 401
-      mo = holder_of(replies[1])
-      expect mo.get("/fonts").status() == 200
-    }
-
-    expect outcomes.keys().sorted() == [201, 401]  // Each of them was sometimes first.
-  })
+  with_server(() => race_lockouts(issued_to: 2, from: 0ms))
 }
 
 test "maintainers see every account, in pages, and nothing about its token" {
@@ -610,30 +629,28 @@ test "when a new sample or document races the removal of its letter, only one ge
   set_time_limit(5m)
   is_sample = each(true, false)
   with_server(() => {
-    var outcomes = Set<Int>()
-    for round in 0..20 {
-      font_id = add_font_with("Font {round}", [add_letter("a", 'a', :units(1))])
+    try_head_starts(from: 0ms, step: 4ms, rounds: 20, head_start => {
+      font_id = add_font_with("Font {head_start}", [add_letter("a", 'a', :units(1))])
       id = proposed([remove("a")], font_id)
-      replies = tasks.map_index(2, i => {
-        if i == 0 { return accept_at(id, 1, admin()) }
-        wait(4ms * round)
-        if is_sample {
-          add_sample("a", admin(), font_id)
-        } else {
+      (removal, addition) = race(
+        head_start,
+        () => accept_at(id, 1, admin()),
+        () => {
+          if is_sample { return add_sample("a", admin(), font_id) }
           post_document(["a"], 1, admin(), font_id)
-        }
-      })
+        },
+      )
 
-      outcomes.add(replies[0].status())
-      if replies[0].status() == 200 {
-        expect_conflict(replies[1], "not_in_font")
+      is_removed = removal.status() == 200
+      if is_removed {
+        expect_conflict(addition, "not_in_font")
       } else {
-        expect_conflict(replies[0], "stale_revision")
-        expect replies[1].status() == 201
+        expect_conflict(removal, "stale_revision")
+        expect addition.status() == 201
       }
-    }
 
-    expect outcomes.size == 2  // Each of them was sometimes first.
+      is_removed
+    })
   })
 }
 
@@ -1636,41 +1653,40 @@ test "an amendment that races a decision or a withdrawal comes wholly before or 
   rival = each("accept", "reject", "reject as reviewed", "withdraw")
   with_small_font(() => {
     ann = add_contributor("ann")
-    var outcomes = Set<Bool>()
-    for head_start in 0..20 {
-      reviewed: List<Edit> = [set_width("a", :units(200 + head_start))]
+    try_head_starts(from: 0ms, step: 8ms, rounds: 20, head_start => {
+      reviewed: List<Edit> = [set_width("a", :units(200 + head_start.ms()))]
       id = propose(ann, reviewed).int_at("id")
       shown = review(id)
-      replies = tasks.map_index(2, i => {
-        if i == 0 { return amend(ann, id, wider_i) }
-        wait(8ms * head_start)
-        match rival {
-          "accept" => accept_as_reviewed(id, shown)
-          "reject" => reject(id)
-          "reject as reviewed" => reject(id, `{"version":0}`)
-          else => ann.delete("/proposals/{id}")
-        }
-      })
+      (amendment, other) = race(
+        head_start,
+        () => amend(ann, id, wider_i),
+        () => {
+          match rival {
+            "accept" => accept_as_reviewed(id, shown)
+            "reject" => reject(id)
+            "reject as reviewed" => reject(id, `{"version":0}`)
+            else => ann.delete("/proposals/{id}")
+          }
+        },
+      )
 
-      is_amended = replies[0].status() == 200
-      outcomes.add(is_amended)
+      is_amended = amendment.status() == 200
       if rival is "accept" | "reject as reviewed" and is_amended {
-        expect_conflict(replies[1], "stale_version")
+        expect_conflict(other, "stale_version")
       } else {
-        expect replies[1].status() == if rival == "accept" { 200 } else { 204 }
+        expect other.status() == if rival == "accept" { 200 } else { 204 }
       }
 
       if rival == "withdraw" {
-        expect proposal(id).status() == 404 and (is_amended or replies[0].status() == 404)
+        expect proposal(id).status() == 404 and (is_amended or amendment.status() == 404)
       } else {
         expect edits_of(proposal(id)) == if is_amended { wider_i } else { reviewed }
-        if not is_amended { expect_conflict(replies[0], "not_open") }
+        if not is_amended { expect_conflict(amendment, "not_open") }
       }
 
       expect width_of("i") == 40  // Nobody reviewed the amendment.
-    }
-
-    expect outcomes.size == 2  // Each of them was sometimes first.
+      is_amended
+    })
   })
 }
 
@@ -1685,37 +1701,36 @@ test "what happens while an acceptance is being worked out comes wholly before o
 
   with_server(() => {
     ann = add_contributor("ann")
-    var outcomes = Set<Bool>()
-    for round in 0..16 {
-      font_id = add_font_with("Font {round}", [add_letter("a", 'a', :units(100))])
+    try_head_starts(from: -120ms, step: 16ms, rounds: 16, head_start => {
+      font_id = add_font_with("Font {head_start}", [add_letter("a", 'a', :units(100))])
       document_id = post_document(["aa"], 200, admin(), font_id).int_at("id")
       id = propose(ann, wider_a, font_id).int_at("id")
-      replies = tasks.map_index(2, i => {
-        wait(if i == 0 { 120ms } else { 16ms * round })
-        if i == 0 { return accept_at(id, 2, admin()) }
-        match rival {
-          "amend" => amend(ann, id, [set_width("a", :units(102))])
-          "reject" => reject(id)
-          "freeze" => freeze_at(["a"], 2, admin(), font_id)
-          else => seal_at(document_id, 2, admin(), font_id)
-        }
-      })
+      (acceptance, other) = race(
+        head_start,
+        () => accept_at(id, 2, admin()),
+        () => {
+          match rival {
+            "amend" => amend(ann, id, [set_width("a", :units(102))])
+            "reject" => reject(id)
+            "freeze" => freeze_at(["a"], 2, admin(), font_id)
+            else => seal_at(document_id, 2, admin(), font_id)
+          }
+        },
+      )
 
-      is_accepted = replies[0].status() == 200
-      outcomes.add(is_accepted)
+      is_accepted = acceptance.status() == 200
       if is_accepted {
-        expect_conflict(replies[1], if_second)
+        expect_conflict(other, if_second)
       } else {
-        expect_conflict(replies[0], if_first)
-        expect replies[1].status() == if rival == "reject" { 204 } else { 200 }
+        expect_conflict(acceptance, if_first)
+        expect other.status() == if rival == "reject" { 204 } else { 200 }
       }
 
       expect (proposal(id).text_at("status") == "accepted") == is_accepted
       expect admin().get("/fonts/{font_id}/characters/a").int_at("shape.width")
         == if is_accepted { 101 } else { 100 }
-    }
-
-    expect outcomes.size == 2  // Each of them was sometimes first.
+      is_accepted
+    })
   })
 }
 
@@ -1888,22 +1903,7 @@ test "a token works until it's replaced, or the admin replaces its issuer's" (se
 
 test "a maintainer can't keep a contributor's token by issuing it just as they're locked out" {
   set_time_limit(5m)
-  with_server(() => {
-    var mo = add_account("mo", :maintainer), outcomes = Set<Int>()
-    _ = add_contributor("ann")
-    for head_start in 0..20 {
-      replies = tasks.map_index(2, i => {
-        wait(if i == 0 { 8ms } else { 1ms * head_start })
-        if i == 0 { issue_token(mo, 3) } else { issue_token(admin(), 2) }
-      })
-
-      outcomes.add(replies[0].status())
-      if replies[0].status() == 201 { expect holder_of(replies[0]).get("/fonts").status() == 401 }
-      mo = holder_of(replies[1])
-    }
-
-    expect outcomes.keys().sorted() == [201, 401]  // Each of them was sometimes first.
-  })
+  with_server(() => race_lockouts(issued_to: 3, from: -8ms))
 }
 
 // ## Rejecting
