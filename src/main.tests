@@ -32,6 +32,17 @@ with Keys, KeyChecks =
 
 fn with_server(scene: fn()) { test_db.run(main, database.Migrations.steps, scene) }
 
+// The databases that older builds left, and how many of the migrations each had run.
+table OldDatabase          | migrations: Size {
+  before_proposal_versions | 16
+  before_token_issuers     | 19
+}
+
+// The server runs the rest of the migrations as it starts.
+fn with_old_database(age: OldDatabase, inserts: [Sql], scene: fn()) {
+  test_db.run(main, database.Migrations.steps[..age.migrations], inserts: inserts, scene)
+}
+
 fn with_token(name: Str, token: Str) -> TestClient {
   as_user(name).with_header("authorization", "Bearer {token}")
 }
@@ -213,13 +224,16 @@ fn outlast_token(client: TestClient, method: Str, path: Str, body: Str) -> Reply
   reply
 }
 
+// These say what's stored, so that a test can expect that a request has changed none of it.
+fn all_rows() -> Text { account_rows() + font_rows() }
+
 fn account_rows() -> Text {
   "{test_db.rows("select account::text from account order by id")}"
 }
 
-fn all_but_account_2() -> Text {
+// Every font, and all that belongs to one.
+fn font_rows() -> Text {
   [
-    test_db.rows("select account::text from account where id <> 2 order by id"),
     test_db.rows("select font::text from font order by id"),
     test_db.rows("select font_character::text from font_character order by font_id, name"),
     test_db.rows("select sample::text from sample order by id"),
@@ -264,9 +278,10 @@ test "no route saves anything for a token that has been replaced" {
     mo = add_account("mo", :maintainer)
     _ = add_contributor("ann")
     expect propose(mo, [set_width("A", :units(610))]).int_at("id") == 2
-    was = all_but_account_2()
+    other_accounts: Sql = "select account::text from account where id <> 2 order by id"
+    was = (test_db.rows(other_accounts), font_rows())
     expect outlast_token(mo, method, path, body).status() == 401
-    expect all_but_account_2() == was
+    expect (test_db.rows(other_accounts), font_rows()) == was
 
     // The request itself is a good one.
     renewed = holder_of(issue_token(admin(), 2))
@@ -567,7 +582,7 @@ test "an account with 16 requests in flight gets 429 on every route, and others 
     (ann, bo) = (add_contributor("ann"), add_contributor("bo"))
     id = propose(ann, [set_width("A", :units(610))]).int_at("id")
     statuses = with_16_in_flight(ann, () => {
-      was = all_but_account_2()
+      was = all_rows()
       for reply in [
         propose(ann, [remove("space")]),
         amend(ann, id, [remove("space")]),
@@ -585,7 +600,7 @@ test "an account with 16 requests in flight gets 429 on every route, and others 
         expect ann.get("/fonts/1/{part}").status() == 429
       }
 
-      expect all_but_account_2() == was
+      expect all_rows() == was
       expect review(id).status() == 200 and propose(bo, [remove("space")]).status() == 201
     })
 
@@ -1622,7 +1637,7 @@ test "only its author amends a proposal, and only while it's open, whatever the 
     expect reject(rejected).status() == 204
     expect ann.delete("/proposals/{withdrawn}").status() == 204
 
-    was = all_but_account_2()
+    was = all_rows()
     tried: List<List<Edit>> = [wider_i, [remove("b")], []]
     for edits in tried {
       expect [bo, mo, admin(), anonymous()].map(other => amend(other, open, edits).status())
@@ -1635,7 +1650,7 @@ test "only its author amends a proposal, and only while it's open, whatever the 
       expect amend(ann, withdrawn, edits).status() == 404
     }
 
-    expect all_but_account_2() == was
+    expect all_rows() == was
   })
 }
 
@@ -1772,7 +1787,7 @@ test "proposals from before there were versions can be accepted as before, or am
       from generate_series(1, 2)
       """,
   ]
-  test_db.run(main, database.Migrations.steps[..16], inserts: rows, () => {
+  with_old_database(:before_proposal_versions, rows, () => {
     expect accept(1).status() == 200 and width_of("a") == 100
     expect amend(admin(), 2, wider_a).int_at("version") == 1
     expect accept_as_reviewed(2, review(2)).status() == 200 and width_of("a") == 101
@@ -1812,7 +1827,7 @@ test "a lockout ends just the tokens that are known to be from that maintainer" 
         ('gil', 'contributor', sha256('an older token of gil'))
       """,
   ]
-  test_db.run(main, database.Migrations.steps[..19], inserts: rows, () => {
+  with_old_database(:before_token_issuers, rows, () => {
     (mo, gil) =
       (with_token("mo", "an older token of mo"), with_token("gil", "an older token of gil"))
     (di, ed) = (invite(mo, "di"), invite(mo, "ed"))
@@ -1924,14 +1939,14 @@ test "a decision that names a version closes the proposal just if that's its ver
       for named in -1..=3 {
         id = proposed(wider_a)
         for _ in 0..amendments { expect amend(admin(), id, wider_a).status() == 200 }
-        was = all_but_account_2()
+        was = all_rows()
         body = json.object().put("revision", revision()).put("version", named).finish()
         reply = admin().post("/proposals/{id}/{decision}", body)
         if named == amendments {
           expect proposal(id).text_at("status") == decided
         } else {
           expect_conflict(reply, "stale_version")
-          expect all_but_account_2() == was
+          expect all_rows() == was
         }
       }
     }
