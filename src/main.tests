@@ -494,15 +494,18 @@ test "of two proposals that make a cycle together, only one gets in, even in a r
 
 test "of several requests that decide or withdraw one proposal at once, just one gets in" {
   set_time_limit(5m)
-  first = each(0..3)
+  (first, head_start) = (each(0..3), each(0ms, 10ms, 100ms))
   with_latin(() => {
     // The admin is the author, since a contributor takes longer to sign in and would never win.
     id = proposed([set_width("A", :units(610))])
     outcomes = ["accepted", "rejected", "withdrawn", "accepted"]
-    replies = tasks.map_index(4, i => match outcomes[(first + i) % 4] {
-      "accepted" => accept_at(id, 1, admin())
-      "rejected" => reject(id)
-      else => admin().delete("/proposals/{id}")
+    replies = tasks.map_index(4, i => {
+      if i > 0 { wait(head_start) }
+      match outcomes[(first + i) % 4] {
+        "accepted" => accept_at(id, 1, admin())
+        "rejected" => reject(id)
+        else => admin().delete("/proposals/{id}")
+      }
     })
 
     expect replies.count(reply => reply.status() < 300) == 1
