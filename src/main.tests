@@ -8,7 +8,7 @@ import tasks
 import server/access_test { Customer }
 import server/db { Schema }
 import server/scenarios {
-  Reply, TestClient, anonymous, as_user, becomes_true, day, kill, start, wait,
+  Reply, TestClient, anonymous, as_user, becomes_true, checkpoint, day, kill, start, wait,
 }
 import server/test_db
 import server/two_worlds
@@ -530,9 +530,17 @@ test "a retry doesn't accept twice, whatever fails" {
     maintainer = admin().with_header("idempotency-key", "k")
     _ = simulate(() => accept_at(id, 1, maintainer))
 
-    // A try that lost the database couldn't free its key, which stays held for some seconds.
-    wait(30s)
-    expect accept_at(id, 1, maintainer).int_at("revision") == 2
+    // A try that lost the database couldn't free its key. Until that lapses, a retry may be told
+    // that the first is still running. Every 503 has the same body, so only the log says why.
+    lapses_by = Clock.monotonic() + 15s
+    var sent = checkpoint(), retry = accept_at(id, 1, maintainer)
+    while retry.status() == 503 {
+      expect sent.was_logged("503 it's running") and Clock.monotonic() <= lapses_by
+      sent = checkpoint()
+      retry = accept_at(id, 1, maintainer)
+    }
+
+    expect retry.status() == 200 and retry.body == `{"revision":2}`
     expect revision() == 2 and width_of("Acircumflex") == 610
   })
 }
