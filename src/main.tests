@@ -1,157 +1,43 @@
 // These tests run the real server beside an empty database, on a simulated network and clock.
-import error
 import json
-import keys { FakeKeys }
 import random
 import sql
 import tasks
 import server/access_test { Customer }
-import server/db { Schema }
+import server/db
 import server/scenarios {
-  Reply, TestClient, anonymous, as_user, becomes_true, checkpoint, day, kill, start, wait,
+  Reply, TestClient, anonymous, becomes_true, checkpoint, kill, start, wait,
 }
 import server/test_db
 import server/two_worlds
 import ./access { Role }
-import ./core/designs { Attachment, Design, Name, Part, WidthSource }
-import ./core/editing { Change, Edit }
+import ./core/designs { Attachment, Design, Name, Part }
+import ./core/editing { Edit }
 import ./core/geometry { Bounds, Point, Units }
 import ./core/impact { CharacterChange, LineChange }
 import ./core/latin
 import ./core/plain_text { line, soften }
-import ./core/typesetting { Line }
+import ./scenes/helpers/clients {
+  add_account, add_contributor, admin, holder_of, invite, issue_token, post_account, with_token,
+}
+import ./scenes/helpers/edits {
+  add, add_letter, every_kind_of_edit, latin_edits, remove, set_width, wider_a, wider_i,
+}
+import ./scenes/helpers/requests {
+  accept, accept_as_reviewed, accept_at, add_document, add_font, add_sample, add_sealed, amend,
+  character, document, edits_of, expect_conflict, freeze_at, lines_at, names_at, post_document,
+  proposal, propose, proposed, reject, review, review_of, revision, seal_at, width_of,
+}
+import ./scenes/helpers/rows { account_rows, all_rows, expect_broken, font_rows, run_sql }
+import ./scenes/helpers/setups { add_font_with, with_font, with_latin, with_small_font, with_texts }
+import ./scenes/helpers/timing { outlast_token, race, try_head_starts }
 import ./history
 
-with scenarios
-
-const admin_token: Str = "the admin's token for tests"
-
-// The test database accepts any client, so its password is empty.
-with Keys, KeyChecks =
-  FakeKeys.with_keys([("DATABASE_URL", "".bytes), ("ADMIN_TOKEN", admin_token.bytes)])
-
-fn with_server(scene: fn()) { test_db.run(main, database.Migrations.steps, scene) }
-
-// The databases that older builds left, and how many of the migrations each had run.
-table OldDatabase          | migrations: Size {
-  before_proposal_versions | 16
-  before_token_issuers     | 19
-}
-
-// The server runs the rest of the migrations as it starts.
-fn with_old_database(age: OldDatabase, inserts: [Sql], scene: fn()) {
-  test_db.run(main, database.Migrations.steps[..age.migrations], inserts: inserts, scene)
-}
-
-fn with_token(name: Str, token: Str) -> TestClient {
-  as_user(name).with_header("authorization", "Bearer {token}")
-}
-
-fn admin() -> TestClient { with_token("admin", admin_token) }
-
-fn post_account(client: TestClient, name: Str, role: Role) -> Reply {
-  client.post("/accounts", json.object().put("name", name).put("role", role).finish())
-}
-
-fn issue_token(client: TestClient, id: Int) -> Reply { client.post("/accounts/{id}/token", "") }
-
-fn holder_of(issued: Reply) -> TestClient {
-  expect issued.status() == 201
-  with_token("holder", issued.text_at("token"))
-}
-
-fn add_account(name: Str, role: Role) -> TestClient {
-  id = post_account(admin(), name, role).int_at("id")
-  with_token(name, issue_token(admin(), id).text_at("token"))
-}
-
-fn add_contributor(name: Str) -> TestClient { add_account(name, :contributor) }
-
-fn add_font(name: Str) -> Int {
-  admin().post("/fonts", json.object().text("name", name).finish()).int_at("id")
-}
-
-fn propose(author: TestClient, edits: [Edit], font_id: Int = 1, title: Str = "A change") -> Reply {
-  body = json.object().put("title", title).put("edits", edits).finish()
-  author.post("/fonts/{font_id}/proposals", body)
-}
-
-fn add_all(designs: Map<Name, Design>) -> List<Edit> {
-  designs.map((character, design) => add(character, design))
-}
-
-const latin_edits: List<Edit> = add_all(latin.all())
-
-fn set_width(character: Name, width: WidthSource) -> Edit {
-  Edit { character, change: :set_width(width) }
-}
-
-fn revision(font_id: Int = 1) -> Int { admin().get("/fonts/{font_id}").int_at("revision") }
-
-fn accept_at(id: Int, reviewed: Int, client: TestClient) -> Reply {
-  client.post("/proposals/{id}/accept", json.object().int("revision", reviewed).finish())
-}
-
-fn accept(id: Int) -> Reply { accept_at(id, revision(), admin()) }
-
-fn proposed(edits: [Edit], font_id: Int = 1) -> Int {
-  propose(admin(), edits, font_id).int_at("id")
-}
-
-// Adds a font and accepts its first edits, which leaves it at revision 1.
-fn add_font_with(name: Str, edits: [Edit]) -> Int {
-  font_id = add_font(name)
-  expect accept_at(proposed(edits, font_id), 0, admin()).int_at("revision") == 1
-  font_id
-}
-
-// Runs a scene in which font 1 has had these edits, and is at revision 1.
-fn with_font(edits: [Edit], scene: fn()) {
-  with_server(() => {
-    expect add_font_with("Roman", edits) == 1
-    scene()
-  })
-}
-
-fn with_latin(scene: fn()) { with_font(latin_edits, scene) }
-
-fn with_small_font(scene: fn()) { with_font(add_all(plain_text.small_font()), scene) }
-
-fn character(name: Str) -> Reply { admin().get("/fonts/1/characters/{name}") }
-
-fn width_of(name: Str) -> Int { character(name).int_at("shape.width") }
-
-fn freeze_at(names: [Name], seen: Int, client: TestClient, font_id: Int = 1) -> Reply {
-  client.post(
-    "/fonts/{font_id}/freeze",
-    json.object().put("revision", seen).put("characters", names).finish(),
-  )
-}
-
-fn add_sample(text: Str, client: TestClient, font_id: Int = 1) -> Reply {
-  client.post("/fonts/{font_id}/samples", json.object().text("text", text).finish())
-}
+with main
 
 fn move_top(character: Name, x: Units, y: Units) -> Edit {
   Edit { character, change: :set_anchors(Map.of_pairs([("top", Point { x, y })])) }
 }
-
-fn review(id: Int, query: Str = "") -> Reply { admin().get("/proposals/{id}/review{query}") }
-
-// Sends a statement straight to the scene's database, as another program might.
-fn run_sql(statement: sql.Statement) {
-  with db.Pool = db.new_pool(), db.Db = test_db.of_scene() {
-    db.transaction(tx => tx.execute(statement))
-  }
-}
-
-fn expect_broken(rule: Str, statement: sql.Statement) {
-  var reason = ""
-  run_sql(statement) catch error.Error(failure) { reason = "{failure.reason}" }
-  expect reason == "it broke the rule {rule}"
-}
-
-fn names_at(reply: Reply, path: Str) -> List<Name> { json.decode<List<Name>>(reply.json_at(path)) }
 
 test "only maintainers hand out tokens, and a new token ends the last one" {
   with_server(() => {
@@ -191,57 +77,6 @@ test "every account has just one token that works, however often it's replaced" 
         == List.filled(holders.size - 1, 401) + [200]
     }
   })
-}
-
-// Sends two requests side by side, and returns their replies. The first gets a head start, which
-// may be negative.
-fn race(
-  head_start: Duration,
-  first: concurrent fn() -> Reply,
-  second: concurrent fn() -> Reply,
-) -> (Reply, Reply) {
-  replies = tasks.map_index(2, i => {
-    delay = if i == 0 { 0ms - head_start } else { head_start }
-    if delay > 0ms { wait(delay) }
-    if i == 0 { first() } else { second() }
-  })
-
-  (copy replies[0], copy replies[1])
-}
-
-// Plays a race again and again, with a longer head start each time. `play` returns whether the
-// first request won. Each has to win sometimes, or the head starts have missed the close finishes.
-fn try_head_starts(from: Duration, step: Duration, rounds: Size, play: fn(Duration) -> Bool) {
-  outcomes = List.filled_by(rounds, round => play(from + step * round))
-  expect outcomes.has(true) and outcomes.has(false)
-}
-
-// Sends a request slowly, and replaces account 2's token while its body is still arriving.
-fn outlast_token(client: TestClient, method: Str, path: Str, body: Str) -> Reply {
-  slow = client.with_slow_body(2s)
-  (reply, replaced) = race(1s, () => slow.call(method, path, body), () => issue_token(admin(), 2))
-  expect replaced.status() == 201
-  reply
-}
-
-// These say what's stored, so that a test can expect that a request has changed none of it.
-fn all_rows() -> Text { account_rows() + font_rows() }
-
-fn account_rows() -> Text {
-  "{test_db.rows("select account::text from account order by id")}"
-}
-
-// Every font, and all that belongs to one.
-fn font_rows() -> Text {
-  [
-    test_db.rows("select font::text from font order by id"),
-    test_db.rows("select font_character::text from font_character order by font_id, name"),
-    test_db.rows("select sample::text from sample order by id"),
-    test_db.rows("select document::text from document order by id"),
-    test_db.rows("select proposal::text from proposal order by id"),
-  ]
-    .map(rows => "{rows}")
-    .join("\n")
 }
 
 test "a maintainer whose token is replaced can't get another by a request that had begun" {
@@ -1027,23 +862,6 @@ test "malformed edits get 400" {
   })
 }
 
-fn every_kind_of_edit(character: Name) -> List<Edit> {
-  outline = Bounds { left: 0, bottom: 0, right: 9, top: 9 }
-  design = Design { width: :units(500), outline }
-  on_top = Attachment { anchor: "_top", to_part: 0, to_anchor: "top" }
-  changes: List<Change> = [
-    :add(design),
-    :remove,
-    :add(design),
-    :set_width(:from("space")),
-    :set_outline(none),
-    :set_anchors(Map.of_pairs([("top", geometry.origin), ("bottom", geometry.origin)])),
-    :remove_anchor("top"),
-    :set_parts([Part { character: "A" }, Part { character: "acute", place: :attach(on_top) }]),
-  ]
-  changes.map(change => Edit { character, change })
-}
-
 test "every kind of edit is stored and applied, in order" {
   with_latin(() => {
     expect accept(proposed(every_kind_of_edit("new"))).status() == 200
@@ -1058,15 +876,6 @@ test "every kind of edit is stored and applied, in order" {
 test "two fonts agree with a plain model through a random history" (seed: u64) {
   set_time_limit(10m)
   with_server(() => history.play(admin(), seed))
-}
-
-// Runs a scene in which the Latin font has two samples and two documents, at revision 5.
-fn with_texts(scene: fn()) {
-  with_latin(() => {
-    for text in ["A", "AA"] { expect add_sample(text, admin()).status() == 201 }
-    for text in ["A A", "A A A"] { expect post_document([text], 1450, admin()).status() == 201 }
-    scene()
-  })
 }
 
 fn set_up_contributor(name: Str) -> Customer {
@@ -1163,52 +972,6 @@ test "a contributor can't tell that another's proposal was rejected" {
     id = propose(ann, [set_width("A", :units(610))]).int_at("id")
     _ = worlds.secretly(owner: ann, outsiders: [bo, anonymous()], () => reject(id))
   })
-}
-
-// ## Documents
-
-fn post_document(
-  paragraphs: [Text],
-  measure: Int,
-  client: TestClient,
-  font_id: Int = 1,
-  title: Str = "Old",
-) -> Reply {
-  body = json.object()
-    .put("title", title)
-    .put("measure", measure)
-    .put("paragraphs", paragraphs.map(text => soften(text)))
-  client.post("/fonts/{font_id}/documents", body.finish())
-}
-
-fn add_document(paragraphs: [Text], measure: Int) -> Int {
-  added = post_document(paragraphs, measure, admin())
-  expect added.status() == 201
-  added.int_at("id")
-}
-
-fn document(id: Int) -> Reply { admin().get("/fonts/1/documents/{id}") }
-
-fn lines_at(reply: Reply, path: Str) -> List<Line>? {
-  json.decode<List<Line>?>(reply.json_at(path))
-}
-
-fn add(character: Name, design: Design) -> Edit { Edit { character, change: :add(design) } }
-
-fn remove(character: Name) -> Edit { Edit { character, change: :remove } }
-
-fn expect_conflict(reply: Reply, code: Str) {
-  expect reply.status() == 409 and reply.text_at("code") == code
-}
-
-fn seal_at(id: Int, seen: Int, client: TestClient, font_id: Int = 1) -> Reply {
-  client.post("/fonts/{font_id}/documents/{id}/seal", json.object().put("revision", seen).finish())
-}
-
-fn add_sealed(paragraphs: [Text], measure: Int) -> Int {
-  id = add_document(paragraphs, measure)
-  expect seal_at(id, revision(), admin()).status() == 200
-  id
 }
 
 test "maintainers keep documents, which anyone can read with their lines" {
@@ -1315,10 +1078,6 @@ test "a paragraph is stored as it was sent, whatever it means to the database" {
     shown = document(add_document(paragraphs, 450))
     for at, text in paragraphs { expect shown.text_at("paragraphs.{at}.text") == text }
   })
-}
-
-fn review_of(document_id: Int, id: Int, client: TestClient) -> Reply {
-  client.get("/proposals/{id}/review/documents/{document_id}")
 }
 
 test "a review shows just the paragraphs that would reflow, and accepting gives those lines" {
@@ -1490,14 +1249,6 @@ test "two fonts' documents agree with a plain model through a random history" (s
   with_server(() => history.play_documents(admin(), seed))
 }
 
-// ## Amendments
-
-fn accept_as_reviewed(id: Int, shown: Reply) -> Reply {
-  body =
-    json.object().put("revision", shown.int_at("revision")).put("version", shown.int_at("version"))
-  admin().post("/proposals/{id}/accept", body.finish())
-}
-
 test "accepting has to name the proposal's version, unless that's 0" {
   with_small_font(() => {
     (first, second) =
@@ -1514,21 +1265,6 @@ test "accepting has to name the proposal's version, unless that's 0" {
     expect accept_as_reviewed(second, review(second)).body == `{"revision":3}`
   })
 }
-
-fn amend(author: TestClient, id: Int, edits: [Edit], title: Str = "Amended") -> Reply {
-  author.put("/proposals/{id}", json.object().put("title", title).put("edits", edits).finish())
-}
-
-fn proposal(id: Int) -> Reply { admin().get("/proposals/{id}") }
-
-fn edits_of(reply: Reply) -> List<Edit> { json.decode<List<Edit>>(reply.json_at("edits")) }
-
-fn add_letter(character: Name, typed_as: Char, width: WidthSource) -> Edit {
-  add(character, Design { typed_as, width })
-}
-
-const wider_a: List<Edit> = [set_width("a", :units(101))]
-const wider_i: List<Edit> = [set_width("i", :units(41))]
 
 test "an amendment replaces the title and the edits, and the proposal keeps its place" {
   with_small_font(() => {
@@ -1805,12 +1541,6 @@ test "proposals from before there were versions can be accepted as before, or am
   })
 }
 
-// ## Lockouts
-
-fn invite(maintainer: TestClient, name: Str) -> TestClient {
-  holder_of(issue_token(maintainer, post_account(maintainer, name, :contributor).int_at("id")))
-}
-
 test "a locked-out maintainer can't use a contributor's token, and their proposal is kept" {
   with_small_font(() => {
     mo = add_account("mo", :maintainer)
@@ -1931,10 +1661,6 @@ test "a maintainer can't keep a contributor's token by issuing it just as they'r
   set_time_limit(5m)
   with_server(() => race_lockouts(issued_to: 3, from: -8ms))
 }
-
-// ## Rejecting
-
-fn reject(id: Int, body: Str = "") -> Reply { admin().post("/proposals/{id}/reject", body) }
 
 fn amended_proposal() -> Int {
   id = proposed(wider_a)
