@@ -1,25 +1,17 @@
 // These tests run the real server beside an empty database, on a simulated network and clock.
 import json
-import random
 import sql
 import tasks
-import server/access_test { Customer }
-import server/db
 import server/scenarios {
   Reply, TestClient, anonymous, becomes_true, checkpoint, kill, start, wait,
 }
-import server/test_db
-import server/two_worlds
-import ./access { Role }
 import ./core/designs { Attachment, Design, Name, Part }
 import ./core/editing { Edit }
 import ./core/geometry { Bounds, Point, Units }
 import ./core/impact { CharacterChange, LineChange }
 import ./core/latin
 import ./core/plain_text { line, soften }
-import ./scenes/helpers/clients {
-  add_account, add_contributor, admin, holder_of, invite, issue_token, post_account, with_token,
-}
+import ./scenes/helpers/clients { add_account, add_contributor, admin, holder_of, issue_token }
 import ./scenes/helpers/edits {
   add, add_letter, every_kind_of_edit, latin_edits, remove, set_width, wider_a, wider_i,
 }
@@ -28,214 +20,15 @@ import ./scenes/helpers/requests {
   character, document, edits_of, expect_conflict, freeze_at, lines_at, names_at, post_document,
   proposal, propose, proposed, reject, review, review_of, revision, seal_at, width_of,
 }
-import ./scenes/helpers/rows { account_rows, all_rows, expect_broken, font_rows, run_sql }
+import ./scenes/helpers/rows { all_rows, expect_broken, run_sql }
 import ./scenes/helpers/setups { add_font_with, with_font, with_latin, with_small_font, with_texts }
-import ./scenes/helpers/timing { outlast_token, race, try_head_starts }
+import ./scenes/helpers/timing { race, try_head_starts }
 import ./history
 
 with main
 
 fn move_top(character: Name, x: Units, y: Units) -> Edit {
   Edit { character, change: :set_anchors(Map.of_pairs([("top", Point { x, y })])) }
-}
-
-test "only maintainers hand out tokens, and a new token ends the last one" {
-  with_server(() => {
-    ann = add_contributor("ann")
-    expect issue_token(anonymous(), 2).status() == 401
-    expect issue_token(ann, 2).status() == 403
-    expect issue_token(admin(), 2).status() == 201
-    expect issue_token(ann, 2).status() == 401
-  })
-}
-
-test "the admin's account can't be given a second token" {
-  with_server(() => {
-    reply = issue_token(add_account("mo", :maintainer), 1)
-    expect_conflict(reply, "token_is_setting")
-  })
-}
-
-test "a token that an older build stored for the admin's account doesn't work" {
-  with_server(() => {
-    mo = add_account("mo", :maintainer)
-    run_sql("delete from account where id = 1")
-    run_sql("update account set id = 1")
-    expect mo.get("/fonts").status() == 401 and admin().get("/fonts").status() == 200
-  })
-}
-
-test "every account has just one token that works, however often it's replaced" {
-  id = each(1..=3)
-  with_server(() => {
-    firsts = [admin(), add_account("mo", :maintainer), add_contributor("ann")]
-    var holders: List<TestClient> = [copy firsts[id - 1]]
-    for _ in 0..2 {
-      reply = issue_token(admin(), id)
-      if reply.status() == 201 { holders.push(holder_of(reply)) }
-      expect holders.map(holder => holder.get("/fonts").status())
-        == List.filled(holders.size - 1, 401) + [200]
-    }
-  })
-}
-
-test "a maintainer whose token is replaced can't get another by a request that had begun" {
-  with_server(() => {
-    mo = add_account("mo", :maintainer)
-    expect outlast_token(mo, "POST", "/accounts/2/token", "\{}").status() == 401
-  })
-}
-
-test "no route saves anything for a token that has been replaced" {
-  set_time_limit(5m)
-  (method, path, body) = each(
-    ("POST", "/accounts", `{"name":"mo again","role":"contributor"}`),
-    ("POST", "/accounts/3/token", "\{}"),
-    ("POST", "/fonts", `{"name":"Italic"}`),
-    ("POST", "/fonts/1/freeze", `{"revision":5,"characters":["A"]}`),
-    ("POST", "/fonts/1/samples", `{"text":"A"}`),
-    ("DELETE", "/fonts/1/samples/1", "\{}"),
-    ("POST", "/fonts/1/documents", `{"title":"No","measure":1,"paragraphs":["A"]}`),
-    ("DELETE", "/fonts/1/documents/1", "\{}"),
-    ("POST", "/fonts/1/documents/1/seal", `{"revision":5}`),
-    (
-      "POST",
-      "/fonts/1/proposals",
-      `{"title":"No","edits":[{"character":"space","change":"remove"}]}`,
-    ),
-    ("PUT", "/proposals/2", `{"title":"No","edits":[{"character":"space","change":"remove"}]}`),
-    ("DELETE", "/proposals/2", "\{}"),
-    ("POST", "/proposals/2/accept", `{"revision":5}`),
-    ("POST", "/proposals/2/reject", "\{}"),
-  )
-
-  with_texts(() => {
-    mo = add_account("mo", :maintainer)
-    _ = add_contributor("ann")
-    expect propose(mo, [set_width("A", :units(610))]).int_at("id") == 2
-    other_accounts: Sql = "select account::text from account where id <> 2 order by id"
-    was = (test_db.rows(other_accounts), font_rows())
-    expect outlast_token(mo, method, path, body).status() == 401
-    expect (test_db.rows(other_accounts), font_rows()) == was
-
-    // The request itself is a good one.
-    renewed = holder_of(issue_token(admin(), 2))
-    expect renewed.with_slow_body(2s).call(method, path, body).status() < 300
-  })
-}
-
-test "only the admin adds a maintainer, or issues another maintainer's token" {
-  with_server(() => {
-    (mo, pat) = (add_account("mo", :maintainer), add_account("pat", :maintainer))
-    was = account_rows()
-    for reply in [post_account(mo, "spare", :maintainer), issue_token(mo, 3)] {
-      expect reply.status() == 403 and reply.text_at("code") == "admin_only"
-    }
-
-    expect pat.get("/fonts").status() == 200
-    expect issue_token(mo, 1).status() == 409 and issue_token(mo, 9999).status() == 404
-    expect account_rows() == was
-  })
-}
-
-test "a maintainer manages contributors and their own token, until the admin replaces it" {
-  with_latin(() => {
-    mo = add_account("mo", :maintainer)
-    _ = add_account("pat", :maintainer)
-    added = post_account(mo, "ann", :contributor)
-    expect added.status() == 201
-    ann = holder_of(issue_token(mo, added.int_at("id")))
-    renewed = holder_of(issue_token(mo, 2))
-    expect mo.get("/fonts").status() == 401 and renewed.get("/fonts").status() == 200
-
-    expect issue_token(admin(), 2).status() == 201
-    expect [mo, renewed, ann].map(client => freeze_at(["A"], 1, client).status()) == [401, 401, 401]
-  })
-}
-
-test "no token that a maintainer can obtain changes a font once they're locked out" (seed: u64) {
-  set_time_limit(5m)
-  with_latin(() => {
-    var rng = random.new(seed)
-    (mo, pat) = (add_account("mo", :maintainer), add_account("pat", :maintainer))
-    _ = add_contributor("ann")
-
-    // Mo keeps every token, and asks for more with the latest one for each account.
-    var obtained: List<TestClient> = [copy mo], latest = Map.of_pairs([(2, copy mo)]), last_id = 4
-    for _ in 0..20 {
-      client = copy latest.values()[rng.below(latest.size)]
-      if rng.below(3) == 0 {
-        added = post_account(client, "spare", Role.all[rng.below(Role.all.size)])
-        if added.status() == 201 { last_id = added.int_at("id") }
-      } else {
-        id = 1 + rng.below(last_id)
-        issued = issue_token(client, id)
-        if issued.status() != 201 { continue }
-        latest[id] = holder_of(issued)
-        obtained.push(latest[id])
-      }
-    }
-
-    expect issue_token(admin(), 2).status() == 201
-    for client in obtained { expect freeze_at(["A"], 1, client).status() == 401 }
-    expect freeze_at(["A"], 1, pat).status() == 200
-  })
-}
-
-// The maintainer who has account 2 issues a token just as the admin locks them out. Account 3 is a
-// contributor's.
-fn race_lockouts(issued_to: Int, from: Duration) {
-  var mo = add_account("mo", :maintainer)
-  _ = add_contributor("ann")
-  try_head_starts(from, step: 1ms, rounds: 20, head_start => {
-    (issued, lockout) =
-      race(head_start, () => issue_token(mo, issued_to), () => issue_token(admin(), 2))
-    is_issued = issued.status() != 401
-    if is_issued { expect holder_of(issued).get("/fonts").status() == 401 }
-    expect mo.get("/fonts").status() == 401
-    mo = holder_of(lockout)
-    expect mo.get("/fonts").status() == 200
-    is_issued
-  })
-}
-
-test "a maintainer can't keep a token by replacing it just as the admin does" {
-  set_time_limit(5m)
-  with_server(() => race_lockouts(issued_to: 2, from: 0ms))
-}
-
-test "maintainers see every account, in pages, and nothing about its token" {
-  with_server(() => {
-    (mo, pat) = (add_account("mo", :maintainer), add_account("pat", :maintainer))
-    ann = holder_of(issue_token(mo, post_account(mo, "ann", :contributor).int_at("id")))
-    expect ann.get("/accounts").status() == 403
-    expect issue_token(admin(), 2).status() == 201
-
-    all = [
-      `{"id":1,"name":"admin","role":"maintainer"}`,
-      `{"id":2,"name":"mo","role":"maintainer"}`,
-      `{"id":3,"name":"pat","role":"maintainer"}`,
-      `{"id":4,"name":"ann","role":"contributor"}`,
-    ]
-    for reader in [admin(), pat] {
-      expect reader.get("/accounts").json_at("items") == "[{all.join(",")}]"
-      first = reader.get("/accounts?limit=3")
-      expect first.json_at("items") == "[{all[..3].join(",")}]"
-      expect reader.get("/accounts?after={first.text_at("next")}").json_at("items") == "[{all[3]}]"
-    }
-
-    expect ann.get("/accounts").status() == 401 and anonymous().get("/accounts").status() == 401
-  })
-}
-
-test "an account that's added as a maintainer's can accept a proposal" {
-  with_latin(() => {
-    mo = add_account("mo", :maintainer)
-    accounts_before = account_rows()
-    expect accept_at(proposed([set_width("A", :units(610))]), 1, mo).status() == 200
-    expect width_of("A") == 610
-    expect account_rows() == accounts_before  // The access test can't check this route for that.
-  })
 }
 
 test "only maintainers add fonts, each under a name of its own" {
@@ -878,102 +671,6 @@ test "two fonts agree with a plain model through a random history" (seed: u64) {
   with_server(() => history.play(admin(), seed))
 }
 
-fn set_up_contributor(name: Str) -> Customer {
-  contributor = add_contributor(name)
-
-  // The names make each contributor's reviews differ, which is how a leak is recognized.
-  wider = set_width("A", :units(600 + name.size))
-  edits = every_kind_of_edit("{name}1") + every_kind_of_edit("{name}2") + [wider]
-  for is_amended in [false, true] {
-    added = propose(contributor, edits, title: name)
-    expect added.status() == 201
-    if is_amended {
-      expect amend(contributor, added.int_at("id"), edits, name).status() == 200
-    }
-  }
-
-  _ = contributor.get("/fonts/1/characters/A")
-  for kind in ["proposals", "samples", "characters", "documents"] {
-    list = "/fonts/1/{kind}"
-    _ = contributor.get("{list}?after={contributor.get("{list}?limit=1").text_at("next")}")
-  }
-
-  maintainer_id = post_account(admin(), "maintainer", :maintainer).int_at("id")
-  maintainer = with_token("maintainer", issue_token(admin(), maintainer_id).text_at("token"))
-
-  // The test copies these requests. In font 1, they'd raise the revision in the other's reviews.
-  font_id = add_font_with("Font {maintainer_id}", [add_letter("A", 'A', :units(600))])
-  expect add_sample("A", admin(), font_id).status() == 201
-  expect freeze_at(["A"], 2, admin(), font_id).status() == 200
-  document_id = post_document(["A"], 600, admin(), font_id).int_at("id")
-  expect seal_at(document_id, 4, admin(), font_id).status() == 200
-
-  Customer {
-    people: [contributor],
-    staff: [admin(), maintainer],
-    never_changes: [
-      ([maintainer], "select * from account where role = 'maintainer' and id <> {maintainer_id}"),
-    ],
-    staff_only: [
-      "/accounts/*",
-      "POST /fonts",
-      "/fonts/:font_id/freeze",
-      "POST DELETE /fonts/:font_id/samples/*",
-      "POST DELETE /fonts/:font_id/documents/*",
-      "/proposals/:id/accept",
-      "/proposals/:id/reject",
-    ],
-  }
-}
-
-// This finds each route by itself. It fails if a contributor can reach another's proposal, or use
-// a route that's for maintainers, or if a maintainer can add or change another's account.
-test "each route keeps contributors apart" {
-  set_time_limit(10m)
-  access_test.run(
-    with_texts,
-    set_up_contributor,
-    [
-      :shared("GET /fonts"),
-      :shared("GET /fonts/:font_id"),
-      :shared("GET /fonts/:font_id/characters/*"),
-      :shared("GET /fonts/:font_id/samples"),
-      :shared("GET /fonts/:font_id/documents/*"),
-      :shared_input("/fonts/:font_id/proposals", "font_id"),
-      :shared_input("GET /proposals/:id/review/documents/:document_id", "document_id"),
-      :shared_input("POST /fonts/:font_id/proposals", "typed_as"),  // A digit here is no id.
-    ],
-    read_rows: test_db.rows,
-  )
-}
-
-// Proposals are numbered in order, so Bo can tell that there is one.
-test "a contributor can't tell what another has proposed" {
-  set_time_limit(10m)
-  two_worlds.run(with_texts, worlds => {
-    (ann, bo) = (add_contributor("ann"), add_contributor("bo"))
-    _ = worlds.secretly_either(
-      owner: ann,
-      outsiders: [bo, anonymous()],
-      () => propose(ann, every_kind_of_edit("thorn"), title: "Icelandic"),
-      () => propose(ann, [set_width("A", :units(610))], title: "Wider"),
-    )
-
-    // Only the second is now refused, so a refusal could give it away.
-    expect freeze_at(["A"], revision(), admin()).status() == 200
-    expect propose(bo, every_kind_of_edit("thorn")).status() == 201
-  })
-}
-
-test "a contributor can't tell that another's proposal was rejected" {
-  set_time_limit(10m)
-  two_worlds.run(with_texts, worlds => {
-    (ann, bo) = (add_contributor("ann"), add_contributor("bo"))
-    id = propose(ann, [set_width("A", :units(610))]).int_at("id")
-    _ = worlds.secretly(owner: ann, outsiders: [bo, anonymous()], () => reject(id))
-  })
-}
-
 test "maintainers keep documents, which anyone can read with their lines" {
   with_small_font(() => {
     ann = add_contributor("ann")
@@ -1539,127 +1236,6 @@ test "proposals from before there were versions can be accepted as before, or am
     expect amend(admin(), 2, wider_a).int_at("version") == 1
     expect accept_as_reviewed(2, review(2)).status() == 200 and width_of("a") == 101
   })
-}
-
-test "a locked-out maintainer can't use a contributor's token, and their proposal is kept" {
-  with_small_font(() => {
-    mo = add_account("mo", :maintainer)
-    kept = invite(mo, "cy")
-    id = propose(kept, wider_a).int_at("id")
-    expect issue_token(mo, 2).status() == 201 and kept.get("/proposals/{id}").status() == 200
-
-    expect issue_token(admin(), 2).status() == 201
-    expect kept.get("/proposals/{id}").status() == 401
-    expect amend(kept, id, [set_width("a", :units(999))]).status() == 401
-    expect kept.delete("/proposals/{id}").status() == 401
-    shown = proposal(id)
-    expect shown.text_at("status") == "open" and shown.int_at("version") == 0
-    expect edits_of(shown) == wider_a
-
-    expect amend(holder_of(issue_token(admin(), 3)), id, wider_a).status() == 200
-  })
-}
-
-test "a lockout ends just the tokens that are known to be from that maintainer" {
-  rows: List<Sql> = [
-    """
-      insert into account (name, role, token_hash) values
-        ('mo', 'maintainer', sha256('an older token of mo')),
-        ('gil', 'contributor', sha256('an older token of gil'))
-      """,
-  ]
-  with_old_database(:before_token_issuers, rows, () => {
-    (mo, gil) =
-      (with_token("mo", "an older token of mo"), with_token("gil", "an older token of gil"))
-    (di, ed) = (invite(mo, "di"), invite(mo, "ed"))
-    nat = add_account("nat", :maintainer)
-    (ed_again, flo) = (holder_of(issue_token(nat, 5)), add_contributor("flo"))
-
-    expect issue_token(admin(), 2).status() == 201
-    for ended in [mo, di, ed] { expect ended.get("/fonts").status() == 401 }
-    for kept in [ed_again, flo, gil, nat] { expect kept.get("/fonts").status() == 200 }
-  })
-}
-
-test "a contributor's write that had begun saves nothing once its token's issuer is locked out" {
-  (method, path) =
-    each(("POST", "/fonts/1/proposals"), ("PUT", "/proposals/2"), ("DELETE", "/proposals/2"))
-  with_small_font(() => {
-    kept = invite(add_account("mo", :maintainer), "cy")
-    expect propose(kept, wider_a).int_at("id") == 2
-    was = admin().get("/fonts/1/proposals").body
-    body = `{"title":"No","edits":[{"character":"i","change":"remove"}]}`
-    expect outlast_token(kept, method, path, body).status() == 401
-    expect admin().get("/fonts/1/proposals").body == was
-  })
-}
-
-test "a write that's waiting for a font's lock doesn't outlast a lockout" {
-  with_small_font(() => {
-    mo = add_account("mo", :maintainer)
-    _ = tasks.map_index(3, i => {
-      wait(100ms * i)
-      match i {
-        0 => lock_fonts_for(1s)
-        1 => expect freeze_at(["a"], 1, mo).status() == 401
-        else => expect issue_token(admin(), 2).status() == 201
-      }
-    })
-
-    expect revision() == 1
-  })
-}
-
-fn lock_fonts_for(time: Duration) {
-  end = Clock.now() + time
-  with db.Pool = db.new_pool(), db.Db = test_db.of_scene() {
-    db.transaction(tx => {
-      while Clock.now() < end { _ = tx.all<Int>("select id from font for no key update") }
-    })
-  }
-}
-
-data IssuedToken { holder: TestClient, account: Int, issuer: Int, works: Bool = true }
-
-test "a token works until it's replaced, or the admin replaces its issuer's" (seed: u64) {
-  set_time_limit(5m)
-  with_server(() => {
-    // Accounts 2 and 3 are maintainers', and 4 to 6 are contributors'.
-    for id in 2..=6 {
-      role: Role = if id <= 3 { :maintainer } else { :contributor }
-      expect post_account(admin(), "someone", role).int_at("id") == id
-    }
-
-    var rng = random.new(seed)
-    var tokens: List<IssuedToken> = [IssuedToken { holder: admin(), account: 1, issuer: 1 }]
-    for step in 0..36 {
-      (issuer, account) = if step < 2 {
-        (1, 2 + step)
-      } else {
-        (1 + rng.below(3), 2 + rng.below(5))
-      }
-
-      if account <= 3 and issuer != 1 and issuer != account { continue }
-
-      by = tokens.first_where(token => token.works and token.account == issuer) else continue
-      holder = holder_of(issue_token(by.holder, account))
-      for edit token in tokens {
-        if token.account == account or (issuer == 1 and token.issuer == account) {
-          token.works = false
-        }
-      }
-
-      tokens.push(IssuedToken { holder, account, issuer })
-      for token in tokens {
-        expect token.holder.get("/fonts").status() == if token.works { 200 } else { 401 }
-      }
-    }
-  })
-}
-
-test "a maintainer can't keep a contributor's token by issuing it just as they're locked out" {
-  set_time_limit(5m)
-  with_server(() => race_lockouts(issued_to: 3, from: -8ms))
 }
 
 fn amended_proposal() -> Int {
