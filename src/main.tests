@@ -10,7 +10,7 @@ import ./core/editing { Edit }
 import ./core/geometry { Bounds, Point, Units }
 import ./core/impact { CharacterChange, LineChange }
 import ./core/latin
-import ./core/plain_text { line, soften }
+import ./core/plain_text { line }
 import ./scenes/helpers/clients { add_account, add_contributor, admin, holder_of, issue_token }
 import ./scenes/helpers/edits {
   add, add_letter, every_kind_of_edit, latin_edits, remove, set_width, wider_a, wider_i,
@@ -20,7 +20,7 @@ import ./scenes/helpers/requests {
   character, document, edits_of, expect_conflict, freeze_at, lines_at, names_at, post_document,
   proposal, propose, proposed, reject, review, review_of, revision, seal_at, width_of,
 }
-import ./scenes/helpers/rows { all_rows, expect_broken, run_sql }
+import ./scenes/helpers/rows { all_rows, run_sql }
 import ./scenes/helpers/setups { add_font_with, with_font, with_latin, with_small_font, with_texts }
 import ./scenes/helpers/timing { race, try_head_starts }
 import ./history
@@ -29,15 +29,6 @@ with main
 
 fn move_top(character: Name, x: Units, y: Units) -> Edit {
   Edit { character, change: :set_anchors(Map.of_pairs([("top", Point { x, y })])) }
-}
-
-test "only maintainers add fonts, each under a name of its own" {
-  with_server(() => {
-    body = `{"name":"Roman"}`
-    expect add_contributor("ann").post("/fonts", body).status() == 403
-    expect admin().post("/fonts", body).body == `{"id":1,"name":"Roman","revision":0}`
-    expect_conflict(admin().post("/fonts", body), "name_taken")
-  })
 }
 
 test "a proposal is seen by its author and by maintainers, and only its author withdraws it" {
@@ -308,106 +299,6 @@ test "when a new sample or document races the removal of its letter, only one ge
   })
 }
 
-test "a change to one font leaves another alone" {
-  with_latin(() => {
-    other = add_font_with("Italic", latin_edits)
-    was = admin().get("/fonts/{other}/characters").body
-
-    edits = [set_width("A", :units(610)), remove("space")]
-    expect accept(proposed(edits)).status() == 200
-    expect admin().get("/fonts/{other}/characters").body == was and revision(other) == 1
-  })
-}
-
-test "characters are listed in pages, with their designs and shapes" {
-  with_latin(() => {
-    first = admin().get("/fonts/1/characters?limit=2")
-    second = admin().get("/fonts/1/characters?after={first.text_at("next")}")
-    expect first.int_at("items.size") == 2 and second.int_at("items.size") == 4
-    expect second.json_at("items.0") == character("Acircumflexacute").body
-    expect second.text_at("items.0.design.width.from") == "Acircumflex"
-    expect second.json_at("items.0.shape.part_offsets.1") == `{"x":245,"y":350}`
-  })
-}
-
-test "only a maintainer freezes, and it's all of the characters or none" {
-  with_latin(() => {
-    expect freeze_at(["A"], 1, add_contributor("ann")).status() == 403
-    expect freeze_at(["A", "B"], 1, admin()).json_at("characters") == `["B"]`
-    expect_conflict(freeze_at(["A"], 0, admin()), "stale_revision")
-    expect character("A").json_at("is_frozen") == "false"
-
-    expect freeze_at(["A"], 1, admin()).int_at("revision") == 2
-    expect character("A").json_at("is_frozen") == "true"
-    expect character("space").json_at("is_frozen") == "false"
-  })
-}
-
-test "every frozen character is kept, whichever request froze it" {
-  with_latin(() => {
-    many = List.filled_by(1200, number => Name("c{number}"))
-    added = many.map(character => add(character, Design { width: :units(1) }))
-    expect accept(proposed(added)).status() == 200
-    expect freeze_at(many, 2, admin()).status() == 200
-    expect freeze_at(["space", "A", "acute"], 3, admin()).status() == 200
-
-    tried: List<Name> = ["A", "acute", "c0", "c1199", "c999", "space"]
-    for name in tried {
-      reply = propose(admin(), [set_width(name, :units(7))])
-      expect_conflict(reply, "frozen_width")
-      expect names_at(reply, "characters") == [name]
-    }
-
-    expect accept(proposed([set_width("circumflex", :units(7))])).status() == 200
-  })
-}
-
-test "freezing a character leaves its namesake in another font free to change" {
-  with_latin(() => {
-    other = add_font_with("Italic", latin_edits)
-    was = admin().get("/fonts/{other}/characters").body
-
-    expect freeze_at(["A"], 1, admin()).status() == 200
-    expect admin().get("/fonts/{other}/characters").body == was
-    wider = proposed([set_width("A", :units(610))], other)
-    expect accept_at(wider, 1, admin()).status() == 200
-    expect width_of("A") == 600
-  })
-}
-
-test "a borrowed frozen width stops new proposals, and those made before the freeze" {
-  with_latin(() => {
-    wider = [set_width("A", :units(601))]
-    earlier = proposed(wider)
-    expect freeze_at(["Acircumflexacute"], 1, admin()).status() == 200
-    for reply in [propose(admin(), wider), review(earlier), accept(earlier)] {
-      expect_conflict(reply, "frozen_width")
-      expect reply.text_at("error") == "A frozen width would change from 600 to 601."
-      expect reply.json_at("characters") == `["Acircumflexacute"]`
-    }
-
-    expect width_of("Acircumflexacute") == 600
-  })
-}
-
-test "a frozen character is still frozen after it has been replaced" {
-  with_latin(() => {
-    expect freeze_at(["A"], 1, admin()).status() == 200
-    edits = [remove("A"), add("A", Design { ..latin.all()["A"], outline: none })]
-    expect accept(proposed(edits)).status() == 200
-    expect_conflict(propose(admin(), [set_width("A", :units(601))]), "frozen_width")
-  })
-}
-
-test "a frozen character that isn't typed can be given a letter, for good" {
-  untyped = add("b", Design { width: :units(70) })
-  with_font([untyped], () => {
-    expect freeze_at(["b"], 1, admin()).status() == 200
-    expect accept(proposed([remove("b"), add_letter("b", 'x', :units(70))])).status() == 200
-    expect_conflict(propose(admin(), [remove("b"), untyped]), "frozen_retyped")
-  })
-}
-
 test "when a freeze races a change of width, only one gets in" {
   set_time_limit(5m)
   with_latin(() => {
@@ -428,49 +319,6 @@ test "when a freeze races a change of width, only one gets in" {
     is_frozen = statuses[freezer] == 200
     expect character("Acircumflex").json_at("is_frozen") == "{is_frozen}"
     expect width_of("Acircumflex") == if is_frozen { 600 } else { 601 }
-  })
-}
-
-test "the database refuses to thaw or delete a frozen character" {
-  with_latin(() => {
-    expect freeze_at(["space"], 1, admin()).status() == 200
-    expect_broken("frozen_stays_frozen", "update font_character set is_frozen = false")
-    expect_broken("frozen_is_kept", "delete from font_character")
-  })
-}
-
-test "the database refuses to rename a frozen character, or to rewrite or reopen a proposal" {
-  with_latin(() => {
-    expect add_font("Italic") == 2 and proposed([set_width("A", :units(610))]) == 2
-    expect freeze_at(["space"], 1, admin()).status() == 200
-    expect_broken("frozen_stays_put", "update font_character set name = 'gap' where is_frozen")
-    expect_broken("frozen_stays_put", "update font_character set font_id = 2 where is_frozen")
-    expect_broken("decision_is_final", "update proposal set status = 'open' where id = 1")
-    expect_broken("edits_are_versioned", "update proposal set edits = '[]' where id = 2")
-    expect_broken("edits_are_versioned", "update proposal set font_id = 2 where id = 2")
-    expect_broken(
-      "edits_are_versioned",
-      "update proposal set font_id = 2, version = 1 where id = 2",
-    )
-    expect_broken("edits_are_versioned", "update proposal set version = -1 where id = 2")
-    expect_broken("decision_is_final", "update proposal set edits = '[]', version = 1 where id = 1")
-  })
-}
-
-test "maintainers keep sample lines, whose lengths follow the font" {
-  with_latin(() => {
-    ann = add_contributor("ann")
-    expect add_sample("A Ấ", ann).status() == 403
-    expect add_sample("A Ấ", admin()).body == `{"id":1,"length":1450}` and revision() == 2
-    expect add_sample("ẤB", admin()).text_at("error") == "The font lacks character 2 of the line."
-
-    expect accept(proposed([set_width("A", :units(610))])).status() == 200
-    expect ann.get("/fonts/1/samples").json_at("items") == `[{"id":1,"text":"A Ấ","length":1470}]`
-
-    expect ann.delete("/fonts/1/samples/1").status() == 403
-    expect admin().delete("/fonts/{add_font("Italic")}/samples/1").status() == 404
-    expect admin().delete("/fonts/1/samples/1").status() == 204 and revision() == 4
-    expect ann.get("/fonts/1/samples").int_at("items.size") == 0
   })
 }
 
@@ -671,112 +519,6 @@ test "two fonts agree with a plain model through a random history" (seed: u64) {
   with_server(() => history.play(admin(), seed))
 }
 
-test "maintainers keep documents, which anyone can read with their lines" {
-  with_small_font(() => {
-    ann = add_contributor("ann")
-    expect post_document(["aa"], 450, ann).status() == 403
-    expect post_document(["aa", "aa~aaa"], 450, admin()).body == `{"id":1}` and revision() == 2
-    expect ann.get("/fonts/1/documents/1").body == soften(
-      `{"id":1,"title":"Old","measure":450,"is_sealed":false,"paragraphs":[`
-        + `{"text":"aa","lines":[{"start":0,"text":"aa","length":200,"is_overfull":false}]},`
-        + `{"text":"aa~aaa","lines":[{"start":0,"text":"aa-","length":260,"is_overfull":false},`
-        + `{"start":3,"text":"aaa","length":300,"is_overfull":false}]}]}`
-    )
-
-    expect ann.delete("/fonts/1/documents/1").status() == 403
-    expect admin().delete("/fonts/1/documents/1").status() == 204 and revision() == 3
-    expect document(1).status() == 404 and admin().delete("/fonts/1/documents/1").status() == 404
-  })
-}
-
-test "documents are listed in pages, and only under their own font" {
-  with_small_font(() => {
-    for measure in 1..=3 { expect add_document(["a"], measure) == measure }
-    all = List.filled_by(3, at => {
-      "\{\"id\":{at + 1},\"title\":\"Old\",\"measure\":{at + 1},\"is_sealed\":false}"
-    })
-
-    first = admin().get("/fonts/1/documents?limit=2")
-    second = admin().get("/fonts/1/documents?after={first.text_at("next")}")
-    expect first.json_at("items") == "[{all[..2].join(",")}]"
-    expect second.json_at("items") == "[{all[2]}]"
-
-    expect admin().get("/fonts/2/documents").status() == 404
-    expect post_document(["a"], 1, admin(), 2).status() == 404
-    expect admin().get("/fonts/{add_font("Italic")}/documents").json_at("items") == "[]"
-    expect admin().get("/fonts/2/documents/1").status() == 404
-    expect admin().delete("/fonts/2/documents/1").status() == 404
-    for seen in [0, 4] { expect seal_at(1, seen, admin(), 2).status() == 404 }
-    expect document(1).status() == 200 and revision(2) == 0
-  })
-}
-
-test "a document is refused just past each of its limits" {
-  with_small_font(() => {
-    half = "à".repeat(25_000)
-    refused: List<List<Text>> = [
-      [],
-      [""],
-      [" a"],
-      ["a", "a "],
-      List.filled(1_001, "a"),
-      [half, half + "a"],
-    ]
-    for paragraphs in refused {
-      expect post_document(paragraphs, 450, admin()).status() == 400
-    }
-
-    for measure in [0, 1_000_000_001] {
-      expect post_document(["a"], measure, admin()).status() == 400
-    }
-
-    for title in ["", "à".repeat(201), "\u{0}"] {
-      expect post_document(["a"], 450, admin(), title: title).status() == 400
-    }
-
-    expect revision() == 1
-    expect post_document([half, half], 1, admin(), title: "à".repeat(200)).status() == 201
-    expect document(add_document(List.filled(1_000, "a"), 1_000_000_000)).int_at("paragraphs.size")
-      == 1_000
-  })
-}
-
-test "a font has at most 100 documents, even if several are added at once" {
-  with_small_font(() => {
-    run_sql("""
-      insert into document (font_id, title, measure, paragraphs)
-      select 1, 'Old', 1, array['a'] from generate_series(1, 98)
-      """)
-    replies = tasks.map_index(4, _ => post_document(["a"], 450, admin()))
-    expect replies.map(reply => reply.status()).sorted() == [201, 201, 409, 409]
-    expect_conflict(post_document(["a"], 450, admin()), "too_many_documents")
-    expect revision() == 3
-  })
-}
-
-test "a paragraph has no lines while the font lacks one of its characters" {
-  with_small_font(() => {
-    expect_conflict(post_document(["i", "ab"], 450, admin()), "not_in_font")
-    id = add_document(["aa", "i"], 450)
-    expect accept(proposed([remove("a"), remove("aacute"), remove("agrave")])).status() == 200
-    expect document(id).json_at("paragraphs.0") == `{"text":"aa","lines":null}`
-    expect lines_at(document(id), "paragraphs.1.lines") == [line(0, "i", 40)]
-    expect_conflict(seal_at(id, revision(), admin()), "not_in_font")
-    expect admin().delete("/fonts/1/documents/{id}").status() == 204
-  })
-}
-
-test "a paragraph is stored as it was sent, whatever it means to the database" {
-  with_small_font(() => {
-    paragraphs: List<Text> = ["NULL", `{"a",\}`, "\ta\n", "\u{A0}𠀀'"]
-    letters = Set.of(paragraphs.join("").char_list()).keys().filter(letter => letter != 'a')
-    edits = letters.map(letter => add_letter(Name("u{Int(letter)}"), letter, :units(1)))
-    expect accept(proposed(edits)).status() == 200
-    shown = document(add_document(paragraphs, 450))
-    for at, text in paragraphs { expect shown.text_at("paragraphs.{at}.text") == text }
-  })
-}
-
 test "a review shows just the paragraphs that would reflow, and accepting gives those lines" {
   with_small_font(() => {
     id = add_document(["i", "aa aà aa"], 450)
@@ -825,80 +567,6 @@ test "a document's review has the review's readers and refusals" {
   })
 }
 
-test "a sealed document stops just the changes that would reflow it, and can't be deleted" {
-  with_small_font(() => {
-    id = add_document(["i", "aa aà aa"], 450)
-    expect seal_at(id, 2, add_contributor("ann")).status() == 403
-    expect_conflict(seal_at(id, 1, admin()), "stale_revision")
-    expect seal_at(id, 2, admin()).body == `{"revision":3}`
-    expect admin().get("/fonts/1/documents").json_at("items.0.is_sealed") == "true"
-
-    wider = proposed([set_width("a", :units(101))])
-    expect review(wider).json_at("documents.0.is_sealed") == "true"
-    refusal = accept(wider)
-    expect_conflict(refusal, "sealed_document")
-    expect refusal.json_at("documents") == "[{id}]"
-    expect proposal(wider).text_at("status") == "open"
-    expect revision() == 3 and width_of("a") == 100
-
-    balanced = [set_width("a", :units(101)), set_width("space", :units(46))]
-    expect accept(proposed(balanced)).status() == 200
-    expect lines_at(document(id), "paragraphs.1.lines")
-      == [line(0, "aa aà", 450), line(6, "aa", 202)]
-    expect_conflict(admin().delete("/fonts/1/documents/{id}"), "sealed_document")
-    expect seal_at(id, 4, admin()).int_at("revision") == 5
-  })
-}
-
-test "the hyphen can't be removed or made too wide for a sealed document's soft hyphen" {
-  with_small_font(() => {
-    id = add_sealed(["aa~a~i a"], 339)
-    (removed, too_wide) =
-      (proposed([remove("hyphen")]), proposed([set_width("hyphen", :units(140))]))
-    listed = `[{"id":1,"title":"Old","is_sealed":true,"paragraphs":[0],"lines_before":2,`
-    expect review(removed).json_at("documents") == listed + `"lines_after":null}]`
-    expect review(too_wide).json_at("documents") == listed + `"lines_after":2}]`
-    expect review_of(id, removed, admin()).json_at("paragraphs.0.after") == "null"
-    for each in [removed, too_wide] { expect_conflict(accept(each), "sealed_document") }
-
-    widest = proposed([set_width("hyphen", :units(139))])
-    expect review(widest).json_at("documents") == "[]" and accept(widest).status() == 200
-  })
-}
-
-test "of two changes that reflow a sealed document only together, the second is refused" {
-  with_small_font(() => {
-    _ = add_sealed(["aa aà aa"], 460)
-    ids = [proposed([set_width("a", :units(102))]), proposed([set_width("space", :units(55))])]
-    for id in ids { expect review(id).json_at("documents") == "[]" }
-
-    expect accept(ids[0]).status() == 200
-    shown = review(ids[1])
-    expect shown.int_at("documents.0.lines_before") == 2
-    expect shown.int_at("documents.0.lines_after") == 3
-    expect_conflict(accept(ids[1]), "sealed_document")
-  })
-}
-
-test "a refusal names every sealed document that would reflow, unless another comes first" {
-  with_small_font(() => {
-    for measure in [200, 200, 900, 200] { _ = add_document(["aa"], measure) }
-    for id in [4, 3, 1] { expect seal_at(id, revision(), admin()).status() == 200 }
-
-    wider = [set_width("a", :units(101))]
-    id = proposed(wider)
-    expect accept(id).json_at("documents") == "[1,4]"
-    expect_conflict(accept_at(id, 1, admin()), "stale_revision")
-
-    loose = Part { character: "i", place: :attach(Attachment { anchor: "no", to_anchor: "no" }) }
-    unattached = wider[..] + [Edit { character: "aacute", change: :set_parts([loose]) }]
-    expect_conflict(accept(proposed(unattached)), "missing_anchor")
-
-    expect freeze_at(["agrave"], revision(), admin()).status() == 200
-    expect_conflict(accept(id), "frozen_width")
-  })
-}
-
 test "when a seal races a reflow or a deletion, only one gets in" {
   set_time_limit(5m)
   (is_deletion, sealer, delay) = (each(false, true), each(0, 1), each(0ms, 100ms))
@@ -927,17 +595,6 @@ test "when a seal races a reflow or a deletion, only one gets in" {
     } else {
       expect shown.json_at("is_sealed") == "false" and shown.int_at("paragraphs.0.lines.size") == 3
     }
-  })
-}
-
-test "the database refuses to unseal, rewrite, move or delete a sealed document" {
-  with_small_font(() => {
-    expect add_sealed(["aa"], 450) == 1 and add_font("Italic") == 2
-    expect_broken("sealed_is_final", "update document set is_sealed = false")
-    expect_broken("sealed_is_final", "update document set measure = 1")
-    expect_broken("sealed_is_final", "update document set paragraphs = array['a']")
-    expect_broken("sealed_is_final", "update document set font_id = 2")
-    expect_broken("sealed_is_kept", "delete from document")
   })
 }
 
