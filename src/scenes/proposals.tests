@@ -1,0 +1,72 @@
+// Proposing edits, and reading or withdrawing a proposal.
+import ../main { with_server }
+import ./helpers/clients { add_contributor, admin }
+import ./helpers/edits { every_kind_of_edit, latin_edits, set_width }
+import ./helpers/requests {
+  accept, add_font, character, edits_of, expect_conflict, propose, proposed,
+}
+import ./helpers/setups { with_latin }
+
+with main
+
+test "a proposal is seen by its author and by maintainers, and only its author withdraws it" {
+  with_server(() => {
+    (ann, bo) = (add_contributor("ann"), add_contributor("bo"))
+    id = propose(ann, latin_edits, add_font("Roman")).int_at("id")
+    for reader in [ann, admin()] {
+      expect edits_of(reader.get("/proposals/{id}")) == latin_edits
+      expect reader.get("/fonts/1/proposals?status=open").int_at("items.0.author_id") == 2
+    }
+
+    expect bo.get("/fonts/1/proposals").int_at("items.size") == 0
+    expect bo.get("/proposals/{id}").status() == 404
+    expect bo.get("/proposals/{id}/review").status() == 404
+    expect bo.delete("/proposals/{id}").status() == 404
+    expect ann.delete("/proposals/{id}").status() == 204
+    expect ann.get("/proposals/{id}").status() == 404
+  })
+}
+
+test "every kind of edit is stored and applied, in order" {
+  with_latin(() => {
+    expect accept(proposed(every_kind_of_edit("new"))).status() == 200
+    saved = character("new")
+    expect saved.int_at("shape.width") == 250
+    expect saved.json_at("shape.box") == `{"left":10,"bottom":0,"right":590,"top":880}`
+    expect saved.json_at("shape.anchors") == `{"bottom":{"x":0,"y":0},"top":{"x":300,"y":700}}`
+    expect saved.int_at("shape.outlines.1.part") == 1
+  })
+}
+
+test "a proposal with a cycle is refused, and the reply names the characters" {
+  with_server(() => {
+    expect propose(admin(), latin_edits).status() == 404
+
+    reply =
+      propose(admin(), latin_edits + [set_width("A", :from("Acircumflex"))], add_font("Roman"))
+    expect_conflict(reply, "cycle")
+    expect reply.json_at("characters") == `["A","Acircumflex"]`
+    expect admin().get("/fonts/1/proposals").int_at("items.size") == 0
+  })
+}
+
+test "malformed edits get 400" {
+  with_latin(() => {
+    for change in [
+      `{"set_width":{"units":600.5}}`,
+      `{"set_width":{"units":1000000001}}`,
+      `{"set_width":{"from":"a/b"}}`,
+      `{"set_anchors":{"top":{"x":-1000000001,"y":0}}}`,
+      `{"set_anchors":{"":{"x":0,"y":0}}}`,
+      `{"set_parts":[{"character":"A","place":{"attach":{"anchor":"a","to_part":0,"to_anchor":"a"}}}]}`,
+      `{"add":{"typed_as":"ab","width":{"units":1}}}`,
+      `{"add":{"typed_as":"\u0000","width":{"units":1}}}`,
+      `{"add":{"width":{"units":1},"is_frozen":true}}`,
+    ] {
+      body = `{"title":"Bad","edits":[{"character":"new","change":` + change + `}]}`
+      expect admin().post("/fonts/1/proposals", body).status() == 400
+    }
+
+    expect propose(admin(), []).status() == 400
+  })
+}
