@@ -239,7 +239,7 @@ edits without raising that, and to update a proposal that has been decided.
 **Only tested:**
 - Against a plain model, on random fonts (src/core/model.tests): the order and number of outlines
   and collisions, and that a sound font isn't refused.
-- Against a plain model, on random histories of two fonts in the server (src/history.tests): widths,
+- Against a plain model, on random histories of two fonts in the server (src/scenes/history.tests): widths,
   freezing, samples, revisions, which edits are refused, and that neither font affects the other.
   For amendments: that a proposal and its reviews then have just the new edits, and a new version.
   For documents: the lines that are shown, a review's counts of lines, which documents a refusal

@@ -4,12 +4,16 @@
 import json
 import random { Rng }
 import server/scenarios { Reply, TestClient }
-import ./core/designs { Design, Name, WidthSource }
-import ./core/editing { Edit }
-import ./core/impact { LineChange }
-import ./core/plain_text { soften }
-import ./core/reflow { DocumentChange, ParagraphChange }
-import ./core/typesetting { Line }
+import ../core/designs { Design, Name, WidthSource }
+import ../core/editing { Edit }
+import ../core/impact { LineChange }
+import ../core/plain_text { soften }
+import ../core/reflow { DocumentChange, ParagraphChange }
+import ../core/typesetting { Line }
+import ../main { with_server }
+import ./helpers/clients { admin }
+
+with main
 
 // Only the histories of documents use the last two names, and the last two letters.
 const names: List<Name> = ["a", "b", "c", "d", "hyphen", "space"]
@@ -361,7 +365,7 @@ fn add_font(client: TestClient, name: Str) -> ModelFont {
   font
 }
 
-pub fn play(maintainer: TestClient, seed: u64) {
+fn play(maintainer: TestClient, seed: u64) {
   var rng = random.new(seed)
   var fonts = [add_font(maintainer, "Roman"), add_font(maintainer, "Italic")]
   for _ in 0..50 {
@@ -378,6 +382,11 @@ pub fn play(maintainer: TestClient, seed: u64) {
 
     for each in fonts { expect_stored(maintainer, each) }
   }
+}
+
+test "two fonts agree with a plain model through a random history" (seed: u64) {
+  set_time_limit(10m)
+  with_server(() => play(admin(), seed))
 }
 
 fn random_paragraph(edit rng: Rng) -> Text {
@@ -411,7 +420,7 @@ fn random_width_edit(edit rng: Rng, font: ModelFont) -> Edit {
   }
 }
 
-pub fn play_documents(maintainer: TestClient, seed: u64) {
+fn play_documents(maintainer: TestClient, seed: u64) {
   var rng = random.new(seed)
   var fonts = [add_font(maintainer, "Roman"), add_font(maintainer, "Italic")]
   for edit font in fonts {
@@ -441,4 +450,9 @@ pub fn play_documents(maintainer: TestClient, seed: u64) {
     expect_stored(maintainer, font)
     expect_documents(maintainer, font)
   }
+}
+
+test "two fonts' documents agree with a plain model through a random history" (seed: u64) {
+  set_time_limit(10m)
+  with_server(() => play_documents(admin(), seed))
 }
