@@ -1,10 +1,10 @@
 // Who may add accounts, and which of their tokens work.
 import sql
-import server/scenarios { TestClient, anonymous }
+import server/scenarios { TestClient, anonymous, start }
 import server/test_db
 import ../main { with_server }
 import ./helpers/clients {
-  add_account, add_contributor, admin, holder_of, issue_token, post_account,
+  add_account, add_contributor, admin, holder_of, issue_token, post_account, with_token,
 }
 import ./helpers/edits { set_width }
 import ./helpers/requests { accept_at, expect_conflict, propose, proposed, width_of }
@@ -76,6 +76,20 @@ test "the admin's account can't be given a second token" {
   with_server(() => {
     reply = issue_token(add_account("mo", :maintainer), 1)
     expect_conflict(reply, "token_is_setting")
+  })
+}
+
+test "a new ADMIN_TOKEN ends the last one, but not the tokens that the admin issued" {
+  with_server(() => {
+    (ann, mo) = (add_contributor("ann"), add_account("mo", :maintainer))
+    next_token = "the admin's next token for tests"
+    Keys.put("ADMIN_TOKEN", next_token.bytes)
+    start([])
+
+    expect admin().get("/fonts").status() == 401
+    for client in [with_token("admin", next_token), ann, mo] {
+      expect client.get("/fonts").status() == 200
+    }
   })
 }
 

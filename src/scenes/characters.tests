@@ -1,9 +1,10 @@
 // Adding fonts, and reading their characters.
+import ../core/designs { Design }
 import ../main { with_server }
 import ./helpers/clients { add_contributor, admin }
-import ./helpers/edits { latin_edits, remove, set_width }
-import ./helpers/requests { accept, character, expect_conflict, proposed, revision }
-import ./helpers/setups { add_font_with, with_latin }
+import ./helpers/edits { add, latin_edits, remove, set_width }
+import ./helpers/requests { accept, character, expect_conflict, proposed, revision, width_of }
+import ./helpers/setups { add_font_with, with_b_from_a, with_latin }
 
 with main
 
@@ -24,6 +25,24 @@ test "characters are listed in pages, with their designs and shapes" {
     expect second.json_at("items.0") == character("Acircumflexacute").body
     expect second.text_at("items.0.design.width.from") == "Acircumflex"
     expect second.json_at("items.0.shape.part_offsets.1") == `{"x":245,"y":350}`
+  })
+}
+
+test "characters come in ASCII order, and names that differ in case are kept apart" {
+  with_b_from_a(() => {
+    edits = [add("A", Design { width: :units(600) }), add(".notdef", Design { width: :units(500) })]
+    expect accept(proposed(edits)).status() == 200
+
+    var page = admin().get("/fonts/1/characters?limit=1")
+    for at, name in [".notdef", "A", "a", "b"] {
+      if at > 0 {
+        page = admin().get("/fonts/1/characters?limit=1&after={page.text_at("next")}")
+      }
+
+      expect page.int_at("items.size") == 1 and page.text_at("items.0.name") == name
+    }
+
+    expect (width_of(".notdef"), width_of("A"), width_of("a")) == (500, 600, 100)
   })
 }
 

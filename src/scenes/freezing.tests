@@ -9,7 +9,7 @@ import ./helpers/requests {
   review, width_of,
 }
 import ./helpers/rows { expect_broken }
-import ./helpers/setups { add_font_with, with_font, with_latin }
+import ./helpers/setups { add_font_with, with_b_from_a, with_font, with_latin }
 
 with main
 
@@ -23,6 +23,15 @@ test "only a maintainer freezes, and it's all of the characters or none" {
     expect freeze_at(["A"], 1, admin()).int_at("revision") == 2
     expect character("A").json_at("is_frozen") == "true"
     expect character("space").json_at("is_frozen") == "false"
+  })
+}
+
+test "a freeze may name no characters or one twice, and leaves their sources unfrozen" {
+  with_b_from_a(() => {
+    expect freeze_at([], 1, admin()).int_at("revision") == 2
+    expect freeze_at(["b", "b"], 2, admin()).int_at("revision") == 3
+    expect character("b").json_at("is_frozen") == "true"
+    expect character("a").json_at("is_frozen") == "false"
   })
 }
 

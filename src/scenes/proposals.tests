@@ -1,11 +1,14 @@
 // Proposing edits, and reading or withdrawing a proposal.
+import ../core/designs { Design, Part }
+import ../core/editing { Edit }
+import ../core/geometry { Point, Units }
 import ../main { with_server }
 import ./helpers/clients { add_contributor, admin }
-import ./helpers/edits { every_kind_of_edit, latin_edits, set_width }
+import ./helpers/edits { add, every_kind_of_edit, latin_edits, set_width }
 import ./helpers/requests {
-  accept, add_font, character, edits_of, expect_conflict, propose, proposed,
+  accept, add_font, character, edits_of, expect_conflict, names_at, propose, proposed,
 }
-import ./helpers/setups { with_latin }
+import ./helpers/setups { with_b_from_a, with_latin }
 
 with main
 
@@ -47,6 +50,41 @@ test "a proposal with a cycle is refused, and the reply names the characters" {
     expect_conflict(reply, "cycle")
     expect reply.json_at("characters") == `["A","Acircumflex"]`
     expect admin().get("/fonts/1/proposals").int_at("items.size") == 0
+  })
+}
+
+test "an anchor that's only inherited can't be removed" {
+  with_b_from_a(() => {
+    reply = propose(admin(), [Edit { character: "b", change: :remove_anchor("top") }])
+    expect_conflict(reply, "unknown_anchor")
+    expect names_at(reply, "characters") == ["b"] and reply.text_at("anchor") == "top"
+  })
+}
+
+fn place_a_in_b(x: Units) -> Edit {
+  part = Part { character: "a", place: :at(Point { x, y: 0 }) }
+  Edit { character: "b", change: :set_parts([part]) }
+}
+
+test "a part's outline may reach a billion units, and no further" {
+  with_b_from_a(() => {
+    expect propose(admin(), [place_a_in_b(999_999_910)]).status() == 201
+    reply = propose(admin(), [place_a_in_b(999_999_911)])
+    expect_conflict(reply, "out_of_range")
+    expect names_at(reply, "characters") == ["b"]
+  })
+}
+
+test "a character may have 32 outlines once it's expanded, and no more" {
+  (a, c) = (Part { character: "a" }, Part { character: "c" })
+  add_c = add("c", Design { width: :units(100), parts: List.filled(16, a) })
+  with_b_from_a(() => {
+    full = add("d", Design { width: :units(100), parts: [c, c] })
+    expect propose(admin(), [add_c, full]).status() == 201
+
+    reply = propose(admin(), [add_c, add("d", Design { width: :units(100), parts: [c, c, a] })])
+    expect_conflict(reply, "too_large")
+    expect names_at(reply, "characters") == ["d"]
   })
 }
 

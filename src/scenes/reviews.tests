@@ -15,7 +15,7 @@ import ./helpers/requests {
   freeze_at, lines_at, names_at, propose, proposed, reject, review, review_of, revision,
 }
 import ./helpers/rows { run_sql }
-import ./helpers/setups { with_font, with_latin, with_small_font }
+import ./helpers/setups { with_b_from_a, with_font, with_latin, with_small_font }
 
 with main
 
@@ -175,6 +175,18 @@ test "each page of a long review has all of its lists, and the pages have each c
     }
 
     expect detailed == ["A"] + accented and second.json_at("next") == "null"
+  })
+}
+
+test "a review's pages have 1 to 100 details, and the one after the last is empty" {
+  with_b_from_a(() => {
+    id = proposed([set_width("a", :units(101))])
+    for limit in [0, 101] { expect review(id, "?limit={limit}").status() == 400 }
+    for limit in [1, 100] { expect review(id, "?limit={limit}").status() == 200 }
+
+    page = review(id, "?after=b")
+    expect names_at(page, "changed") == ["a", "b"]
+    expect page.json_at("details") == "[]" and page.json_at("next") == "null"
   })
 }
 

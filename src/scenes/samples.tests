@@ -3,7 +3,7 @@ import ../main
 import ./helpers/clients { add_contributor, admin }
 import ./helpers/edits { set_width }
 import ./helpers/requests { accept, add_font, add_sample, proposed, revision }
-import ./helpers/setups { with_latin }
+import ./helpers/setups { with_b_from_a, with_latin }
 
 with main
 
@@ -21,5 +21,14 @@ test "maintainers keep sample lines, whose lengths follow the font" {
     expect admin().delete("/fonts/{add_font("Italic")}/samples/1").status() == 404
     expect admin().delete("/fonts/1/samples/1").status() == 204 and revision() == 4
     expect ann.get("/fonts/1/samples").int_at("items.size") == 0
+  })
+}
+
+test "a sample has 1 to 500 characters" {
+  with_b_from_a(() => {
+    longest = add_sample("b".repeat(500), admin())
+    expect longest.status() == 201 and longest.int_at("length") == 50_000
+    for size in [501, 0] { expect add_sample("b".repeat(size), admin()).status() == 400 }
+    expect revision() == 2
   })
 }
