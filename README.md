@@ -255,7 +255,7 @@ edits without raising that, and to update a proposal that has been decided.
   after another change, and the limit on requests in flight.
 - By playing a scene with and without a secret: that no reply tells a contributor what another has
   proposed, or that it was rejected.
-- In the built program: test/two_servers.py races two copies, test/busy_contributor.py and
-  test/busy_author.py flood one with costly requests, and slow/largest.py fills every limit.
-  slow/long_documents.py and slow/busy_contributors.py review and accept on the largest fonts,
+- In the built program: test/two_servers.py races two copies, test/flood_of_reads.py and
+  test/flood_of_writes.py flood one with costly requests, and slow/largest.py fills every limit.
+  slow/long_documents.py and slow/accepting_under_load.py review and accept on the largest fonts,
   beside other writes, and beside floods in 2 GB of memory.

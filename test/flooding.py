@@ -1,4 +1,4 @@
-"""What busy_contributor.py and busy_author.py share. As one script they take over a minute."""
+"""What flood_of_reads.py and flood_of_writes.py share. As one script they take over a minute."""
 import json
 import os
 import subprocess
@@ -9,7 +9,9 @@ import urllib.request
 from concurrent.futures import ThreadPoolExecutor
 
 TOKEN = "a-token-for-the-busy-server"
-AT_ONCE = 32  # This is twice as many as the server has connections to its database.
+
+# An account may have 16 requests in flight. This keeps those full, while as many again get 429.
+AT_ONCE = 32
 
 
 def call(path, body=None, token=TOKEN, method=None):
