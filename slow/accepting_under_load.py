@@ -4,10 +4,8 @@ import time
 from concurrent.futures import ThreadPoolExecutor
 from functools import partial
 
-from large_font import (
-    CHARACTERS, accept, add_contributor, add_sealed_font, call, encode, name, propose, redraw,
-    repeating, revision, send, server, titled,
-)
+from large_font import CHARACTERS, accept, add_sealed_font, name, propose, redraw, revision, titled
+from client import add_contributor, call, encode, repeating, send, serving
 
 ADD_B = {"title": "t", "edits": [{"character": "b", "change": {"add": {"width": {"units": 1}}}}]}
 LARGE = encode(titled([redraw(1)] * 14_000))
@@ -44,33 +42,33 @@ def left_edge():
 def race(proposal, delay, *rival):
     """Sends the rival while the proposal is being accepted, and returns how each ended."""
     with ThreadPoolExecutor(1) as pool:
-        seen = encode({"revision": revision()})
+        seen = {"revision": revision()}
         accepting = pool.submit(send, "POST", f"/proposals/{proposal['id']}/accept", seen)
         time.sleep(delay)
         second = send(*rival)
-        return [(status, reply.get("code")) for status, reply in (accepting.result(), second)]
+        return [accepting.result().outcome(), second.outcome()]
 
 
 def race_acceptances():
     token, won = add_contributor(), (200, None)
     for left, delay in [(10, 0), (20, 1), (30, 3)]:
         was, proposal = left_edge(), propose([redraw(left)], token=token)
-        amendment = encode(titled([redraw(left + 1)]))
+        amendment = titled([redraw(left + 1)])
         ends = race(proposal, delay, "PUT", f"/proposals/{proposal['id']}", amendment, token)
         assert (ends, left_edge()) in [
             ([won, (409, "not_open")], left),
             ([(409, "stale_version"), won], was),
         ], ends
 
-        freeze = encode({"revision": revision(), "characters": [name(0)]})
+        freeze = {"revision": revision(), "characters": [name(0)]}
         ends = race(propose([redraw(left + 2)]), delay, "POST", "/fonts/1/freeze", freeze)
         assert sorted(ends) == [won, (409, "stale_revision")], ends
 
 
 def pester(method, path, data, token):
-    status, reply = send(method, path, data, token)
+    status, code = send(method, path, data, token).outcome()
     is_done = status == (201 if method == "POST" else 200)
-    assert is_done or status == 429 or reply.get("code") == "too_many_proposals", (status, reply)
+    assert is_done or status == 429 or code == "too_many_proposals", (path, status, code)
 
 
 def review_beside_flood():
@@ -99,7 +97,7 @@ def decide_beside_every_flood():
             accept(proposal)
 
 
-with server(STET_MEMORY="2G"):
+with serving(STET_MEMORY="2G"):
     add_sealed_font(range(3, 273))
     call("POST", "/fonts", {"name": "Empty"}, 201)
     accept_beside_proposals()

@@ -1,94 +1,18 @@
-"""What the scripts in this folder share: a server, and a font of 10,000 characters.
+"""What the scripts in this folder share: a font of 10,000 characters.
 
-Each takes minutes. Set PROGRAM, PORT and URL, and DATABASE_URL to an empty database.
+Each takes minutes, and is run by hand, as test/client.py says. Import this before `client`, since
+it puts that on the path.
 """
-import json
-import os
 import random
-import subprocess
-import threading
-import time
-import urllib.error
-import urllib.request
-from concurrent.futures import ThreadPoolExecutor
-from contextlib import contextmanager
+import sys
+from pathlib import Path
 
-TOKEN = "a-token-for-the-largest-font"
+sys.path.append(str(Path(__file__).resolve().parent.parent / "test"))
+
+from client import ADMIN_TOKEN, call
+
 CHARACTERS, BATCH = 10_000, 280
 DOCUMENTS, CODE_POINTS = 100, 50_000
-slowest = {}
-
-
-def encode(body):
-    return json.dumps(body, separators=(",", ":")).encode() if body is not None else None
-
-
-def send(method, path, data=None, token=TOKEN):
-    headers = {"authorization": f"Bearer {token}", "content-type": "application/json"}
-    request = urllib.request.Request(os.environ["URL"] + path, data, headers, method=method)
-    started = time.monotonic()
-    try:
-        reply = urllib.request.urlopen(request, timeout=120)
-    except urllib.error.HTTPError as refusal:
-        reply = refusal
-    text = reply.read()
-    route = " ".join([method] + [word for word in path.split("/") if word.isalpha()])
-    slowest[route] = max(slowest.get(route, 0), time.monotonic() - started)
-    return reply.status, json.loads(text) if text else None
-
-
-def call(method, path, body=None, status=200, token=TOKEN):
-    got, reply = send(method, path, encode(body), token)
-    assert got == status, (method, path, got, str(reply)[:300])
-    return reply
-
-
-def wait_until_ready():
-    for _ in range(600):
-        try:
-            return call("GET", "/fonts")
-        except urllib.error.URLError:
-            time.sleep(0.1)
-    raise TimeoutError("the server didn't start")
-
-
-@contextmanager
-def server(**settings):
-    with open("server.log", "w") as log:
-        settings = {**os.environ, "ADMIN_TOKEN": TOKEN, **settings}
-        process = subprocess.Popen([os.environ["PROGRAM"]], env=settings, stderr=log)
-    try:
-        wait_until_ready()
-        yield
-    finally:
-        process.terminate()
-        process.wait()
-        for route, seconds in slowest.items():
-            print(f"{seconds:6.2f} s  {route}")
-
-
-@contextmanager
-def repeating(*steps, pause=0):
-    """Repeats each step in a thread of its own, for as long as the block runs."""
-    is_over = threading.Event()
-
-    def repeat(step):
-        while not is_over.wait(pause):
-            step()
-
-    with ThreadPoolExecutor(len(steps)) as pool:
-        threads = [pool.submit(repeat, step) for step in steps]
-        try:
-            yield
-        finally:
-            is_over.set()
-        for thread in threads:
-            thread.result()
-
-
-def add_contributor():
-    account = call("POST", "/accounts", {"name": "someone", "role": "contributor"}, 201)
-    return call("POST", f"/accounts/{account['id']}/token", {}, 201)["token"]
 
 
 def name(number):
@@ -100,7 +24,7 @@ def titled(edits):
     return {"title": "t" * 200, "edits": edits}
 
 
-def propose(edits, status=201, token=TOKEN):
+def propose(edits, status=201, token=ADMIN_TOKEN):
     return call("POST", "/fonts/1/proposals", titled(edits), status, token)
 
 

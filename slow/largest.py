@@ -1,9 +1,9 @@
 #!/usr/bin/env python3
 """Fills a font to every limit at once, and runs each of its routes in the built program."""
 from large_font import (
-    BATCH, CHARACTERS, CODE_POINTS, DOCUMENTS, accept, add, amend, call, letter, name, propose,
-    server,
+    BATCH, CHARACTERS, CODE_POINTS, DOCUMENTS, accept, add, amend, letter, name, propose,
 )
+from client import call, serving
 
 SAMPLES, LINE = 2_000, 500
 WIDEST = 1_000_000_000
@@ -88,5 +88,5 @@ def run():
     assert call("GET", f"/fonts/1/characters/{name(last)}")["shape"]["width"] == 1
 
 
-with server():
+with serving():
     run()

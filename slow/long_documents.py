@@ -1,9 +1,7 @@
 #!/usr/bin/env python3
 """Accepts changes to a large font, whose long sealed documents use all of its characters."""
-from large_font import (
-    CHARACTERS, DOCUMENTS, accept, add_contributor, add_sealed_font, call, propose, redraw,
-    repeating, server,
-)
+from large_font import CHARACTERS, DOCUMENTS, accept, add_sealed_font, propose, redraw
+from client import add_contributor, call, repeating, serving
 
 
 def run():
@@ -21,6 +19,6 @@ def run():
     assert refusal["documents"] == list(range(1, DOCUMENTS + 1))
 
 
-with server():
+with serving():
     add_sealed_font(range(3, CHARACTERS))
     run()

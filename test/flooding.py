@@ -1,43 +1,11 @@
 """What flood_of_reads.py and flood_of_writes.py share. As one script they take over a minute."""
-import json
-import os
-import subprocess
-import threading
 import time
-import urllib.error
-import urllib.request
-from concurrent.futures import ThreadPoolExecutor
+from contextlib import contextmanager
 
-TOKEN = "a-token-for-the-busy-server"
+from client import ADMIN_TOKEN, add_contributor, call, repeating, send, serving
 
 # An account may have 16 requests in flight. This keeps those full, while as many again get 429.
 AT_ONCE = 32
-
-
-def call(path, body=None, token=TOKEN, method=None):
-    data = json.dumps(body).encode() if body is not None else None
-    headers = {"authorization": f"Bearer {token}", "content-type": "application/json"}
-    request = urllib.request.Request(os.environ["URL"] + path, data, headers, method=method)
-    try:
-        reply = urllib.request.urlopen(request, timeout=120)
-    except urllib.error.HTTPError as refusal:
-        reply = refusal
-    return reply.status, reply.read()
-
-
-def ask(path, body=None, token=TOKEN, method=None):
-    status, text = call(path, body, token, method)
-    assert status < 300, (path, status, text[:300])
-    return json.loads(text)
-
-
-def wait_until_ready():
-    for _ in range(600):
-        try:
-            return call("/fonts")
-        except urllib.error.URLError:
-            time.sleep(0.1)
-    raise TimeoutError("the server didn't start")
 
 
 def seconds(work):
@@ -50,10 +18,14 @@ def proposal(changes):
     return {"title": "A change", "edits": [{"character": c, "change": e} for c, e in changes]}
 
 
+def propose(font, body, token=ADMIN_TOKEN):
+    return f"/proposals/{call('POST', f'{font}/proposals', body, 201, token)['id']}"
+
+
 def add_font(name, designs):
-    font = f"/fonts/{ask('/fonts', {'name': name})['id']}"
+    font = f"/fonts/{call('POST', '/fonts', {'name': name}, 201)['id']}"
     added = proposal((name, {"add": {"width": {"units": 1}, **d}}) for name, d in designs.items())
-    ask(f"/proposals/{ask(f'{font}/proposals', added)['id']}/accept", {"revision": 0})
+    call("POST", f"{propose(font, added)}/accept", {"revision": 0})
     return font
 
 
@@ -72,43 +44,28 @@ def costly_designs():
     return designs | {f"c{number}": {"parts": [{"character": "heap"}]} for number in range(9900)}
 
 
-def flood(path, body, token, small_font, method=None):
+def flood(method, path, body, token, small_font):
     """A maintainer's requests to another font have to take less time than one costly request."""
-    alone = seconds(lambda: ask(path, body, token, method))
-    is_over = threading.Event()
+    done = 201 if method == "POST" else 200
+    alone = seconds(lambda: call(method, path, body, done, token))
 
     def pester():
-        while not is_over.wait(0.05):
-            status, text = call(path, body, token, method)
-            assert status in (200, 201, 429) or b"too_many_proposals" in text, (path, status, text)
+        status, code = send(method, path, body, token).outcome()
+        assert status in (done, 429) or code == "too_many_proposals", (path, status, code)
 
-    with ThreadPoolExecutor(AT_ONCE) as pool:
-        pests = [pool.submit(pester) for _ in range(AT_ONCE)]
-        try:
-            waits = []
-            for _ in range(9):
-                time.sleep(0.2)
-                assert call("/healthz")[0] == 200, path
-                waits.append(seconds(lambda: ask(f"{small_font}/characters")))
-        finally:
-            is_over.set()
-        for pest in pests:
-            pest.result()
+    waits = []
+    with repeating(*[pester] * AT_ONCE, pause=0.05):
+        for _ in range(9):
+            time.sleep(0.2)
+            assert send("GET", "/healthz").status == 200, path
+            waits.append(seconds(lambda: call("GET", f"{small_font}/characters")))
 
     usual = sorted(waits)[len(waits) // 2]
     assert usual < alone / 2, f"{path} takes {alone:.2f} s, and kept others waiting {usual:.2f} s"
 
 
-def with_server(scene):
-    """Starts the server, and gives `scene` a small font, a costly one and a contributor's token."""
-    with open("server.log", "w") as log:
-        settings = {**os.environ, "ADMIN_TOKEN": TOKEN}
-        server = subprocess.Popen([os.environ["PROGRAM"]], env=settings, stderr=log)
-    try:
-        wait_until_ready()
-        small_font, font = add_font("Small", {"A": {}}), add_font("Costly", costly_designs())
-        account = ask("/accounts", {"name": "pest", "role": "contributor"})["id"]
-        scene(small_font, font, ask(f"/accounts/{account}/token", {})["token"])
-    finally:
-        server.terminate()
-        server.wait()
+@contextmanager
+def serving_two_fonts():
+    """Gives the block a small font, a costly one and a contributor's token."""
+    with serving():
+        yield add_font("Small", {"A": {}}), add_font("Costly", costly_designs()), add_contributor()
