@@ -6,7 +6,7 @@ import server/verbs { Verbs }
 import ./access { Login, SampleRow }
 import ./core/designs { Name }
 import ./core/expansion { Font }
-import ./core/impact { CharacterChange, Line, LineChange }
+import ./core/impact { CharacterChange, Sample, SampleChange }
 import ./core/reflow { DocumentChange, ParagraphChange }
 import ./core/rules
 import ./core/typesetting { Document }
@@ -30,7 +30,7 @@ data Review {
   with_moves: List<Name>,
   with_new_collisions: List<Name>,
   with_missing_anchors: List<Name>,
-  samples: List<LineChange>,
+  samples: List<SampleChange>,
   documents: List<DocumentChange>,
   details: List<CharacterChange>,
   next: Name?,
@@ -53,18 +53,20 @@ fn review(user: MaybeStaff<Login>, edit tx: Tx, id: Int, paging: Paging) -> Revi
       and asked == id
       and last stored.load(_, font_id) returned current
       and font_id == proposal.summary.font_id
-      and last db.Tx.all<SampleRow> returned samples
-      and last db.Tx.all<Document> returned texts
+      and last db.Tx.all<SampleRow> returned sample_rows
+      and last db.Tx.all<Document> returned document_rows
       and current.preview(proposal.edits.value) returns after
       and identical(
         result,
         compare(
-          current.revision,
-          proposal.summary.version,
+          Context {
+            revision: current.revision,
+            version: proposal.summary.version,
+            samples: sample_rows.map(row => Sample { id: row.id, text: row.text }),
+            documents: document_rows,
+          },
           current.font,
           after,
-          samples.map(row => Line { id: row.id, text: row.text }),
-          texts,
           paging,
         ),
       )
@@ -72,23 +74,22 @@ fn review(user: MaybeStaff<Login>, edit tx: Tx, id: Int, paging: Paging) -> Revi
 
   proposal = proposals.find_open(edit tx, access.visible_proposals(user), id)
   current = stored.load(edit tx, proposal.summary.font_id)
-  samples = tx.all<SampleRow>("select * from {access.samples(current.id)} order by id")
-  lines = samples.map(sample => Line { id: sample.id, text: sample.text })
-  texts = tx.all<Document>("select * from {access.documents(current.id)} order by id")
-  after = current.preview(proposal.edits.value)
-  compare(current.revision, proposal.summary.version, current.font, after, lines, texts, paging)
+  sample_rows = tx.all<SampleRow>("select * from {access.samples(current.id)} order by id")
+  context = Context {
+    revision: current.revision,
+    version: proposal.summary.version,
+    samples: sample_rows.map(row => Sample { id: row.id, text: row.text }),
+    documents: tx.all<Document>("select * from {access.documents(current.id)} order by id"),
+  }
+
+  compare(context, current.font, current.preview(proposal.edits.value), paging)
 }
 
-fn compare(
-  revision: Int,
-  version: Int,
-  before: Font,
-  after: Font,
-  lines: [Line],
-  texts: [Document],
-  paging: Paging,
-) -> Review {
-  claim result.revision == revision and result.version == version
+// What a review reads from its snapshot, besides the characters and the edits.
+data Context { revision: Int, version: Int, samples: List<Sample>, documents: List<Document> }
+
+fn compare(context: Context, before: Font, after: Font, paging: Paging) -> Review {
+  claim result.revision == context.revision and result.version == context.version
   claim every name: Name {
     result.changed.has(name) == rules.is_changed(name, before, after)
   }
@@ -105,8 +106,8 @@ fn compare(
     result.with_missing_anchors.has(name) == rules.has_missing_anchor(name, after)
   }
 
-  claim result.samples == impact.changed_lines(lines, before, after)
-  claim result.documents == reflow.changed_documents(texts, before, after)
+  claim result.samples == impact.changed_samples(context.samples, before, after)
+  claim result.documents == reflow.changed_documents(context.documents, before, after)
   claim every detail in result.details {
     identical(detail, impact.change_to(detail.name, before, after))
   }
@@ -122,8 +123,8 @@ fn compare(
   changed = impact.changed_characters(before, after)
   (page, next) = paging.cut(changed)
   Review {
-    revision,
-    version,
+    revision: context.revision,
+    version: context.version,
     with_moves: changed.filter(name => not impact.moved_outlines(name, before, after).is_empty()),
     with_new_collisions: changed.filter(
       name => not impact.new_collisions(name, before, after).is_empty()
@@ -131,8 +132,8 @@ fn compare(
     with_missing_anchors: after.designs.keys()
       .filter(name => not impact.missing_anchors(name, after).is_empty())
       .sorted(),
-    samples: impact.changed_lines(lines, before, after),
-    documents: reflow.changed_documents(texts, before, after),
+    samples: impact.changed_samples(context.samples, before, after),
+    documents: reflow.changed_documents(context.documents, before, after),
     details: page.map(name => impact.change_to(name, before, after)),
     next,
     changed,

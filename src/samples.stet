@@ -1,4 +1,5 @@
-// Sample lines stand for the old documents. A review lists those whose lengths would change.
+// A sample is a short text that's measured whole, and never broken into lines. A review lists those
+// whose lengths would change.
 import error
 import json { Json }
 import server/db { Page, Tx }
@@ -21,8 +22,8 @@ pub fn add_routes(edit router: http.Router<Login>) {
   router.change("DELETE /fonts/:font_id/samples/:id", remove_sample)
 }
 
-type LineText = Text where 1 <= it.char_count() <= 500
-data NewSample is Json { text: LineText }
+type SampleText = Text where 1 <= it.char_count() <= 500
+data NewSample is Json { text: SampleText }
 data Added is Json { id: Int, length: Int }
 
 fn add_sample(maintainer: Maintainer, edit tx: Tx, font_id: Int, new: NewSample) -> Created<Added> {
@@ -46,18 +47,18 @@ fn add_sample(maintainer: Maintainer, edit tx: Tx, font_id: Int, new: NewSample)
   Created(Added { id, length: font.length_of(letters) else panic("the font has every letter") })
 }
 
-// The length is none once a character of the line has been removed from the font.
-data Sample { id: Int, text: Text, length: Int? }
-Sample is Json { writes_null = true }
+// The length is none once a character of the sample has been removed from the font.
+data SampleView { id: Int, text: Text, length: Int? }
+SampleView is Json { writes_null = true }
 
-fn list_samples(_: SignedIn<Login>, font_id: Int, paging: owned.Wanted<100>) -> Page<Sample> {
+fn list_samples(_: SignedIn<Login>, font_id: Int, paging: owned.Wanted<100>) -> Page<SampleView> {
   turns.read(tx => {
     font = stored.load(edit tx, font_id).font
     page = tx.page<SampleRow>(access.samples(font_id), "id", paging.page())
-    items = page.items.map(line => Sample {
-      id: line.id,
-      text: line.text,
-      length: font.length_of(line.text.char_list()),
+    items = page.items.map(sample => SampleView {
+      id: sample.id,
+      text: sample.text,
+      length: font.length_of(sample.text.char_list()),
     })
 
     Page { items, next: page.next }

@@ -182,36 +182,38 @@ fn offsets_of(character: Name, outlines: [Outline]) -> List<Point> {
   outlines.filter(outline => outline.character == character).map(outline => outline.offset)
 }
 
-pub data Line { id: Int, text: Text }
+pub data Sample { id: Int, text: Text }
 
-// A length is none if that font lacks one of the line's characters.
-pub data LineChange { id: Int, text: Text, before: Int?, after: Int? }
-pub LineChange is Json { writes_null = true }
+// A length is none if that font lacks one of the sample's characters.
+pub data SampleChange { id: Int, text: Text, before: Int?, after: Int? }
+pub SampleChange is Json { writes_null = true }
 
-pub fn changed_lines(lines: [Line], before: Font, after: Font) -> List<LineChange> {
-  claim every line in lines {
-    if before.length_of(line.text.char_list()) != after.length_of(line.text.char_list()) {
-      result.any(listed => listed.id == line.id)
+pub fn changed_samples(samples: [Sample], before: Font, after: Font) -> List<SampleChange> {
+  claim every sample in samples {
+    if before.length_of(sample.text.char_list()) != after.length_of(sample.text.char_list()) {
+      result.any(listed => listed.id == sample.id)
     }
   }
 
   claim every listed in result { listed.before != listed.after }
   claim every listed in result {
-    lines.has(Line { id: listed.id, text: listed.text })
+    samples.has(Sample { id: listed.id, text: listed.text })
       and listed.before == before.length_of(listed.text.char_list())
       and listed.after == after.length_of(listed.text.char_list())
   }
 
-  lines.map(line => measure(line, before, after)).filter(line => line.before != line.after)
+  samples
+    .map(sample => measure(sample, before, after))
+    .filter(change => change.before != change.after)
 }
 
-fn measure(line: Line, before: Font, after: Font) -> LineChange {
-  LineChange {
-    id: line.id,
-    text: line.text,
-    before: length(line, before),
-    after: length(line, after),
+fn measure(sample: Sample, before: Font, after: Font) -> SampleChange {
+  SampleChange {
+    id: sample.id,
+    text: sample.text,
+    before: length(sample, before),
+    after: length(sample, after),
   }
 }
 
-fn length(line: Line, font: Font) -> Int? { font.length_of(line.text.char_list()) }
+fn length(sample: Sample, font: Font) -> Int? { font.length_of(sample.text.char_list()) }

@@ -103,8 +103,8 @@ test "added and removed characters are changes" {
   expect changed_characters(before, after) == ["space", "thin"]
   expect change_to("space", before, after) is CharacterChange { before: some(_), after: none, .. }
   expect change_to("thin", before, after) is CharacterChange { before: none, after: some(_), .. }
-  expect changed_lines([Line { id: 1, text: "A A" }], before, after)
-    == [LineChange { id: 1, text: "A A", before: 1450, after: none }]
+  expect changed_samples([Sample { id: 1, text: "A A" }], before, after)
+    == [SampleChange { id: 1, text: "A A", before: 1450, after: none }]
 }
 
 test "a new lender is a change, even if the shape stays the same" {
@@ -113,13 +113,13 @@ test "a new lender is a change, even if the shape stays the same" {
   expect changed_characters(before, after) == ["Acircumflexacute"]
 }
 
-test "a line is listed only if its whole length changes" {
+test "a sample is listed only if its whole length changes" {
   (before, after) = before_and_after(all => {
     all["A"].width = :units(610)
     all["space"].width = :units(240)
   })
 
-  lines = [Line { id: 1, text: "Ấ " }, Line { id: 2, text: "ẤÂ" }]
-  expect changed_lines(lines, before, after)
-    == [LineChange { id: 2, text: "ẤÂ", before: 1200, after: 1220 }]
+  samples = [Sample { id: 1, text: "Ấ " }, Sample { id: 2, text: "ẤÂ" }]
+  expect changed_samples(samples, before, after)
+    == [SampleChange { id: 2, text: "ẤÂ", before: 1200, after: 1220 }]
 }

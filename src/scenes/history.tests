@@ -6,7 +6,7 @@ import random { Rng }
 import server/scenarios { Reply, TestClient }
 import ../core/designs { Design, Name, WidthSource }
 import ../core/editing { Edit }
-import ../core/impact { LineChange }
+import ../core/impact { SampleChange }
 import ../core/plain_text { soften }
 import ../core/reflow { DocumentChange, ParagraphChange }
 import ../core/typesetting { Line }
@@ -214,8 +214,8 @@ fn expect_review(review: Reply, font: ModelFont, after: Designs) {
       or depth(before, name) != depth(after, name)
   })
 
-  lines = font.samples.map(((id, text)) => {
-    LineChange { id, text, before: length(before, text), after: length(after, text) }
+  samples = font.samples.map(((id, text)) => {
+    SampleChange { id, text, before: length(before, text), after: length(after, text) }
   })
 
   documents = font.documents.map(document => DocumentChange {
@@ -229,7 +229,8 @@ fn expect_review(review: Reply, font: ModelFont, after: Designs) {
 
   expect review.int_at("revision") == font.revision
   expect review.json_at("changed") == json.encode(changed)
-  expect review.json_at("samples") == json.encode(lines.filter(line => line.before != line.after))
+  expect review.json_at("samples")
+    == json.encode(samples.filter(sample => sample.before != sample.after))
   expect review.json_at("documents")
     == json.encode(documents.filter(document => not document.paragraphs.is_empty()))
 }

@@ -4,7 +4,7 @@ import server/scenarios { Reply, anonymous }
 import ../core/designs { Attachment, Design, Name, Part }
 import ../core/editing { Edit }
 import ../core/geometry { Bounds, Point, Units }
-import ../core/impact { CharacterChange, LineChange }
+import ../core/impact { CharacterChange, SampleChange }
 import ../core/latin
 import ../core/plain_text { line }
 import ../main
@@ -19,7 +19,7 @@ import ./helpers/setups { with_b_from_a, with_font, with_latin, with_small_font 
 
 with main
 
-test "a review shows moved accents, collisions and longer lines, and accepting does just that" {
+test "a review shows moved accents, collisions and longer samples, and accepting does just that" {
   with_latin(() => {
     for text in ["  ", "Ấ Â"] { expect add_sample(text, admin()).status() == 201 }
     id = proposed([set_width("A", :units(610)), move_top("A", 305, 660)])
@@ -161,8 +161,8 @@ test "each page of a long review has all of its lists, and the pages have each c
       expect names_at(page, "changed") == ["A"] + accented
       expect names_at(page, "with_moves") == accented
       expect names_at(page, "with_new_collisions") == accented
-      expect json.decode<List<LineChange>>(page.json_at("samples"))
-        == List.filled_by(2000, index => LineChange {
+      expect json.decode<List<SampleChange>>(page.json_at("samples"))
+        == List.filled_by(2000, index => SampleChange {
           id: index + 1,
           text: "A",
           before: 600,
