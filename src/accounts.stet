@@ -1,14 +1,13 @@
 // Maintainers add contributors and hand out their tokens. The admin does that for maintainers too.
 import error
 import json { Json }
-import sql { Row }
 import server/auth
 import server/db { Page, Tx }
 import server/http { Created, Staff }
-import server/owned
 import server/row
 import server/verbs { Verbs }
 import ./access { AccountRow, Login, Maintainer, Role }
+import ./routes { Added, Paging }
 
 pub fn add_routes(edit router: http.Router<Login>) {
   router.read("GET /accounts", list_accounts)
@@ -18,14 +17,13 @@ pub fn add_routes(edit router: http.Router<Login>) {
   router.change("POST /accounts/:id/token", replace_token, key: :ignored)
 }
 
-fn list_accounts(staff: Staff<Login>, paging: owned.Wanted<100>) -> Page<AccountRow> {
+fn list_accounts(staff: Staff<Login>, paging: Paging) -> Page<AccountRow> {
   db.page<AccountRow>(access.accounts(staff), "id", paging.page())
 }
 
-type Name = Text where 1 <= it.char_count() <= 100
+type AccountName = Text where 1 <= it.char_count() <= 100
 
-data NewAccount is Json { name: Name, role: Role }
-data Added is Json, Row { id: Int }
+data NewAccount is Json { name: AccountName, role: Role }
 
 fn add_account(maintainer: Maintainer, edit tx: Tx, new: NewAccount) -> Created<Added> {
   accounts = access.accounts_to_add(maintainer, new.role)

@@ -6,11 +6,12 @@ import server/http
 import server/verbs { Verbs }
 import ./access { Login, Maintainer }
 import ./proposals { Status, Summary }
+import ./routes
 import ./stored { Prepared, Revision }
 import ./turns
 
 pub fn add_routes(edit router: http.Router<Login>) {
-  router.with(stored.route_options, group => {
+  router.with(routes.font_options, group => {
     group.change_after("POST /proposals/:id/accept", check_acceptance, accept)
   })
 

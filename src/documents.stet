@@ -5,12 +5,12 @@ import json { Json }
 import sql { Row }
 import server/db { Page, Tx }
 import server/http { Created, SignedIn }
-import server/owned
 import server/row
 import server/verbs { Verbs }
 import ./access { Login, Maintainer }
 import ./core/expansion { Font }
 import ./core/typesetting { Document, Line, Measure }
+import ./routes { Added, Paging }
 import ./stored { Revision }
 import ./turns
 
@@ -18,11 +18,11 @@ const max_per_font = 100
 
 pub fn add_routes(edit router: http.Router<Login>) {
   // This is enough for the largest document, even if every code point is escaped.
-  router.with(http.Options { ..stored.route_options, max_body: 1 << 20 }, group => {
+  router.with(http.Options { ..routes.font_options, max_body: 1 << 20 }, group => {
     group.change("POST /fonts/:font_id/documents", add_document)
   })
 
-  router.with(stored.route_options, group => {
+  router.with(routes.font_options, group => {
     group.read("GET /fonts/:font_id/documents/:document_id", show_document)
     group.change("POST /fonts/:font_id/documents/:document_id/seal", seal)
   })
@@ -47,7 +47,6 @@ type Paragraphs = List<Paragraph>
     "must be 1 to 1,000 paragraphs, with at most 50,000 code points in all"
 
 data NewDocument is Json { title: Title, measure: Measure, paragraphs: Paragraphs }
-data Added is Json, Row { id: Int }
 
 fn add_document(
   maintainer: Maintainer,
@@ -83,12 +82,7 @@ fn check_in_font(paragraphs: [Text], measure: Measure, font: Font) {
 
 data Summary is Json, Row { id: Int, title: Text, measure: Measure, is_sealed: Bool }
 
-fn list_documents(
-  _: SignedIn<Login>,
-  edit tx: Tx,
-  font_id: Int,
-  paging: owned.Wanted<100>,
-) -> Page<Summary> {
+fn list_documents(_: SignedIn<Login>, edit tx: Tx, font_id: Int, paging: Paging) -> Page<Summary> {
   _ = stored.find(edit tx, font_id)
   tx.page<Summary>(access.documents(font_id), "id", paging.page())
 }

@@ -4,13 +4,13 @@ import json { Json }
 import sql { Row }
 import server/db { Page, Tx }
 import server/http { Created, SignedIn }
-import server/owned
 import server/verbs { Verbs }
 import ./access { FontRow, Login, Maintainer }
 import ./core/designs { Design, Name }
 import ./core/findings { Collision }
 import ./core/shapes { Shape }
 import ./refusals
+import ./routes { Paging }
 import ./stored { Revision }
 import ./turns
 
@@ -18,7 +18,7 @@ pub fn add_routes(edit router: http.Router<Login>) {
   router.change("POST /fonts", add_font)
   router.read("GET /fonts", list_fonts)
   router.query("GET /fonts/:font_id", show_font)
-  router.with(stored.route_options, group => {
+  router.with(routes.font_options, group => {
     group.read("GET /fonts/:font_id/characters", list_characters)
     group.read("GET /fonts/:font_id/characters/:name", show_character)
   })
@@ -39,8 +39,6 @@ fn add_font(maintainer: Maintainer, edit tx: Tx, new: NewFont) -> Created<FontRo
     """)
   Created(added else fail error.conflict("Another font has that name.", code: "name_taken"))
 }
-
-type Paging = owned.Wanted<100>
 
 fn list_fonts(_: SignedIn<Login>, paging: Paging) -> Page<FontRow> {
   db.page<FontRow>(access.fonts(), "id", paging.page())

@@ -5,25 +5,25 @@ import json { Json }
 import sql { Row }
 import server/db { Page, Tx }
 import server/http { Created, MaybeStaff }
-import server/owned
 import server/row
 import server/row_ids { Id }
 import server/verbs { Verbs }
 import ./access { Author, Login }
 import ./core/editing { Edit }
+import ./routes { Added, Paging }
 import ./stored
 import ./turns
 
 const max_open_per_author = 100
 
 pub fn add_routes(edit router: http.Router<Login>) {
-  router.with(http.Options { ..stored.route_options, max_body: 2 << 20 }, group => {
+  router.with(http.Options { ..routes.font_options, max_body: 2 << 20 }, group => {
     group.change_after("POST /fonts/:font_id/proposals", check_edits, propose)
     group.change_after("PUT /proposals/:id", check_amendment, amend)
   })
 
   router.query("GET /fonts/:font_id/proposals", list_proposals)
-  router.with(stored.route_options, group => group.read("GET /proposals/:id", show_proposal))
+  router.with(routes.font_options, group => group.read("GET /proposals/:id", show_proposal))
   router.change("DELETE /proposals/:id", withdraw)
 }
 
@@ -69,7 +69,6 @@ fn Summary.check_open(self) {
 type Title = Text where 1 <= it.char_count() <= 200
 type Edits = List<Edit> where not it.is_empty(), "can't be empty"
 data NewProposal is Json { title: Title, edits: Edits }
-data Added is Json, Row { id: Int }
 
 data Checked { font_id: Int, title: Title, edits: List<Edit> }
 
@@ -110,7 +109,7 @@ fn list_proposals(
   edit tx: Tx,
   font_id: Int,
   filter: Filter,
-  paging: owned.Wanted<100>,
+  paging: Paging,
 ) -> Page<Summary> {
   font = stored.find(edit tx, font_id)
   var rows = access.visible_proposals(user).where("font_id = {font.id}")

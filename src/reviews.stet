@@ -12,11 +12,12 @@ import ./core/rules
 import ./core/typesetting { Document }
 import ./documents
 import ./proposals
+import ./routes
 import ./stored
 import ./turns
 
 pub fn add_routes(edit router: http.Router<Login>) {
-  router.with(stored.route_options, group => {
+  router.with(routes.font_options, group => {
     group.read("GET /proposals/:id/review", show_review)
     group.read("GET /proposals/:id/review/documents/:document_id", show_document_review)
   })
@@ -39,13 +40,13 @@ data Review {
 Review is Json { writes_null = true }
 
 type PageSize = Int where 1 <= it <= 100
-data Paging is http.Query { after: Text = "", limit: PageSize = 100 }
+data WantedDetails is http.Query { after: Text = "", limit: PageSize = 100 }
 
-fn show_review(user: MaybeStaff<Login>, id: Int, paging: Paging) -> Review {
-  turns.read(tx => review(user, edit tx, id, paging))
+fn show_review(user: MaybeStaff<Login>, id: Int, wanted: WantedDetails) -> Review {
+  turns.read(tx => review(user, edit tx, id, wanted))
 }
 
-fn review(user: MaybeStaff<Login>, edit tx: Tx, id: Int, paging: Paging) -> Review {
+fn review(user: MaybeStaff<Login>, edit tx: Tx, id: Int, wanted: WantedDetails) -> Review {
   // The reply compares the proposal's font with what all of its edits would leave, on every sample
   // and document that the database returned.
   claim if succeeds {
@@ -67,7 +68,7 @@ fn review(user: MaybeStaff<Login>, edit tx: Tx, id: Int, paging: Paging) -> Revi
           },
           current.font,
           after,
-          paging,
+          wanted,
         ),
       )
   }
@@ -82,13 +83,13 @@ fn review(user: MaybeStaff<Login>, edit tx: Tx, id: Int, paging: Paging) -> Revi
     documents: tx.all<Document>("select * from {access.documents(current.id)} order by id"),
   }
 
-  compare(context, current.font, current.preview(proposal.edits.value), paging)
+  compare(context, current.font, current.preview(proposal.edits.value), wanted)
 }
 
 // What a review reads from its snapshot, besides the characters and the edits.
 data Context { revision: Int, version: Int, samples: List<Sample>, documents: List<Document> }
 
-fn compare(context: Context, before: Font, after: Font, paging: Paging) -> Review {
+fn compare(context: Context, before: Font, after: Font, wanted: WantedDetails) -> Review {
   claim result.revision == context.revision and result.version == context.version
   claim every name: Name {
     result.changed.has(name) == rules.is_changed(name, before, after)
@@ -113,15 +114,15 @@ fn compare(context: Context, before: Font, after: Font, paging: Paging) -> Revie
   }
 
   // Following `next` reaches the details of every changed character.
-  claim if result.next is some(last) { last > paging.after }
+  claim if result.next is some(last) { last > wanted.after }
   claim every name in result.changed {
-    name <= paging.after
+    name <= wanted.after
       or result.details.any(detail => detail.name == name)
       or (result.next is some(last) and name > last)
   }
 
   changed = impact.changed_characters(before, after)
-  (page, next) = paging.cut(changed)
+  (page, next) = wanted.cut(changed)
   Review {
     revision: context.revision,
     version: context.version,
@@ -141,7 +142,7 @@ fn compare(context: Context, before: Font, after: Font, paging: Paging) -> Revie
 }
 
 // Returns this page of the names, and the `after` that asks for the next page, if there is one.
-fn Paging.cut(self, names: [Name]) -> (List<Name>, Name?) {
+fn WantedDetails.cut(self, names: [Name]) -> (List<Name>, Name?) {
   proved require names.is_sorted()
 
   claim if result.1 is some(last) { last > @after }

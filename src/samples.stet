@@ -4,17 +4,17 @@ import error
 import json { Json }
 import server/db { Page, Tx }
 import server/http { Created, SignedIn }
-import server/owned
 import server/row
 import server/verbs { Verbs }
 import ./access { Login, Maintainer, SampleRow }
+import ./routes { Paging }
 import ./stored
 import ./turns
 
 const max_per_font = 2_000
 
 pub fn add_routes(edit router: http.Router<Login>) {
-  router.with(stored.route_options, group => {
+  router.with(routes.font_options, group => {
     group.change("POST /fonts/:font_id/samples", add_sample)
     group.read("GET /fonts/:font_id/samples", list_samples)
   })
@@ -24,9 +24,14 @@ pub fn add_routes(edit router: http.Router<Login>) {
 
 type SampleText = Text where 1 <= it.char_count() <= 500
 data NewSample is Json { text: SampleText }
-data Added is Json { id: Int, length: Int }
+data AddedSample is Json { id: Int, length: Int }
 
-fn add_sample(maintainer: Maintainer, edit tx: Tx, font_id: Int, new: NewSample) -> Created<Added> {
+fn add_sample(
+  maintainer: Maintainer,
+  edit tx: Tx,
+  font_id: Int,
+  new: NewSample,
+) -> Created<AddedSample> {
   locked = access.lock_font(edit tx, maintainer, font_id)
   font = stored.load_widths(edit tx, locked)
   letters = new.text.char_list()
@@ -44,14 +49,17 @@ fn add_sample(maintainer: Maintainer, edit tx: Tx, font_id: Int, new: NewSample)
     values ({font_id}, {new.text}) returning id
     """))
   _ = stored.next_revision(edit tx, locked)
-  Created(Added { id, length: font.length_of(letters) else panic("the font has every letter") })
+  Created(AddedSample {
+    id,
+    length: font.length_of(letters) else panic("the font has every letter"),
+  })
 }
 
 // The length is none once a character of the sample has been removed from the font.
 data SampleView { id: Int, text: Text, length: Int? }
 SampleView is Json { writes_null = true }
 
-fn list_samples(_: SignedIn<Login>, font_id: Int, paging: owned.Wanted<100>) -> Page<SampleView> {
+fn list_samples(_: SignedIn<Login>, font_id: Int, paging: Paging) -> Page<SampleView> {
   turns.read(tx => {
     font = stored.load(edit tx, font_id).font
     page = tx.page<SampleRow>(access.samples(font_id), "id", paging.page())

@@ -2,7 +2,6 @@
 import error
 import json { Json }
 import server/db { Tx }
-import server/http
 import ./access { CharacterRow, FontRow, LockedFont }
 import ./core/designs { Name }
 import ./core/editing { Edit }
@@ -12,10 +11,6 @@ import ./core/reflow
 import ./core/rules
 import ./core/typesetting { Document }
 import ./refusals
-
-// For the routes that load a font, which may be as large as the limits allow. The time allows for a
-// slow machine, on which four such requests share a core.
-pub const route_options = http.Options { cpu: 20s, memory: 1 << 30, time_limit: 5m }
 
 // Only `load` makes one, so no other module can leave a character out of `frozen`.
 pub type StoredFont {
