@@ -1,13 +1,13 @@
 // Maintainers accept or reject proposals.
-import error
 import json { Json }
 import server/db { Tx }
 import server/http
 import server/verbs { Verbs }
 import ./access { Login, Maintainer }
 import ./proposals { Status, Summary }
+import ./revisions { Revision }
 import ./routes
-import ./stored { Prepared, Revision }
+import ./stored { Prepared }
 import ./turns
 
 pub fn add_routes(edit router: http.Router<Login>) {
@@ -22,8 +22,8 @@ pub fn add_routes(edit router: http.Router<Login>) {
 data Reviewed is Json { revision: Int, version: Int = 0 }
 
 fn Reviewed.check_current(self, revision: Int, version: Int) {
-  stored.check_revision(revision, @revision)
-  check_version(version, @version)
+  revisions.check_revision(revision, @revision)
+  revisions.check_version(version, @version)
 }
 
 data Acceptance { id: Int, reviewed: Reviewed, prepared: Prepared }
@@ -80,16 +80,6 @@ fn accept(maintainer: Maintainer, edit tx: Tx, judged: Acceptance) -> Revision {
   Revision { revision: stored.change(edit tx, locked, judged.prepared) }
 }
 
-// An amendment leaves the font's revision alone, so that can't tell that a review is out of date.
-fn check_version(current: Int, seen: Int) {
-  if current != seen {
-    fail error.conflict(
-      "The proposal is at version {current}, so review it again, and name that version.",
-      code: "stale_version",
-    )
-  }
-}
-
 // The revision is ignored. It's allowed so that accepting's body does for rejecting too.
 data Rejection { version: Int? = none, revision: json.RawJson? = none }
 Rejection is Json { null_is_none = false }
@@ -103,7 +93,7 @@ fn reject(
 ) {
   closed = close(edit tx, maintainer, id, :rejected)
   if not sent.bytes.is_empty() and body.read().version is some(seen) {
-    check_version(closed.version, seen)
+    revisions.check_version(closed.version, seen)
   }
 }
 

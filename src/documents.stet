@@ -10,8 +10,9 @@ import server/verbs { Verbs }
 import ./access { Login, Maintainer }
 import ./core/expansion { Font }
 import ./core/typesetting { Document, Line, Measure }
+import ./revisions { Revision }
 import ./routes { Added, Paging }
-import ./stored { Revision }
+import ./stored
 import ./turns
 
 const max_per_font = 100
@@ -65,7 +66,7 @@ fn add_document(
     insert into {access.documents_to_change(locked)} (font_id, title, measure, paragraphs)
     values ({font_id}, {new.title}, {new.measure}, {new.paragraphs}::text[]) returning id
     """))
-  _ = stored.next_revision(edit tx, locked)
+  _ = revisions.raise(edit tx, locked)
   Created(added)
 }
 
@@ -114,7 +115,7 @@ fn remove_document(maintainer: Maintainer, edit tx: Tx, font_id: Int, document_i
   }
 
   tx.must_change("delete from {access.documents_to_change(locked)} where id = {document.id}")
-  _ = stored.next_revision(edit tx, locked)
+  _ = revisions.raise(edit tx, locked)
 }
 
 // This can't be undone, so it's refused if the lines may have changed since they were looked at.
@@ -127,10 +128,10 @@ fn seal(
 ) -> Revision {
   locked = access.lock_font(edit tx, maintainer, font_id)
   document = find(edit tx, font_id, document_id)
-  stored.check_revision(locked.revision, seen.revision)
+  revisions.check_revision(locked.revision, seen.revision)
   check_in_font(document.paragraphs, document.measure, stored.load_widths(edit tx, locked))
   tx.must_change(
     "update {access.documents_to_change(locked)} set is_sealed = true where id = {document.id}"
   )
-  Revision { revision: stored.next_revision(edit tx, locked) }
+  Revision { revision: revisions.raise(edit tx, locked) }
 }

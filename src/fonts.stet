@@ -10,8 +10,9 @@ import ./core/designs { Design, Name }
 import ./core/findings { Collision }
 import ./core/shapes { Shape }
 import ./refusals
+import ./revisions { Revision }
 import ./routes { Paging }
-import ./stored { Revision }
+import ./stored
 import ./turns
 
 pub fn add_routes(edit router: http.Router<Login>) {
@@ -87,7 +88,7 @@ data Freeze is Json { revision: Int, characters: List<Name> }
 // This can't be undone, so it's refused if the widths may have changed since they were looked at.
 fn freeze(maintainer: Maintainer, edit tx: Tx, font_id: Int, wanted: Freeze) -> Revision {
   locked = access.lock_font(edit tx, maintainer, font_id)
-  stored.check_revision(locked.revision, wanted.revision)
+  revisions.check_revision(locked.revision, wanted.revision)
   found = Set.of(tx.execute_all<Name>("""
     update {access.characters_to_change(locked)} set is_frozen = true
     where font_id = {font_id} and name = any({wanted.characters}) returning name
@@ -96,5 +97,5 @@ fn freeze(maintainer: Maintainer, edit tx: Tx, font_id: Int, wanted: Freeze) -> 
     if not found.has(name) { fail refusals.to_error(:unknown_character(name)) }
   }
 
-  Revision { revision: stored.next_revision(edit tx, locked) }
+  Revision { revision: revisions.raise(edit tx, locked) }
 }

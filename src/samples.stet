@@ -7,6 +7,7 @@ import server/http { Created, SignedIn }
 import server/row
 import server/verbs { Verbs }
 import ./access { Login, Maintainer, SampleRow }
+import ./revisions
 import ./routes { Paging }
 import ./stored
 import ./turns
@@ -48,7 +49,7 @@ fn add_sample(
     insert into {access.samples_to_change(locked)} (font_id, text)
     values ({font_id}, {new.text}) returning id
     """))
-  _ = stored.next_revision(edit tx, locked)
+  _ = revisions.raise(edit tx, locked)
   Created(AddedSample {
     id,
     length: font.length_of(letters) else panic("the font has every letter"),
@@ -78,5 +79,5 @@ fn remove_sample(maintainer: Maintainer, edit tx: Tx, font_id: Int, id: Int) {
   tx.must_change(
     "delete from {access.samples_to_change(locked)} where font_id = {font_id} and id = {id}"
   )
-  _ = stored.next_revision(edit tx, locked)
+  _ = revisions.raise(edit tx, locked)
 }

@@ -1,6 +1,6 @@
 // Loads and saves fonts. Only designs are stored, and shapes are worked out on each load.
 import error
-import json { Json }
+import json
 import server/db { Tx }
 import ./access { CharacterRow, FontRow, LockedFont }
 import ./core/designs { Name }
@@ -11,6 +11,7 @@ import ./core/reflow
 import ./core/rules
 import ./core/typesetting { Document }
 import ./refusals
+import ./revisions
 
 // Only `load` makes one, so no other module can leave a character out of `frozen`.
 pub type StoredFont {
@@ -71,16 +72,6 @@ pub fn StoredFont.preview(self, edits: [Edit]) -> Font {
   editing.apply(@font, @frozen, edits) catch refusal { fail refusals.to_error(refusal) }
 }
 
-pub data Revision is Json { revision: Int }
-
-// A maintainer names the revision that they looked at, since the same request could do something
-// else to a later one.
-pub fn check_revision(current: Int, seen: Int) {
-  if current != seen {
-    fail error.conflict("The font is at revision {current}, so look again.", code: "stale_revision")
-  }
-}
-
 // What some edits would write to a font, as it was loaded. Only `prepare` makes one.
 pub type Prepared { pub readonly font_id: Int, removed: List<Name>, rows: List<CharacterRow> }
 
@@ -128,18 +119,12 @@ pub fn change(edit tx: Tx, locked: LockedFont, prepared: Prepared) -> Int {
   proved require locked.id == prepared.font_id
 
   claim if succeeds {
-    last next_revision(_, raised) returned _ and raised.id == prepared.font_id
+    last revisions.raise(_, raised) returned _ and raised.id == prepared.font_id
   }
 
   Prepared { font_id, removed, rows } = prepared
   characters = access.characters_to_change(locked)
   tx.execute("delete from {characters} where font_id = {font_id} and name = any({removed})")
   _ = tx.insert_all(characters, rows, "(font_id, name) do update set design = excluded.design")
-  next_revision(edit tx, locked)
-}
-
-// Call this in each transaction that changes what a review of the font would show.
-pub fn next_revision(edit tx: Tx, locked: LockedFont) -> Int {
-  font = access.font_to_change(locked)
-  error.found(tx.execute_one<Int>("update {font} set revision = revision + 1 returning revision"))
+  revisions.raise(edit tx, locked)
 }
