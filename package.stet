@@ -11,4 +11,4 @@ limits src/main.stet
   nobody may use db.unchecked
 
   // Nothing that a contributor can ask for goes out of turn.
-  only src/decisions may use src/turns.read_next
+  only src/decisions may use src/turns.read_out_of_turn

@@ -1,4 +1,8 @@
 // Maintainers accept or reject proposals.
+//
+// Accepting has two steps, since working out a large font takes seconds. The first plans the change
+// on a snapshot, and locks nothing. The second locks the font and the proposal, and saves that plan
+// if neither has changed.
 import json { Json }
 import server/db { Tx }
 import server/http
@@ -7,12 +11,16 @@ import ./access { Login, Maintainer }
 import ./proposals { Status, Summary }
 import ./revisions { Revision }
 import ./routes
-import ./stored { Prepared }
+import ./stored { Plan }
 import ./turns
 
 pub fn add_routes(edit router: http.Router<Login>) {
   router.with(routes.font_options, group => {
-    group.change_after("POST /proposals/:id/accept", check_acceptance, accept)
+    group.change_after(
+      "POST /proposals/:id/accept",
+      plan_acceptance_out_of_turn,
+      accept_under_locks,
+    )
   })
 
   router.change("POST /proposals/:id/reject", reject)
@@ -26,25 +34,25 @@ fn Reviewed.check_current(self, revision: Int, version: Int) {
   revisions.check_version(version, @version)
 }
 
-data Acceptance { id: Int, reviewed: Reviewed, prepared: Prepared }
+data Acceptance { id: Int, reviewed: Reviewed, plan: Plan }
 
-fn check_acceptance(
+fn plan_acceptance_out_of_turn(
   maintainer: Maintainer,
   take _key: http.CallKey,
   id: Int,
   reviewed: Reviewed,
 ) -> Acceptance {
-  turns.read_next(tx => judge_acceptance(maintainer, edit tx, id, reviewed))
+  turns.read_out_of_turn(tx => plan_acceptance_on_snapshot(maintainer, edit tx, id, reviewed))
 }
 
-fn judge_acceptance(
+fn plan_acceptance_on_snapshot(
   maintainer: Maintainer,
   edit tx: Tx,
   id: Int,
   reviewed: Reviewed,
 ) -> Acceptance {
   // It applies this proposal's edits to its own font, and both are as they were reviewed.
-  claim before stored.prepare(_, base, edits) {
+  claim before stored.plan_on_snapshot(_, base, edits) {
     last proposals.find_open(id: id) returned proposal
       and identical(edits, proposal.edits.value[..])
       and base.id == proposal.summary.font_id
@@ -53,46 +61,48 @@ fn judge_acceptance(
   }
 
   claim if succeeds {
-    last stored.prepare returned prepared
-      and identical(result, Acceptance { id, reviewed, prepared })
+    last stored.plan_on_snapshot returned plan
+      and identical(result, Acceptance { id, reviewed, plan })
   }
 
   proposal = proposals.find_open(edit tx, access.all_proposals(maintainer).read_only(), id)
   current = stored.load(edit tx, proposal.summary.font_id)
   reviewed.check_current(current.revision, proposal.summary.version)
-  Acceptance { id, reviewed, prepared: stored.prepare(edit tx, current, proposal.edits.value) }
+  Acceptance { id, reviewed, plan: stored.plan_on_snapshot(edit tx, current, proposal.edits.value) }
 }
 
-fn accept(maintainer: Maintainer, edit tx: Tx, judged: Acceptance) -> Revision {
+fn accept_under_locks(maintainer: Maintainer, edit tx: Tx, acceptance: Acceptance) -> Revision {
   // It saves that once, and only if neither the font nor the proposal has changed meanwhile.
-  claim stored.change.calls.size <= 1
-  claim if succeeds { stored.change returned _ }
-  claim before stored.change(_, font, saved) {
-    identical(saved, judged.prepared)
-      and last close(id: judged.id, status: :accepted) returned closed
-      and closed.version == judged.reviewed.version
-      and font.revision == judged.reviewed.revision
+  claim stored.save_under_lock.calls.size <= 1
+  claim if succeeds { stored.save_under_lock returned _ }
+  claim before stored.save_under_lock(_, font, saved) {
+    identical(saved, acceptance.plan)
+      and last close(id: acceptance.id, status: :accepted) returned closed
+      and closed.version == acceptance.reviewed.version
+      and font.revision == acceptance.reviewed.revision
   }
 
-  locked = access.lock_font(edit tx, maintainer, judged.prepared.font_id)
-  closed = close(edit tx, maintainer, judged.id, :accepted)
-  judged.reviewed.check_current(locked.revision, closed.version)
-  Revision { revision: stored.change(edit tx, locked, judged.prepared) }
+  locked = access.lock_font(edit tx, maintainer, acceptance.plan.font_id)
+  closed = close(edit tx, maintainer, acceptance.id, :accepted)
+  acceptance.reviewed.check_current(locked.revision, closed.version)
+  Revision { revision: stored.save_under_lock(edit tx, locked, acceptance.plan) }
 }
 
 // The revision is ignored. It's allowed so that accepting's body does for rejecting too.
 data Rejection { version: Int? = none, revision: json.RawJson? = none }
 Rejection is Json { null_is_none = false }
 
+// This takes the body twice. It may be empty, which isn't JSON, so `raw` says whether there is one.
+// `body` is only parsed after `close`, so that 404 and `not_open` come before a 400.
 fn reject(
   maintainer: Maintainer,
   edit tx: Tx,
   id: Int,
-  sent: http.Body,
+  raw: http.Body,
   body: http.Later<Rejection>,
 ) {
   closed = close(edit tx, maintainer, id, :rejected)
-  if not sent.bytes.is_empty() and body.read().version is some(seen) {
+  if not raw.bytes.is_empty() and body.read().version is some(seen) {
     revisions.check_version(closed.version, seen)
   }
 }

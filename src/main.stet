@@ -23,8 +23,8 @@ import ./samples
 import ./stored
 
 // Designs only change when a proposal is accepted.
-claim never uses stored.difference except [stored.prepare]
-claim never uses stored.change except [decisions.accept]
+claim never uses stored.plan_rows except [stored.plan_on_snapshot]
+claim never uses stored.save_under_lock except [decisions.accept_under_locks]
 
 // These take seconds on a large font. The database ends any other kind of transaction after 3 s
 // with no statement, and so would end those of the requests that they held up.

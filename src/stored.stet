@@ -72,21 +72,21 @@ pub fn StoredFont.preview(self, edits: [Edit]) -> Font {
   editing.apply(@font, @frozen, edits) catch refusal { fail refusals.to_error(refusal) }
 }
 
-// What some edits would write to a font, as it was loaded. Only `prepare` makes one.
-pub type Prepared { pub readonly font_id: Int, removed: List<Name>, rows: List<CharacterRow> }
+// What some edits would write to a font, as it was loaded. Only `plan_on_snapshot` makes one.
+pub type Plan { pub readonly font_id: Int, removed: List<Name>, rows: List<CharacterRow> }
 
 // Works out what accepting the edits would save, or fails with 409 if they're refused.
-pub fn prepare(edit tx: Tx, current: StoredFont, edits: [Edit]) -> Prepared {
-  claim before difference(base, saved) {
+pub fn plan_on_snapshot(edit tx: Tx, current: StoredFont, edits: [Edit]) -> Plan {
+  claim before plan_rows(base, saved) {
     identical(base, current) and identical(saved, current.preview(edits))
   }
 
-  claim before difference(_, saved) {
+  claim before plan_rows(_, saved) {
     last db.Tx.all<Document> returned sealed
       and every document in sealed { line_rules.keeps_breaks(document, current.font, saved) }
   }
 
-  claim if succeeds { last difference returned made and identical(result, made) }
+  claim if succeeds { last plan_rows returned made and identical(result, made) }
   claim if succeeds { result.font_id == current.id }
 
   edited = editing.accept(current.font, current.frozen, edits) catch refusal {
@@ -100,10 +100,11 @@ pub fn prepare(edit tx: Tx, current: StoredFont, edits: [Edit]) -> Prepared {
     fail refusals.would_reflow(reflowed.map(document => document.id))
   }
 
-  difference(current, edited)
+  plan_rows(current, edited)
 }
 
-fn difference(current: StoredFont, edited: Font) -> Prepared {
+// Picks out the designs that differ, since only those have to be written.
+fn plan_rows(current: StoredFont, edited: Font) -> Plan {
   proved require rules.keeps_frozen(current.frozen, current.font, edited)
   proved require rules.are_all_whole(edited)
 
@@ -111,18 +112,18 @@ fn difference(current: StoredFont, edited: Font) -> Prepared {
   rows = edited.designs
     .filter((name, design) => current.font.designs.get(name) != design)
     .map((name, design) => CharacterRow { font_id: current.id, name, design: json.AsText(design) })
-  Prepared { font_id: current.id, removed, rows }
+  Plan { font_id: current.id, removed, rows }
 }
 
 // This is the only way that designs change. It returns the font's new revision.
-pub fn change(edit tx: Tx, locked: LockedFont, prepared: Prepared) -> Int {
-  proved require locked.id == prepared.font_id
+pub fn save_under_lock(edit tx: Tx, locked: LockedFont, plan: Plan) -> Int {
+  proved require locked.id == plan.font_id
 
   claim if succeeds {
-    last revisions.raise(_, raised) returned _ and raised.id == prepared.font_id
+    last revisions.raise(_, raised) returned _ and raised.id == plan.font_id
   }
 
-  Prepared { font_id, removed, rows } = prepared
+  Plan { font_id, removed, rows } = plan
   characters = access.characters_to_change(locked)
   tx.execute("delete from {characters} where font_id = {font_id} and name = any({removed})")
   _ = tx.insert_all(characters, rows, "(font_id, name) do update set design = excluded.design")

@@ -16,13 +16,18 @@ const memory_for_each = 900 << 20
 
 // Runs `f` on one snapshot of the database. Each account has one turn at a time.
 pub fn read<R: Owned>(f: marks.Snapshot<Tx, R>) -> R {
-  slots.run_when_free("fonts", () => max_at_once, max_wait, max_per_tenant: 1, () => read_next(f))
-    else fail busy()
+  slots.run_when_free(
+    "fonts",
+    () => max_at_once,
+    max_wait,
+    max_per_tenant: 1,
+    () => read_out_of_turn(f),
+  ) else fail busy()
 }
 
 // Like `read`, but it goes ahead of those that are waiting for a turn, so they can't get it
 // refused. It waits for memory for as long as its request may take.
-pub fn read_next<R: Owned>(f: marks.Snapshot<Tx, R>) -> R {
+pub fn read_out_of_turn<R: Owned>(f: marks.Snapshot<Tx, R>) -> R {
   slots.run_when_free("memory", () => how_many_fit(), forever, () => {
     // The database would end a plain snapshot after 3 s with no statement.
     var no_output = ()
