@@ -8,7 +8,7 @@ import server/db { Tx }
 import server/http
 import server/verbs { Verbs }
 import ./access { Login, Maintainer }
-import ./proposals { Status, Summary }
+import ./proposals { Proposal, Status, Summary }
 import ./revisions { Revision }
 import ./routes
 import ./stored { Plan }
@@ -53,7 +53,7 @@ fn plan_acceptance_on_snapshot(
 ) -> Acceptance {
   // It applies this proposal's edits to its own font, and both are as they were reviewed.
   claim before stored.plan_on_snapshot(_, base, edits) {
-    last proposals.find_open(id: id) returned proposal
+    last proposals.find_open<Proposal>(id: id) returned proposal
       and identical(edits, proposal.edits.value[..])
       and base.id == proposal.summary.font_id
       and base.revision == reviewed.revision
@@ -65,7 +65,8 @@ fn plan_acceptance_on_snapshot(
       and identical(result, Acceptance { id, reviewed, plan })
   }
 
-  proposal = proposals.find_open(edit tx, access.all_proposals(maintainer).read_only(), id)
+  proposal =
+    proposals.find_open<Proposal>(edit tx, access.all_proposals(maintainer).read_only(), id)
   current = stored.load(edit tx, proposal.summary.font_id)
   reviewed.check_current(current.revision, proposal.summary.version)
   Acceptance { id, reviewed, plan: stored.plan_on_snapshot(edit tx, current, proposal.edits.value) }

@@ -1,4 +1,7 @@
 // Anyone who is signed in can propose edits to a font. They change nothing until they're accepted.
+//
+// Proposing and amending have two steps each. The first waits for a turn and checks the edits on a
+// snapshot, and the second saves them under a lock.
 import error
 import format
 import json { Json }
@@ -18,8 +21,8 @@ const max_open_per_author = 100
 
 pub fn add_routes(edit router: http.Router<Login>) {
   router.with(http.Options { ..routes.font_options, max_body: 2 << 20 }, group => {
-    group.change_after("POST /fonts/:font_id/proposals", check_edits, propose)
-    group.change_after("PUT /proposals/:id", check_amendment, amend)
+    group.change_after("POST /fonts/:font_id/proposals", check_proposal_in_turn, propose_under_lock)
+    group.change_after("PUT /proposals/:id", check_amendment_in_turn, amend_under_lock)
   })
 
   router.query("GET /fonts/:font_id/proposals", list_proposals)
@@ -43,9 +46,28 @@ pub data Summary is Json, Row {
 
 pub data Proposal is Row { summary: Summary, edits: json.AsText<List<Edit>> }
 
-pub fn find_open(edit tx: Tx, among: sql.Rows<access.Proposals>, id: Int) -> Proposal {
-  proposal = error.found(tx.find<Proposal>(among, id))
-  proposal.summary.check_open()
+// A proposal is read as a Summary if its edits aren't needed, since they may be large.
+pub trait ProposalRow: Row { check_open(self) fails error.Error }
+
+pub Summary is ProposalRow {
+  fn check_open(self) {
+    if @status != :open {
+      fail error.conflict("It has already been {@status}.", code: "not_open")
+    }
+  }
+}
+
+pub Proposal is ProposalRow {
+  fn check_open(self) { @summary.check_open() }
+}
+
+pub fn find_open<R: ProposalRow + Owned>(
+  edit tx: Tx,
+  among: sql.Rows<access.Proposals>,
+  id: Int,
+) -> R {
+  proposal = error.found(tx.find<R>(among, id))
+  proposal.check_open()
   proposal
 }
 
@@ -60,12 +82,6 @@ pub fn lock_open<O: sql.Ownership>(
   summary
 }
 
-fn Summary.check_open(self) {
-  if @status != :open {
-    fail error.conflict("It has already been {@status}.", code: "not_open")
-  }
-}
-
 type Title = Text where 1 <= it.char_count() <= 200
 type Edits = List<Edit> where not it.is_empty(), "can't be empty"
 data NewProposal is Json { title: Title, edits: Edits }
@@ -74,20 +90,22 @@ data Checked { font_id: Int, title: Title, edits: List<Edit> }
 
 // The font may change before the proposal is saved, as it may afterward. Accepting checks again.
 // The edits take several times the body's memory, so they aren't read until it has a turn.
-fn check_edits(
+fn check_edits_on_snapshot(edit tx: Tx, font_id: Int, body: http.Later<NewProposal>) -> Checked {
+  new = body.read()
+  _ = stored.load(edit tx, font_id).preview(new.edits)
+  Checked { font_id, title: new.title, edits: new.edits }
+}
+
+fn check_proposal_in_turn(
   _: Author,
   take _key: http.CallKey,
   font_id: Int,
   body: http.Later<NewProposal>,
 ) -> Checked {
-  turns.read(tx => {
-    new = body.read()
-    _ = stored.load(edit tx, font_id).preview(new.edits)
-    Checked { font_id, title: new.title, edits: new.edits }
-  })
+  turns.read(tx => check_edits_on_snapshot(edit tx, font_id, body))
 }
 
-fn propose(author: Author, edit tx: Tx, new: Checked) -> Created<Added> {
+fn propose_under_lock(author: Author, edit tx: Tx, new: Checked) -> Created<Added> {
   author.lock(edit tx)
   own = access.own_proposals(author)
   open = row.required(tx.one<Int>("select count(*) from {own} where status = 'open'"))
@@ -128,24 +146,18 @@ fn show_proposal(user: MaybeStaff<Login>, id: Int) -> ProposalView {
   turns.read(tx => error.found(tx.find<Proposal>(access.visible_proposals(user), id))).view()
 }
 
-fn find_own_open(author: Author, edit tx: Tx, id: Int) -> Summary {
-  summary = error.found(tx.find<Summary>(access.own_proposals(author), id))
-  summary.check_open()
-  summary
-}
+data Amendment { id: Int, new: Checked }
 
-data Amendment { id: Int, title: Title, edits: List<Edit> }
-
-fn check_amendment(
+fn check_amendment_in_turn(
   author: Author,
   take _key: http.CallKey,
   id: Int,
   body: http.Later<NewProposal>,
 ) -> Amendment {
-  turns.read(tx => judge_amendment(author, edit tx, id, body))
+  turns.read(tx => check_amendment_on_snapshot(author, edit tx, id, body))
 }
 
-fn judge_amendment(
+fn check_amendment_on_snapshot(
   author: Author,
   edit tx: Tx,
   id: Int,
@@ -154,31 +166,31 @@ fn judge_amendment(
   // It passes on only edits that the proposal's own font would take.
   claim if succeeds {
     result.id == id
-      and last find_own_open(id: id) returned summary
+      and last find_open<Summary>(id: id) returned summary
       and last stored.load(_, font_id) returned current
       and font_id == summary.font_id
-      and current.preview(result.edits) returns _
+      and current.preview(result.new.edits) returns _
   }
 
-  summary = find_own_open(author, edit tx, id)
-  new = body.read()
-  _ = stored.load(edit tx, summary.font_id).preview(new.edits)
-  Amendment { id, title: new.title, edits: new.edits }
+  summary = find_open<Summary>(edit tx, access.own_proposals(author).read_only(), id)
+  Amendment { id, new: check_edits_on_snapshot(edit tx, summary.font_id, body) }
 }
 
-fn amend(author: Author, edit tx: Tx, new: Amendment) -> ProposalView {
+fn amend_under_lock(author: Author, edit tx: Tx, amendment: Amendment) -> ProposalView {
   claim before db.Tx.execute_one<Proposal> {
-    last lock_open(id: new.id) returned summary and summary.status == :open
+    last lock_open(id: amendment.id) returned summary and summary.status == :open
   }
+
+  Amendment { id, new } = amendment
 
   // It may have been decided or withdrawn while the new edits were being checked.
   own = access.own_proposals(author)
-  _ = lock_open(edit tx, own, new.id)
+  _ = lock_open(edit tx, own, id)
 
   edits = json.AsText<List<Edit>>(new.edits)
   amended = tx.execute_one<Proposal>("""
     update {own} set title = {new.title}, edits = {edits}, version = version + 1
-    where id = {new.id} returning *
+    where id = {id} returning *
     """)
   row.required(amended).view()
 }

@@ -11,7 +11,7 @@ import ./core/reflow { DocumentChange, ParagraphChange }
 import ./core/rules
 import ./core/typesetting { Document }
 import ./documents
-import ./proposals
+import ./proposals { Proposal }
 import ./routes
 import ./stored
 import ./turns
@@ -50,7 +50,7 @@ fn review(user: MaybeStaff<Login>, edit tx: Tx, id: Int, wanted: WantedDetails) 
   // The reply compares the proposal's font with what all of its edits would leave, on every sample
   // and document that the database returned.
   claim if succeeds {
-    last proposals.find_open(_, _, asked) returned proposal
+    last proposals.find_open<Proposal>(_, _, asked) returned proposal
       and asked == id
       and last stored.load(_, font_id) returned current
       and font_id == proposal.summary.font_id
@@ -73,7 +73,7 @@ fn review(user: MaybeStaff<Login>, edit tx: Tx, id: Int, wanted: WantedDetails) 
       )
   }
 
-  proposal = proposals.find_open(edit tx, access.visible_proposals(user), id)
+  proposal = proposals.find_open<Proposal>(edit tx, access.visible_proposals(user), id)
   current = stored.load(edit tx, proposal.summary.font_id)
   sample_rows = tx.all<SampleRow>("select * from {access.samples(current.id)} order by id")
   context = Context {
@@ -169,7 +169,7 @@ fn review_document(
   document_id: Int,
 ) -> DocumentReview {
   claim if succeeds {
-    last proposals.find_open(_, _, asked) returned proposal
+    last proposals.find_open<Proposal>(_, _, asked) returned proposal
       and asked == id
       and last documents.find(_, owner, wanted) returned document
       and owner == proposal.summary.font_id
@@ -182,7 +182,7 @@ fn review_document(
       and result.paragraphs == reflow.changed_paragraphs(document, current.font, after)
   }
 
-  proposal = proposals.find_open(edit tx, access.visible_proposals(user), id)
+  proposal = proposals.find_open<Proposal>(edit tx, access.visible_proposals(user), id)
   document = documents.find(edit tx, proposal.summary.font_id, document_id)
   current = stored.load(edit tx, proposal.summary.font_id)
   after = current.preview(proposal.edits.value)
