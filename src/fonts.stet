@@ -91,7 +91,7 @@ fn freeze(maintainer: Maintainer, edit tx: Tx, font_id: Int, wanted: Freeze) -> 
   revisions.check_revision(locked.revision, wanted.revision)
   found = Set.of(tx.execute_all<Name>("""
     update {access.characters_to_change(locked)} set is_frozen = true
-    where font_id = {font_id} and name = any({wanted.characters}) returning name
+    where name = any({wanted.characters}) returning name
     """))
   for name in wanted.characters {
     if not found.has(name) { fail refusals.to_error(:unknown_character(name)) }

@@ -76,8 +76,6 @@ fn list_samples(_: SignedIn<Login>, font_id: Int, paging: Paging) -> Page<Sample
 
 fn remove_sample(maintainer: Maintainer, edit tx: Tx, font_id: Int, id: Int) {
   locked = access.lock_font(edit tx, maintainer, font_id)
-  tx.must_change(
-    "delete from {access.samples_to_change(locked)} where font_id = {font_id} and id = {id}"
-  )
+  tx.must_change("delete from {access.samples_to_change(locked)} where id = {id}")
   _ = revisions.raise(edit tx, locked)
 }

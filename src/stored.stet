@@ -123,9 +123,9 @@ pub fn save_under_lock(edit tx: Tx, locked: LockedFont, plan: Plan) -> Int {
     last revisions.raise(_, raised) returned _ and raised.id == plan.font_id
   }
 
-  Plan { font_id, removed, rows } = plan
+  Plan { removed, rows, .. } = plan
   characters = access.characters_to_change(locked)
-  tx.execute("delete from {characters} where font_id = {font_id} and name = any({removed})")
+  tx.execute("delete from {characters} where name = any({removed})")
   _ = tx.insert_all(characters, rows, "(font_id, name) do update set design = excluded.design")
   revisions.raise(edit tx, locked)
 }

@@ -1,5 +1,6 @@
 // Fonts, and their characters, samples and documents. Anyone who is signed in may read these, and
-// only maintainers may change them.
+// only maintainers may change them. A function that takes a LockedFont reaches only that font's
+// rows.
 part of access
 
 pub type Fonts {}
@@ -44,7 +45,7 @@ pub fn characters(font_id: Int) -> sql.Rows<CharacterRow> {
 }
 
 pub fn characters_to_change(font: LockedFont) -> sql.Writable<Characters, sql.Everyone> {
-  Characters.whole().for_staff(font.staff)
+  Characters.whole().for_staff(font.staff).restrict_to("font_id = {font.id}")
 }
 
 pub type Samples {}
@@ -60,7 +61,7 @@ pub fn samples(font_id: Int) -> sql.Rows<SampleRow> {
 }
 
 pub fn samples_to_change(font: LockedFont) -> sql.Writable<Samples, sql.Everyone> {
-  Samples.whole().for_staff(font.staff)
+  Samples.whole().for_staff(font.staff).restrict_to("font_id = {font.id}")
 }
 
 pub type Documents {}
@@ -75,5 +76,5 @@ pub fn documents(font_id: Int) -> sql.Rows<Document> {
 }
 
 pub fn documents_to_change(font: LockedFont) -> sql.Writable<Documents, sql.Everyone> {
-  Documents.whole().for_staff(font.staff)
+  Documents.whole().for_staff(font.staff).restrict_to("font_id = {font.id}")
 }
