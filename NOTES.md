@@ -50,8 +50,6 @@
 - Accepting gets `stale_revision` before `stale_version`.
 - Rejecting gets 400 for a null `version` or an unknown field, as accepting does, so a slip can't
   close a version unseen. 404 and 409 `not_open` come before that too.
-- Accepting, freezing, sealing, and adding or removing a sample or a document each raise the font's
-  revision.
 - Sealing a document again succeeds and raises the revision, as freezing a character again does.
 - A document that isn't the font's gets 404 before a stale revision or a refused change gets 409.
 - A paragraph needs the font's space even if all of its spaces fall at breaks, and the hyphen even

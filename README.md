@@ -1,21 +1,52 @@
 # Letters Built From Letters
 
-An HTTP service on Postgres for maintaining fonts whose characters are built from other characters.
-Contributors propose edits, and the service works out every dependent character again. Maintainers
-see the moved accents, collisions, missing anchors, changed sample lines and reflowed paragraphs,
-and then decide.
+This is an HTTP service, on Postgres, for people who maintain fonts and have promised that old
+documents will keep their line breaks. Their fonts build many characters from others, as Á is built
+from A and an accent. So a small edit to one letter can move accents on dozens more, or push a word
+onto the next line of a document that was set years ago. The service shows all of that before an
+edit takes effect, and refuses those that would break a promise.
+
+## How it works
+A character's **design** is what people write about it: its width, the box around its own outline,
+its anchors, and the other characters that are its parts. It may borrow its width from another
+character. From the designs, the service works out each character's *shape*, which is its width and
+where everything in it lands.
+
+An **anchor** is a named point on a character, such as the `top` of an A. An accent is attached by
+putting one of its anchors exactly on one of the letter's, so it follows when that anchor moves.
+
+A font also keeps texts to try edits on. A *sample* is a short text whose length is measured. A
+*document* has paragraphs, which are broken into lines to fit a width called its measure. A
+paragraph *reflows* if an edit changes where its lines break, or makes one too long.
+
+A **proposal** is a list of edits to a font's designs. Any *contributor* can make one, and amend it
+while it's open. It changes nothing until a *maintainer* accepts it. Its **review** shows what it
+would do to the font as that is now: the accents that would move, the new collisions and missing
+anchors, the samples whose lengths would change, and the paragraphs that would reflow.
+
+A maintainer can make two promises, and neither can be undone. **Freezing** a character fixes its
+width, even if that's borrowed through several others. **Sealing** a document fixes its line breaks,
+and leaves widths free to change as long as it doesn't reflow.
+
+A font's *revision* goes up each time that a maintainer accepts, freezes, seals, or adds or removes
+a sample or a document. To accept, freeze or seal, they name the revision that they looked at. If
+the font has changed since, they get 409 `stale_revision`, and have to look again.
 
 ## Running it
-Build it with `stet build`. With `DATABASE_URL` naming an empty database on Postgres 14 or later:
+Set `DATABASE_URL` to an empty database on Postgres 14 or later. Then build the server and start it.
+`ADMIN_TOKEN` signs in the *admin*, who is the first maintainer. This example uses curl and jq.
 
-    export ADMIN_TOKEN=$(openssl rand -hex 16)    # signs in the admin, the first maintainer
-    tmp/main &                                    # HOST and PORT default to 127.0.0.1 and 8080
+    stet build
+    export ADMIN_TOKEN=$(openssl rand -hex 16)
+    tmp/main 2> server.log &
+    api() { route=$1; shift; curl -s -w '\n' "127.0.0.1:8080$route" -H "Authorization: Bearer $ADMIN_TOKEN" "$@"; }
+    api /healthz --retry 5 --retry-connrefused
 
-Once it's listening, load a small font, and see what a wider A with a lower anchor would do:
+Make a font in which Á is an A with an acute on top, and borrows the A's width:
 
-    api() { route=$1; shift; curl -s "127.0.0.1:8080$route" -H "Authorization: Bearer $ADMIN_TOKEN" "$@"; }
     api /fonts --json '{"name": "Roman"}'
     api /fonts/1/proposals --json '{"title": "First letters", "edits": [
+      {"character": "space", "change": {"add": {"typed_as": " ", "width": {"units": 250}}}},
       {"character": "A", "change": {"add": {"typed_as": "A", "width": {"units": 600},
         "outline": {"left": 10, "bottom": 0, "right": 590, "top": 700},
         "anchors": {"top": {"x": 300, "y": 700}}}}},
@@ -26,21 +57,170 @@ Once it's listening, load a small font, and see what a wider A with a lower anch
         {"character": "A"},
         {"character": "acute", "place": {"attach": {"anchor": "_top", "to_part": 0, "to_anchor": "top"}}}]}}}]}'
     api /proposals/1/accept --json '{"revision": 0}'
-    api /fonts/1/samples --json '{"text": "ÁA"}'
+
+Add a document whose first line just fits:
+
+    api /fonts/1/documents --json '{"title": "Old", "measure": 2650, "paragraphs": ["ÁA AÁ AA"]}'
+    api /fonts/1/documents/1 | jq -c '[.paragraphs[0].lines[].text]'
+    # ["ÁA AÁ","AA"]
+
+Propose a wider A, and review that. The Á would change too, its accent would move, and the document
+would reflow:
+
     api /fonts/1/proposals --json '{"title": "Wider A", "edits": [
       {"character": "A", "change": {"set_width": {"units": 610}}},
-      {"character": "A", "change": {"set_anchors": {"top": {"x": 305, "y": 660}}}}]}'
-    api /proposals/2/review     # the acute moves into the A, and "ÁA" grows from 1200 to 1220
-    api /fonts/1/freeze --json '{"revision": 2, "characters": ["Aacute"]}'
-    api /proposals/2/accept --json '{"revision": 3}'    # 409 frozen_width
+      {"character": "A", "change": {"set_anchors": {"top": {"x": 305, "y": 700}}}}]}'
+    api /proposals/2/review | jq -c '{revision, changed, with_moves, documents: [.documents[].title]}'
+    # {"revision":2,"changed":["A","Aacute"],"with_moves":["Aacute"],"documents":["Old"]}
+    api /proposals/2/review/documents/1 | jq -c '.paragraphs[] | [.before[].text], [.after[].text]'
+    # ["ÁA AÁ","AA"]
+    # ["ÁA","AÁ","AA"]
 
-**To upgrade,** stop every older build before you start this one. They may ignore seals, versions or
-lockouts, and don't take the same locks. One won't start on a database that this build has opened,
-but nothing stops one that's still running.
+Once the document is sealed, that proposal can't be accepted:
 
-## Routes
-Every route but `/healthz` needs a bearer token. Lists and reviews take `limit` (up to 100) and
-`after`, which is the last page's `next`.
+    api /fonts/1/documents/1/seal --json '{"revision": 2}'
+    api /proposals/2/accept --json '{"revision": 3}' | jq -c '{code, documents}'
+    # {"code":"sealed_document","documents":[1]}
+
+Amend it so that a narrower space makes room. Then it's accepted, and the lines break as they did:
+
+    api /proposals/2 -X PUT --json '{"title": "Wider A, narrower space", "edits": [
+      {"character": "A", "change": {"set_width": {"units": 610}}},
+      {"character": "A", "change": {"set_anchors": {"top": {"x": 305, "y": 700}}}},
+      {"character": "space", "change": {"set_width": {"units": 210}}}]}'
+    api /proposals/2/accept --json '{"revision": 3, "version": 1}'
+    # {"revision":4}
+    api /fonts/1/documents/1 | jq -c '[.paragraphs[0].lines[].text]'
+    # ["ÁA AÁ","AA"]
+
+## What's proved, and what's only tested
+`stet prove` proves the rules below for every input. src/core/rules.stet and
+src/core/line_rules.stet define their terms.
+
+### Proved
+**Characters.** An attached part's anchor lands exactly on its target. The part is left unplaced
+just when one of the two is missing, and the character then has a missing anchor listed, and can't
+be saved. A character has just its own outline and those of its placed parts, and at any depth each
+has the box that was designed, at the position that's shown. Each anchor is the character's own, or
+else is where the last part that offers it puts it. No character is built from itself, through any
+chain of parts and borrowed widths. A width is the character's own or exactly its lender's, a box is
+the smallest around its outlines, and a sample's length is the sum of its widths.
+
+**Paragraphs.** A paragraph has lines just when the font has the characters that it needs. Each line
+ends where [the rule](#documents) says, has the length of what it prints, and is overfull just when
+that's over the measure. The lines go through the paragraph in order, and leave out only the spaces
+at breaks. Each prints just its own characters, without soft hyphens, and adds a hyphen if it breaks
+at one.
+
+**Reviews.** Every page of a review is worked out from just the proposal's edits, and shows the
+proposal's version. It names exactly the characters whose design or shape would change, and exactly
+those with a move, a new collision or a missing anchor. Their details have just those findings, and
+following the pages skips none. In a kept character with no move, no outline comes to a box or
+leaves one, and a character that draws the same outlines in the same boxes has no move. The review
+has just the samples whose length would change, with both lengths, and just the documents and
+paragraphs that would reflow. A document's own review has the same version and paragraphs, each with
+its lines before and after.
+
+**Accepting.** The new font is worked out only if the request names the font's revision and the
+proposal's version, and both are looked at again just before saving. What's handed on to be saved is
+the font that a review works out, from the proposal's own edits and font. A design that no edit
+names stays as it was. Every frozen character is kept, with its width, and its `typed_as` if it has
+one, so a text of frozen characters keeps its length. Each sealed document's lines start where they
+did, none that fitted is overfull, and a paragraph that had lines still has them.
+
+**Amending.** New edits pass only if a review of them, on the proposal's own font, wouldn't be
+refused. Just before saving them, the service looks again that the proposal is open.
+
+**Accounts.** The check for adding an account passes just if it's a contributor's, or the caller is
+the admin. The check for issuing a token passes only for the admin, for the caller's own account, or
+for a contributor's.
+
+**Large fonts.** A route loads a whole font, or compares all of its documents, only in a kind of
+snapshot that the database doesn't end after 3 s without a statement.
+
+### Where the proofs stop
+- They're about the rows as they were read from the database, and don't cover SQL. So reading the
+  right rows, freezing and sealing are only tested, like all other saving and locking.
+- They don't cover reading a request or sending a reply. Only a review's reply has its contents
+  proved, so the routes that show characters, samples, documents and proposals are only tested.
+- They say which outlines, findings, documents and paragraphs a list has, but not how many times or
+  in what order.
+- They don't say that a request succeeds, so they'd allow a sound edit to be refused.
+- They say that an edit changes no other character's design, but not what it does to its own.
+
+Some rules are checked as the service runs. It checks that characters are worked out once each,
+after their sources. The database refuses to thaw, rename, move or delete a frozen character, and to
+unseal, move or delete a sealed document or change its measure or paragraphs. It also refuses to
+move a proposal, lower its version, change its edits without raising that, or update one that has
+been decided.
+
+### Only tested
+**Edits.** Examples show that each kind of edit does what it says. Random fonts are compared with a
+plain model, for the order and number of their outlines and collisions, and to see that a sound font
+isn't refused.
+
+**Saving.** Random histories of two fonts in the server are compared with another plain model. They
+show that the right rows are saved, that widths and samples follow, that the right edits are
+refused, and that neither font affects the other. They also show that every change raises the
+revision or the version, so that an old review can't be used.
+
+**Freezing and sealing.** Proposing, amending and reviewing refuse a change to a frozen character,
+as accepting does. Through a whole history, a sealed document keeps its first breaks, and the lines
+that are shown, a review's counts of them and the documents that a refusal names match the model's.
+
+**Amending and rejecting.** Only its author can amend a proposal, which then has just the edits that
+they sent, and a new version. A refused amendment changes nothing. Rejecting checks the version that
+it names, and refusals come in their set order.
+
+**Accounts and privacy.** Each route is tried for who may use it, and to see that only the admin
+adds or changes another maintainer's account. The list of accounts shows no tokens. Random requests
+and races show that a replaced token stops working, that a maintainer who is locked out has none
+that works, and that no other token ends. Playing a scene with and without a secret shows that no
+reply tells a contributor what another has proposed, or that it was rejected.
+
+**Races and failures.** An acceptance comes wholly before or after another change, even on two
+servers. A proposal, an amendment or an acceptance that's retried under its `idempotency-key` is
+saved once, whatever failed. An older build's proposals and tokens still work.
+
+**Size and load.** Examples try the limits, and a script fills them all at once in the built
+program, to see that the other transactions are quick enough. Other scripts show that a
+contributor's flood doesn't stall a maintainer, and that the largest fonts can be reviewed and
+changed beside other writes, and beside floods in 2 GB of memory.
+
+## Operating it
+**Settings.** `HOST` and `PORT` default to 127.0.0.1 and 8080. `ADMIN_TOKEN` needs at least 16
+bytes. To replace it, restart with another, which ends no other token. Any number of servers can
+share the database.
+
+**Upgrades.** Stop every older build before you start this one. They may ignore seals, versions or
+lockouts, and may not take the same locks. Such a build won't start on a database that this one has
+opened, but nothing stops one that's still running.
+
+Tokens from a build that didn't record issuers work until they're replaced, even if their issuer is
+locked out. Still earlier builds let any maintainer add maintainers and take their tokens. So on a
+database from one of those, look through `GET /accounts`, and replace each token that you can't
+vouch for.
+
+**Time and memory.** A review works out the whole font. With every limit reached at once, that takes
+about 500 MB, and a time that depends on the machine and the documents: 4 to 8 s have been measured.
+A request that works out a font is given up to 5 minutes. Give a server at least 2 GB of memory for
+the largest fonts. Its limit is `STET_MEMORY`, or else the container's or the machine's.
+
+**Turns.** Proposing, amending, and reading characters, samples, a document, a proposal or a review
+all take turns. Each server runs four at once, and one for each account. A request that has waited
+15 s gets 429 `busy`. Accepting works out the font too, but goes ahead of those that are waiting,
+and isn't held to the 15 s. With under 3.6 GB, a server runs one turn or acceptance for each 900 MB,
+but at least two, and the others wait. Sealing, and adding a sample or a document, need only the
+font's widths, and take no turn.
+
+**Floods.** An account may have 16 requests in flight on each server. Any more get 429, and change
+nothing. Those that were sent with a token that has since been replaced are counted apart. Writes
+have no rate limit, and each that has an `idempotency-key` keeps a row for a day. An amendment's is
+about as large as the amendment. So [lock out](#accounts) anyone who floods the service.
+
+## Reference
+Every route but `/healthz` needs a bearer token. Lists and reviews take `limit` (1 to 100) and
+`after`, which is the last page's `next`. NOTES.md has the finer rules.
 
 | Route | Who | What it does |
 |-|-|-|
@@ -51,8 +231,8 @@ Every route but `/healthz` needs a bearer token. Lists and reviews take `limit` 
 | `GET /fonts`, `/fonts/:id` | anyone | Shows names and revisions |
 | `GET /fonts/:id/characters`, `…/:name` | anyone | Shows designs, their worked-out shapes, and collisions |
 | `POST /fonts/:id/freeze` | maintainer | Freezes `{revision, characters}`, for good |
-| `GET /fonts/:id/samples` | anyone | Shows sample lines and their lengths |
-| `POST /fonts/:id/samples`, `DELETE …/:id` | maintainer | Adds `{text}`, or removes a line |
+| `GET /fonts/:id/samples` | anyone | Shows samples and their lengths |
+| `POST /fonts/:id/samples`, `DELETE …/:id` | maintainer | Adds `{text}`, or removes one |
 | `GET /fonts/:id/documents`, `…/:document` | anyone | Lists documents, or shows one's paragraphs and their lines |
 | `POST /fonts/:id/documents`, `DELETE …/:document` | maintainer | Adds `{title, measure, paragraphs}`, or removes one that isn't sealed |
 | `POST /fonts/:id/documents/:document/seal` | maintainer | Seals it at `{revision}`, for good |
@@ -65,18 +245,27 @@ Every route but `/healthz` needs a bearer token. Lists and reviews take `limit` 
 | `POST /proposals/:id/accept` | maintainer | Applies it, if the font and the proposal are still at the review's `{revision, version}` |
 | `POST /proposals/:id/reject` | maintainer | Closes it, if it's still at `{version}`, which may be left out |
 
+### Accounts
 **Only the admin,** account 1, may add a maintainer or issue another maintainer's token. Any other
 maintainer gets 403 `admin_only`, but may replace their own token, and any contributor's.
 
 **To lock someone out,** replace their token, and discard the new one. When the admin does that to
 a maintainer, each contributor's token that the maintainer issued ends too, and gets 401. Those
 contributors keep their accounts and proposals, and can be issued new tokens. A maintainer who
-replaces their own token ends no others, and nor does changing `ADMIN_TOKEN`.
+replaces their own token ends no others.
 
-Tokens from a build that didn't record issuers work until they're replaced, even if their issuer is
-locked out. Still earlier builds let any maintainer add maintainers and take their tokens. So on a
-database from one of those, look through `GET /accounts`, and replace each token that you can't
-vouch for.
+### Proposals
+**An edit's `change`** is `"remove"`, or an object with one of `add` (a design), `set_width`,
+`set_outline` (a box or null), `set_anchors`, `remove_anchor` (a name) or `set_parts`.
+
+**A part's `place`** is `{"at": {x, y}}`, which defaults to the origin, or `attach`. That puts its
+`anchor` on `to_anchor` of the earlier part `to_part`, or with no `to_part`, on the character's own.
+
+**A refused change** gets 409, with a `code` and the `characters` at fault, when it's proposed,
+amended, reviewed or accepted: `cycle`, `frozen_width`, `frozen_removed`, `frozen_retyped`,
+`already_exists`, `unknown_character`, `unknown_anchor`, `unknown_source`, `typed_alike`,
+`out_of_range` or `too_large`. Only accepting gives `missing_anchor`.
+Borrowing a width counts toward a cycle, so `A` can't borrow from an `Aacute` that has it as a part.
 
 **An amendment** is judged as a new proposal would be, whatever the old edits were, and isn't
 counted toward its author's 100. The proposal keeps its id and its place, and the font its revision.
@@ -89,14 +278,9 @@ swap the edits under a maintainer. A `version` of 0 may be left out. Rejecting a
 `stale_version` if it names another version, after any 404 or 409 `not_open`. But with no body or no
 `version` it closes any version, and it ignores a `revision`.
 
-**An edit's `change`** is `"remove"`, or an object with one of `add` (a design), `set_width`,
-`set_outline` (a box or null), `set_anchors`, `remove_anchor` (a name) or `set_parts`.
-
-**A part's `place`** is `{"at": {x, y}}`, which defaults to the origin, or `attach`. That puts its
-`anchor` on `to_anchor` of the earlier part `to_part`, or with no `to_part`, on the character's own.
-
+### Reviews
 **A review** names the characters that are `changed`, and those `with_moves`, `with_new_collisions`
-and `with_missing_anchors`. `samples` has each line whose length would change. `details`, the only
+and `with_missing_anchors`. `samples` has each one whose length would change. `details`, the only
 part that's paged, has each changed character's findings, its shape `before` and `after`, and its
 `design_before` and `design_after`. A character is changed if its shape or its design is.
 
@@ -107,6 +291,7 @@ as moved. A character that's only added or only removed has no moves, but keeps 
 Each of a character's `moves` has the outline's `character`, its copies' offsets `before` and
 `after`, and their `boxes_before` and `boxes_after`, in the same order.
 
+### Documents
 **A document's lines are filled one at a time, without stretching spaces,** so they may differ from
 those of a typesetter that weighs the whole paragraph. Widths are as for samples, but a soft hyphen
 (U+00AD) takes no room and isn't printed. A line may end:
@@ -130,132 +315,9 @@ already overfull may grow, even in a sealed document, and a review doesn't menti
 reviewed, but not accepted. Both get 409 `sealed_document`, and accepting names all such `documents`
 if nothing else refuses the change. Sealing freezes no character.
 
-**A refused change** gets 409, with a `code` and the `characters` at fault, when it's proposed,
-amended, reviewed or accepted: `cycle`, `frozen_width`, `frozen_removed`, `frozen_retyped`,
-`already_exists`, `unknown_character`, `unknown_anchor`, `unknown_source`, `typed_alike`,
-`out_of_range` or `too_large`. Only accepting gives `missing_anchor`.
-
-**Limits.** A font has up to 10,000 characters, 2,000 samples of 500 characters, and 100 documents.
-A document has a title of 200 characters, a measure of 1 to a billion units, and 1 to 1,000
-paragraphs with 50,000 code points in all, in a request of 1 MiB. No paragraph is empty, or begins
-or ends with a space. A character has 16 parts, and 32 outlines and 32 anchors once expanded.
-Positions are within a billion units. An author has 100 open proposals of 2 MiB.
-
-A request works out the whole font, so with every limit reached at once a review takes about 4 s and
-500 MB. So proposing, amending, and reading characters, samples, a document, a proposal or a review,
-take turns: each server runs four at once, and one for each account. One that has waited 15 s gets
-429 `busy`. Accepting works out the font too, but goes ahead of those that are waiting, and isn't
-held to the 15 s. It then saves the result in a transaction of its own, if the font's revision and
-the proposal's version are still the same. Sealing, and adding a sample or a document, need only the
-font's widths, and take no turn. A request that works out a font is given up to 5 minutes.
-
-**An account may have 16 requests in flight** on each server. Any more get 429, and change nothing.
-Those that were sent with a token that has since been replaced are counted apart.
-
-Give a server at least 2 GB of memory for the largest fonts. Its limit is `STET_MEMORY`, or else the
-container's or the machine's. If that's under 3.6 GB, it runs one turn or acceptance for each
-900 MB, but at least two, and the others wait.
-
-Writes have no rate limit, and each that has an `idempotency-key` keeps a row for a day. An
-amendment's is about as large as the amendment. So lock out anyone who floods the service.
-
-## What's proved, and what isn't
-src/core/rules.stet and src/core/line_rules.stet have the definitions that the claims use.
-Each rule below is about the fonts, proposals, samples, documents and accounts as they were read
-from the database. Reading and saving the right ones is only tested.
-
-**Proved, for every font that the service works out:**
-- An attached part's anchor lands exactly on its target. It's left unplaced just when that anchor or
-  its target is missing. The character then has a missing anchor listed, and can't be saved.
-- A character has just its own outline and those of its placed parts, moved by their offsets. At any
-  depth, an outline's box is the one that was designed, at the position that's shown.
-- Each anchor is the character's own, or else is where the last part that offers it puts it.
-- No character is built from itself, through any chain of parts and borrowed widths.
-- A width is the character's own or exactly its lender's. A box is the smallest around its outlines.
-  A line's length is the sum of its widths.
-
-**Proved of setting a paragraph:**
-- It has lines just when the font has the characters that it needs.
-- Each line ends where the rule above says, has the length of what it prints, and is overfull just
-  when that's over the measure.
-- The lines go through the paragraph in order, and leave out only the spaces at breaks. Each prints
-  just its own characters, without soft hyphens, and adds a hyphen if it breaks at one.
-
-**Proved of a review's reply,** on every page:
-- It's worked out from just the proposal's edits, and shows the proposal's version. The same goes
-  for a document's own review.
-- It names exactly the characters whose design or shape would change, and exactly those with a move,
-  a new collision or a missing anchor. Their details have just those findings, and following `next`
-  skips no changed character.
-- In a kept character with no move, no outline comes to a box or leaves one. A character that draws
-  the same outlines in the same boxes has no move.
-- It has just the samples whose length would change, with both lengths.
-- It has just the documents with a paragraph that would reflow, and exactly those paragraphs. A
-  document's own review has the same ones, each with its lines before and after.
-
-**Proved of accepting:**
-- It works out the new font only if the request names the font's revision and the proposal's
-  version, and looks at both again just before saving. That every change raises one of those, so
-  that an old review can't be used, is only tested.
-- It works out the new font as a review does, from the proposal's own edits and font, and hands that
-  on to be saved. A design that no edit names stays as it was. Picking out the rows that differ is
-  only tested.
-- The new font keeps every frozen character, its width, and its `typed_as` if it has one. So a line
-  of frozen characters keeps its length. That proposing, amending and reviewing also refuse a change
-  to those is only tested.
-- In the new font, each sealed document's lines start where they did, and none that fitted is
-  overfull. A paragraph that had lines still has them.
-
-**Proved of amending:**
-- Its check passes edits only if a review of them, on the proposal's own font, wouldn't be refused.
-- Just before saving, it looks again that the proposal is open.
-
-That only the author can amend, that what's saved is what they sent, and that a refused amendment
-changes nothing are only tested.
-
-**Proved of the checks on accounts:**
-- The check for adding one passes just if it's a contributor's, or the caller is the admin.
-- The check for issuing a token passes only for the admin, for the caller's own account, or for a
-  contributor's.
-
-**Proved of every route:** it loads a whole font, or compares all of its documents, only in a kind
-of snapshot that the database doesn't end after 3 s without a statement. That the other transactions
-are quick enough is only tested.
-
-**Where the proofs stop.**
-- They don't cover SQL, so freezing and sealing are only tested, like all other saving and locking.
-- They don't cover reading a request or sending a reply. Only a review's reply has its contents
-  proved, so the routes that show characters, samples, documents and proposals are only tested.
-- They say which outlines, findings, documents and paragraphs a list has, but not how many times or
-  in what order.
-- They don't say that a request succeeds, so they'd allow a sound edit to be refused.
-- They say that an edit changes no other character's design, but not what it does to its own.
-
-**Checked as it runs:** that characters are worked out once each, after their sources. The database
-refuses to thaw, rename, move or delete a frozen character, to unseal, move or delete a sealed
-document or change its measure or paragraphs, to move a proposal, lower its version or change its
-edits without raising that, and to update a proposal that has been decided.
-
-**Only tested:**
-- Against a plain model, on random fonts (src/core/model.tests): the order and number of outlines
-  and collisions, and that a sound font isn't refused.
-- Against a plain model, on random histories of two fonts in the server (src/scenes/history.tests): widths,
-  freezing, samples, revisions, which edits are refused, and that neither font affects the other.
-  For amendments: that a proposal and its reviews then have just the new edits, and a new version.
-  For documents: the lines that are shown, a review's counts of lines, which documents a refusal
-  names, and that a sealed one keeps its first breaks through the whole history.
-- By examples: that an edit does what it says, a review of 2,000 samples, 1,200 frozen characters,
-  a document's limits, the order of refusals, who may use each route, the list of accounts, replaced
-  tokens, races, crashes and retries. Also who may amend, what a refused amendment leaves, and that
-  an older database's proposals can be amended.
-- By random requests and races: that a maintainer who is locked out has no token that works, and
-  that no other token ends. By trying each route: that only the admin adds or changes another
-  maintainer's account.
-- By examples and races: that rejecting checks a version, that an acceptance comes wholly before or
-  after another change, and the limit on requests in flight.
-- By playing a scene with and without a secret: that no reply tells a contributor what another has
-  proposed, or that it was rejected.
-- In the built program: test/two_servers.py races two copies, test/flood_of_reads.py and
-  test/flood_of_writes.py flood one with costly requests, and slow/largest.py fills every limit.
-  slow/long_documents.py and slow/accepting_under_load.py review and accept on the largest fonts,
-  beside other writes, and beside floods in 2 GB of memory.
+### Limits
+A font has up to 10,000 characters, 2,000 samples of 500 characters, and 100 documents. A document
+has a title of 200 characters, a measure of 1 to a billion units, and 1 to 1,000 paragraphs with
+50,000 code points in all, in a request of 1 MiB. No paragraph is empty, or begins or ends with a
+space. A character has 16 parts, and 32 outlines and 32 anchors once expanded. Positions are within
+a billion units. An author has 100 open proposals of 2 MiB.
