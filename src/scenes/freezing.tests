@@ -100,28 +100,12 @@ test "a frozen character that isn't typed can be given a letter, for good" {
   })
 }
 
-test "the database refuses to thaw or delete a frozen character" {
+test "the database refuses to thaw, delete, rename or move a frozen character" {
   with_latin(() => {
-    expect freeze_at(["space"], 1, admin()).status() == 200
+    expect freeze_at(["space"], 1, admin()).status() == 200 and add_font("Italic") == 2
     expect_broken("frozen_stays_frozen", "update font_character set is_frozen = false")
     expect_broken("frozen_is_kept", "delete from font_character")
-  })
-}
-
-test "the database refuses to rename a frozen character, or to rewrite or reopen a proposal" {
-  with_latin(() => {
-    expect add_font("Italic") == 2 and proposed([set_width("A", :units(610))]) == 2
-    expect freeze_at(["space"], 1, admin()).status() == 200
     expect_broken("frozen_stays_put", "update font_character set name = 'gap' where is_frozen")
     expect_broken("frozen_stays_put", "update font_character set font_id = 2 where is_frozen")
-    expect_broken("decision_is_final", "update proposal set status = 'open' where id = 1")
-    expect_broken("edits_are_versioned", "update proposal set edits = '[]' where id = 2")
-    expect_broken("edits_are_versioned", "update proposal set font_id = 2 where id = 2")
-    expect_broken(
-      "edits_are_versioned",
-      "update proposal set font_id = 2, version = 1 where id = 2",
-    )
-    expect_broken("edits_are_versioned", "update proposal set version = -1 where id = 2")
-    expect_broken("decision_is_final", "update proposal set edits = '[]', version = 1 where id = 1")
   })
 }

@@ -8,6 +8,7 @@ import ./helpers/edits { add, every_kind_of_edit, latin_edits, set_width }
 import ./helpers/requests {
   accept, add_font, character, edits_of, expect_conflict, names_at, propose, proposed,
 }
+import ./helpers/rows { expect_broken }
 import ./helpers/setups { with_b_from_a, with_latin }
 
 with main
@@ -106,5 +107,20 @@ test "malformed edits get 400" {
     }
 
     expect propose(admin(), []).status() == 400
+  })
+}
+
+test "the database refuses to rewrite, move or reopen a proposal" {
+  with_latin(() => {
+    expect add_font("Italic") == 2 and proposed([set_width("A", :units(610))]) == 2
+    expect_broken("decision_is_final", "update proposal set status = 'open' where id = 1")
+    expect_broken("edits_are_versioned", "update proposal set edits = '[]' where id = 2")
+    expect_broken("edits_are_versioned", "update proposal set font_id = 2 where id = 2")
+    expect_broken(
+      "edits_are_versioned",
+      "update proposal set font_id = 2, version = 1 where id = 2",
+    )
+    expect_broken("edits_are_versioned", "update proposal set version = -1 where id = 2")
+    expect_broken("decision_is_final", "update proposal set edits = '[]', version = 1 where id = 1")
   })
 }
